@@ -1,0 +1,61 @@
+// Physical keys, and sets of them that need no heap.
+
+must not panic
+
+// A set of this many fits in two words, and a full-size keyboard has about 105.
+pub const key_count = 128
+
+// A switch's position on the keyboard. The numbering is the caller's.
+pub type Key = Int where 0 <= it < key_count
+
+pub type KeySet { low: u64, high: u64 }
+
+pub fn KeySet.new() -> KeySet {
+  claim every key: Key { not result.has(key) }
+
+  KeySet { low: 0, high: 0 }
+}
+
+pub fn KeySet.only(key: Key) -> KeySet {
+  claim every other: Key { result.has(other) == (other == key) }
+
+  if key < 64 {
+    KeySet { low: u64(1) << key, high: 0 }
+  } else {
+    KeySet { low: 0, high: u64(1) << (key - 64) }
+  }
+}
+
+pub fn KeySet.has(self, key: Key) -> Bool {
+  if key < 64 { (@low >> key) & 1 == 1 } else { (@high >> (key - 64)) & 1 == 1 }
+}
+
+pub fn KeySet.is_empty(self) -> Bool {
+  claim result == every key: Key { not @has(key) }
+
+  @low == 0 and @high == 0
+}
+
+pub fn KeySet.union(self, other: KeySet) -> KeySet {
+  claim every key: Key { result.has(key) == (@has(key) or other.has(key)) }
+
+  KeySet { low: @low | other.low, high: @high | other.high }
+}
+
+pub fn KeySet.difference(self, other: KeySet) -> KeySet {
+  claim every key: Key { result.has(key) == (@has(key) and not other.has(key)) }
+
+  KeySet { low: @low & ~other.low, high: @high & ~other.high }
+}
+
+pub fn KeySet.add(edit self, key: Key) {
+  claim every other: Key { @has(other) == (other == key or (old self).has(other)) }
+
+  self = @union(KeySet.only(key))
+}
+
+pub fn KeySet.remove(edit self, key: Key) {
+  claim every other: Key { @has(other) == (other != key and (old self).has(other)) }
+
+  self = @difference(KeySet.only(key))
+}

@@ -1,0 +1,104 @@
+// Remembers which keys hold each code down, and is the only code that sends a keystroke.
+//
+// A release comes from this record and never from the keymap, so a change of layer can't lose one.
+
+must not panic
+
+import ./bytecode { Code }
+import ./keys { Key, KeySet, key_count }
+
+const code_count = 256
+
+// A change for the computer.
+pub type Keystroke = down(Code) | up(Code)
+
+// Whether each code is down, going by the keystrokes that have been sent. Only proofs have one.
+type Computer = ProofOnly<[Bool; code_count]>
+
+pub type Output {
+  holders: [KeySet; code_count] = [KeySet(); code_count],
+  computer: Computer = proof_only([false; code_count]),
+}
+  // The computer has a code down exactly while some key holds it.
+  claim every code in 0..code_count { @computer[code] == not @holders[code].is_empty() }
+
+pub fn Output.new() -> Output {
+  claim every code: Code, key: Key { not result.holds(key, code) }
+
+  Output {}
+}
+
+pub spec fn Output.holds(self, key: Key, code: Code) -> Bool { @holders[Int(code)].has(key) }
+
+// Holds a code down until all of the keys have been let go.
+pub fn Output.press(edit self, code: Code, keys: KeySet, emit: fn(Keystroke)) {
+  require not keys.is_empty()
+  claim every other: Code, key: Key {
+    @holds(key, other) == ((old self).holds(key, other) or (other == code and keys.has(key)))
+  }
+
+  if @holders[Int(code)].is_empty() {
+    send(:down(code), edit @computer, emit)
+  } else if not is_modifier(code) {
+    // Without this, rolling over two keys that type the same letter would type it once. It would
+    // be wrong for a modifier, since releasing Alt ends an Alt-Tab.
+    send(:up(code), edit @computer, emit)
+    send(:down(code), edit @computer, emit)
+  }
+
+  @holders[Int(code)] = @holders[Int(code)].union(keys)
+}
+
+// Ends these keys' hold on a code, which goes up unless another key holds it too.
+pub fn Output.release(edit self, code: Code, keys: KeySet, emit: fn(Keystroke)) {
+  claim every other: Code, key: Key {
+    @holds(key, other) == ((old self).holds(key, other) and not (other == code and keys.has(key)))
+  }
+
+  if @holders[Int(code)].is_empty() { return }
+  remaining = @holders[Int(code)].difference(keys)
+  if remaining.is_empty() { send(:up(code), edit @computer, emit) }
+  @holders[Int(code)] = remaining
+}
+
+// Ends all of a key's holds. Modifiers have the highest codes, so they go up after the rest.
+pub fn Output.let_go(edit self, key: Key, emit: fn(Keystroke)) {
+  claim every code: Code, other: Key {
+    @holds(other, code) == ((old self).holds(other, code) and other != key)
+  }
+
+  for at in 0..code_count {
+    invariant every code: Code, other: Key {
+      @holds(other, code) == ((old self).holds(other, code) and (other != key or Int(code) >= at))
+    }
+
+    if @holders[at].has(key) { @release(Code(at), KeySet.only(key), emit) }
+  }
+}
+
+fn is_modifier(code: Code) -> Bool { 0xe0 <= code <= 0xe7 }
+
+fn send(keystroke: Keystroke, edit computer: Computer, emit: fn(Keystroke)) {
+  spec code = match keystroke {
+    :down(code) | :up(code) => Int(code)
+  }
+
+  // Each code's presses and releases alternate, starting with a press.
+  proved require computer[code] == (keystroke is :up(_))
+  claim every at in 0..code_count {
+    computer[at] == if at == code { keystroke is :down(_) } else { (old computer)[at] }
+  }
+
+  emit(keystroke)
+  computer = proof_only(after(computer, keystroke))
+}
+
+spec fn after(computer: [Bool; code_count], keystroke: Keystroke) -> [Bool; code_count] {
+  var next = computer
+  match keystroke {
+    :down(code) => next[Int(code)] = true
+    :up(code) => next[Int(code)] = false
+  }
+
+  next
+}

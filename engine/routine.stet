@@ -1,0 +1,38 @@
+// Builds the bytecode for one reading of a key, a call at a time.
+
+import ./bytecode { Code, Instruction, Layer, Word, encode }
+
+pub type Routine { pub readonly words: List<Word> }
+
+// Returns a routine that does nothing.
+pub fn Routine.new() -> Routine { Routine { words: [] } }
+
+// Presses a code, and keeps it down until the key is let go.
+pub fn Routine.press(take self, code: Code) -> Routine { @followed_by(:effect(:press(code))) }
+
+// Releases a code that this routine pressed, without waiting for the key to be let go.
+pub fn Routine.release(take self, code: Code) -> Routine { @followed_by(:effect(:release(code))) }
+
+// Presses a code and releases it at once.
+pub fn Routine.tap(take self, code: Code) -> Routine { @press(code).release(code) }
+
+// Keeps a layer on until the key is let go.
+pub fn Routine.hold_layer(take self, layer: Layer) -> Routine {
+  @followed_by(:effect(:hold_layer(layer)))
+}
+
+// Locks a layer on, or unlocks it if it's locked.
+pub fn Routine.toggle_layer(take self, layer: Layer) -> Routine {
+  @followed_by(:effect(:toggle_layer(layer)))
+}
+
+// Carries on with all of another routine.
+pub fn Routine.then(take self, next: Routine) -> Routine {
+  @words.extend(next.words)
+  self
+}
+
+fn Routine.followed_by(take self, instruction: Instruction) -> Routine {
+  @words.push(encode(instruction))
+  self
+}
