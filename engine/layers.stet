@@ -1,0 +1,28 @@
+// Which layers are on, and why.
+
+must not panic
+
+import ./bytecode { Layer, layer_count }
+import ./keys { Key, KeySet }
+
+pub type Layers {
+  holders: [KeySet; layer_count] = [KeySet(); layer_count],
+  is_locked: [Bool; layer_count] = [false; layer_count],
+}
+
+pub fn Layers.new() -> Layers { Layers {} }
+
+pub fn Layers.is_on(self, layer: Layer) -> Bool {
+  layer == 0 or @is_locked[layer] or not @holders[layer].is_empty()
+}
+
+// Keeps a layer on until all of the keys have been let go.
+pub fn Layers.hold(edit self, layer: Layer, keys: KeySet) {
+  @holders[layer] = @holders[layer].union(keys)
+}
+
+pub fn Layers.toggle(edit self, layer: Layer) { @is_locked[layer] = not @is_locked[layer] }
+
+pub fn Layers.let_go(edit self, key: Key) {
+  for layer in 0..layer_count { @holders[layer].remove(key) }
+}

@@ -1,0 +1,54 @@
+import tryboth { Keymap, Routine }
+import tryboth/codes
+import ./typing { key, play }
+
+// Keys l and m hold layer 1, n holds layer 2, and t toggles layer 1.
+fn layered() -> Keymap {
+  var keymap = Keymap()
+  keymap.bind(1, key('a'), Routine().press(codes.x))
+  keymap.bind(0, key('a'), Routine().press(codes.a))
+  keymap.bind(2, key('a'), Routine().press(codes.y))
+  keymap.bind(0, key('b'), Routine().press(codes.b))
+  keymap.bind(2, key('b'), Routine())
+  keymap.bind(0, key('l'), Routine().hold_layer(1))
+  keymap.bind(0, key('m'), Routine().hold_layer(1))
+  keymap.bind(0, key('n'), Routine().hold_layer(2))
+  keymap.bind(0, key('t'), Routine().toggle_layer(1))
+  keymap
+}
+
+test "a key releases what it pressed, even if the layer changed in between" {
+  expect play(layered(), "+l +a -l -a") == "+x -x"
+  expect play(layered(), "+a +l -a -l") == "+a -a"
+  expect play(layered(), "+b +n -b -n") == "+b -b"
+}
+
+test "the highest layer that binds a key is the one that counts" {
+  expect play(layered(), "+n +l +a -a -n +a -a -l +a") == "+y -y +x -x +a"
+  expect play(layered(), "+l +b -b +n +b -b") == "+b -b"
+}
+
+test "a layer on two keys stays on until both are let go" {
+  expect play(layered(), "+l +m -l +a -a -m +a") == "+x -x +a"
+}
+
+test "a toggled layer stays on until it's toggled again" {
+  expect play(layered(), "+t -t +l -l +a -a +t -t +a") == "+x -x +a"
+}
+
+test "unbound keys, repeated presses and stray releases do nothing" {
+  expect play(layered(), "+z -z -a +a +a -a -a") == "+a -a"
+}
+
+test "a macro types its keystrokes in order" {
+  var keymap = Keymap()
+  capital_h = Routine().press(codes.left_shift).tap(codes.h).release(codes.left_shift)
+  keymap.bind(0, key('a'), capital_h.press(codes.i))
+  expect play(keymap, "+a -a") == "+shift +h -h -shift +i -i"
+}
+
+test "a key can't be bound twice on one layer" {
+  var keymap = layered()
+  expect keymap.bind(1, key('a'), Routine()) fails :already_bound(0)
+  expect play(keymap, "+l +a") == "+x"
+}
