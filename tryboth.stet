@@ -3,6 +3,7 @@
 
 pub module
 
+import ./engine/backlog
 import ./engine/bytecode
 import ./engine/keymap
 import ./engine/keys
@@ -17,4 +18,8 @@ pub type KeymapError = keymap.KeymapError
 pub type Keystroke = output.Keystroke
 pub type Layer = bytecode.Layer
 pub type Machine = machine.Machine
+pub type Millis = bytecode.Millis
+pub type OutOfOrder = machine.OutOfOrder
 pub type Routine = routine.Routine
+pub type Time = backlog.Time
+pub type Trigger = bytecode.Trigger

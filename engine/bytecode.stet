@@ -5,18 +5,31 @@ must not panic
 
 pub const layer_count = 16
 
+// An instruction has 11 bits for a time.
+pub const max_millis = 2047
+
 // What the computer is told about: a usage on the USB HID keyboard page.
 pub type Code = distinct u8
 
 // A higher layer covers a lower one, and layer 0 is always on.
 pub type Layer = Int where 0 <= it < layer_count
 
+// A length of time. In a routine, it's counted from the press of the key.
+pub type Millis = Int where 0 <= it <= max_millis
+
 pub type Word = u16
+
+// Something that can happen after a key is pressed, and so tell its readings apart.
+pub type Trigger =
+  | let_go         // The key is let go.
+  | pressed_again  // The key is pressed once more.
+  | other_pressed  // Another key is pressed.
+  | other_tapped   // Another key is let go, which was pressed after this one.
 
 // An instruction that the user would notice.
 pub type Effect = press(Code) | release(Code) | hold_layer(Layer) | toggle_layer(Layer)
 
-pub type Instruction = effect(Effect)
+pub type Instruction = effect(Effect) | unless(Trigger) | settle_after(Millis)
 
 pub fn encode(instruction: Instruction) -> Word {
   claim decode(result) == instruction
@@ -26,6 +39,8 @@ pub fn encode(instruction: Instruction) -> Word {
     :effect(:release(code)) => word_of(1, Int(code))
     :effect(:hold_layer(layer)) => word_of(2, layer)
     :effect(:toggle_layer(layer)) => word_of(3, layer)
+    :unless(trigger) => word_of(4, Int(trigger))
+    :settle_after(millis) => word_of(5, millis)
   }
 }
 
@@ -35,7 +50,9 @@ pub fn decode(word: Word) -> Instruction {
     0 => :effect(:press(Code(operand % 256)))
     1 => :effect(:release(Code(operand % 256)))
     2 => :effect(:hold_layer(operand % layer_count))
-    else => :effect(:toggle_layer(operand % layer_count))
+    3 => :effect(:toggle_layer(operand % layer_count))
+    4 => :unless(trigger_in(operand))
+    else => :settle_after(operand % (max_millis + 1))
   }
 }
 
@@ -45,4 +62,13 @@ fn word_of(opcode: Int, operand: Int) -> Word {
   require 0 <= opcode < 8, 0 <= operand < operand_span
 
   u16(opcode * operand_span + operand)
+}
+
+fn trigger_in(operand: Int) -> Trigger {
+  match operand % 4 {
+    0 => :let_go
+    1 => :pressed_again
+    2 => :other_pressed
+    else => :other_tapped
+  }
 }

@@ -1,6 +1,6 @@
 // Builds the bytecode for one reading of a key, a call at a time.
 
-import ./bytecode { Code, Instruction, Layer, Word, encode }
+import ./bytecode { Code, Instruction, Layer, Millis, Trigger, Word, decode, encode }
 
 pub type Routine { pub readonly words: List<Word> }
 
@@ -26,10 +26,24 @@ pub fn Routine.toggle_layer(take self, layer: Layer) -> Routine {
   @followed_by(:effect(:toggle_layer(layer)))
 }
 
+// Rules this reading out if the trigger comes before the key is decided.
+pub fn Routine.unless(take self, trigger: Trigger) -> Routine { @followed_by(:unless(trigger)) }
+
+// Makes `unless` lapse this long after the press, so that the key can be decided before the
+// deadline.
+pub fn Routine.settle_after(take self, millis: Millis) -> Routine {
+  @followed_by(:settle_after(millis))
+}
+
 // Carries on with all of another routine.
 pub fn Routine.then(take self, next: Routine) -> Routine {
   @words.extend(next.words)
   self
+}
+
+// Whether the routine names a time that's later than this.
+internal fn Routine.outlasts(self, delay: Millis) -> Bool {
+  @words.any(word => decode(word) is :settle_after(millis) and millis > delay)
 }
 
 fn Routine.followed_by(take self, instruction: Instruction) -> Routine {

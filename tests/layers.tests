@@ -4,7 +4,7 @@ import ./typing { key, play }
 
 // Keys l and m hold layer 1, n holds layer 2, and t toggles layer 1.
 fn layered() -> Keymap {
-  var keymap = Keymap()
+  var keymap = Keymap(delay: 200)
   keymap.bind(1, key('a'), Routine().press(codes.x))
   keymap.bind(0, key('a'), Routine().press(codes.a))
   keymap.bind(2, key('a'), Routine().press(codes.y))
@@ -41,7 +41,7 @@ test "unbound keys, repeated presses and stray releases do nothing" {
 }
 
 test "a macro types its keystrokes in order" {
-  var keymap = Keymap()
+  var keymap = Keymap(delay: 200)
   capital_h = Routine().press(codes.left_shift).tap(codes.h).release(codes.left_shift)
   keymap.bind(0, key('a'), capital_h.press(codes.i))
   expect play(keymap, "+a -a") == "+shift +h -h -shift +i -i"

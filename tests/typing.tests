@@ -1,23 +1,36 @@
 // Lets a test write what was typed, and what came of it, as text.
 
-import tryboth { Code, Key, Keymap, Keystroke, Machine }
+import tryboth { Code, Key, Keymap, Keystroke, Machine, Time }
 import tryboth/codes
 
 // Keys are named by letters.
 pub fn key(letter: u8) -> Key { Int(letter) - Int('a') }
 
-// Plays events such as "+a -a", and returns the keystrokes in the same form.
+// Plays a script such as "+a 30 -a", in which a number moves the clock to that many milliseconds,
+// a tick at a time. Returns the keystrokes in the same form, so "30 +x -x" was all sent at 30.
 pub fn play(keymap: Keymap, script: Str) -> Text {
-  var machine = Machine(keymap), sent = List<Text>()
+  var machine = Machine(keymap), sent = List<(Time, Keystroke)>(), now: Time = 0
   for word in script.words() {
-    if word[0] == '+' {
-      machine.press(key(word[1]), stroke => sent.push(shown(stroke)))
+    if word.to_int() is some(until) {
+      while now < until {
+        now += 1
+        machine.tick(now, stroke => sent.push((now, stroke)))
+      }
+    } else if word[0] == '+' {
+      machine.press(key(word[1]), now, stroke => sent.push((now, stroke)))
     } else {
-      machine.release(key(word[1]), stroke => sent.push(shown(stroke)))
+      machine.release(key(word[1]), now, stroke => sent.push((now, stroke)))
     }
   }
 
-  sent.join(" ")
+  var words = List<Text>(), last_time = 0
+  for (time, stroke) in sent {
+    if time > last_time { words.push("{time}") }
+    words.push(shown(stroke))
+    last_time = time
+  }
+
+  words.join(" ")
 }
 
 fn shown(stroke: Keystroke) -> Text {

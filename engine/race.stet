@@ -1,0 +1,90 @@
+// Runs the readings of one key side by side, until one of them wins.
+
+import ./backlog { Backlog, Event, Time }
+import ./bytecode { Millis, Trigger, max_millis }
+import ./keymap { Binding, max_readings }
+import ./keys { Key, KeySet }
+import ./thread { Thread }
+
+// A winner is a position in the binding's readings.
+pub type Verdict = undecided | winner(Size) | no_survivor
+
+// Each reading's thread is at the same position as the reading, so the highest priority is first.
+pub type Race {
+  threads: [Thread; max_readings] = [Thread(); max_readings],
+  thread_count: Size = 0,
+  events_seen: Size = 0,
+  pressed: KeySet = KeySet(),  // These keys have been pressed during the race.
+} where thread_count <= max_readings
+
+pub fn Race.new() -> Race { Race {} }
+
+// Starts a thread for each reading of a key that's at the front of the backlog.
+pub fn Race.fork(edit self, binding: Binding) {
+  for at, reading in binding.readings { @threads[at] = Thread.start(reading.words) }
+  @thread_count = binding.readings.size
+  @events_seen = 1
+  @pressed = KeySet()
+}
+
+// Shows the threads whatever they haven't seen, up to the present, and stops once there's a
+// verdict.
+pub fn Race.run(edit self, backlog: Backlog, delay: Millis, now: Time) -> Verdict {
+  require backlog.size > 0
+
+  events = backlog.events()
+  loop {
+    next = events.get(@events_seen)
+    elapsed = (next?.at else now) - events[0].at
+
+    // With no room for another event, the deadline has to come early, or that event would be lost.
+    is_deadline = elapsed >= delay or (next is none and backlog.is_full())
+
+    // Time passes first, so an event that comes exactly at a limit is too late.
+    for at in 0..@thread_count {
+      @threads[at].pass_time(if is_deadline { max_millis } else { elapsed })
+    }
+
+    verdict = judge(@threads[..@thread_count])
+    if verdict is not :undecided { return verdict }
+    event = next else return :undecided
+    @show(event, events[0].key)
+  }
+}
+
+// Returns how long after the press the threads next need to be told the time.
+pub fn Race.timer(self, delay: Millis) -> Millis {
+  var soonest = delay
+  for thread in @threads[..@thread_count] {
+    if thread.timer() is some(timer) { soonest = min(soonest, timer) }
+  }
+
+  soonest
+}
+
+fn Race.show(edit self, event: Event, key: Key) {
+  if @trigger(event, key) is some(trigger) {
+    for at in 0..@thread_count { @threads[at].observe(trigger) }
+  }
+
+  if event.is_press { @pressed.add(event.key) }
+  @events_seen += 1
+}
+
+// Letting go of a key that was down before the race began is just a roll, and means nothing.
+fn Race.trigger(self, event: Event, key: Key) -> Trigger? {
+  if event.key == key {
+    return if event.is_press { :pressed_again } else { :let_go }
+  }
+
+  if event.is_press { return :other_pressed }
+  if @pressed.has(event.key) { :other_tapped } else { none }
+}
+
+// The best thread that's alive wins once it's alone. It also wins once it's settled, since it would
+// then beat the rest at the deadline whatever happened.
+fn judge(threads: [Thread]) -> Verdict {
+  best = threads.find_where(thread => thread.is_alive()) else return :no_survivor
+  is_alone = not threads[best + 1..].any(thread => thread.is_alive())
+  if threads[best].is_settled() or is_alone { :winner(best) } else { :undecided }
+}
