@@ -1,6 +1,6 @@
 // The events that haven't taken effect yet, because the key at the front is still undecided.
 
-import ./keys { Key }
+import ./keys { Key, KeySet }
 
 pub const backlog_capacity = 32
 
@@ -34,4 +34,24 @@ pub fn Backlog.remove_first(edit self) {
 
   for at in 1..@size { @slots[at - 1] = @slots[at] }
   @size -= 1
+}
+
+// Removes the presses of these keys from among the first `count` events, and any release of theirs
+// that lies between two of those presses. What's left is as if each key had been pressed just once,
+// before the backlog began.
+pub fn Backlog.swallow(edit self, keys: KeySet, count: Size) {
+  require count <= @size
+
+  var kept = 0
+  for at in 0..@size {
+    event = @slots[at]
+    is_swallowed = at < count
+      and keys.has(event.key)
+      and @slots[at..count].any(later => later.key == event.key and later.is_press)
+    if is_swallowed { continue }
+    @slots[kept] = event
+    kept += 1
+  }
+
+  @size = kept
 }

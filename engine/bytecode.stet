@@ -29,7 +29,11 @@ pub type Trigger =
 // An instruction that the user would notice.
 pub type Effect = press(Code) | release(Code) | hold_layer(Layer) | toggle_layer(Layer)
 
-pub type Instruction = effect(Effect) | unless(Trigger) | settle_after(Millis)
+pub type Instruction =
+  | effect(Effect)
+  | unless(Trigger)
+  | settle_after(Millis)
+  | wait_for(Trigger, Millis)
 
 pub fn encode(instruction: Instruction) -> Word {
   claim decode(result) == instruction
@@ -41,6 +45,7 @@ pub fn encode(instruction: Instruction) -> Word {
     :effect(:toggle_layer(layer)) => word_of(3, layer)
     :unless(trigger) => word_of(4, Int(trigger))
     :settle_after(millis) => word_of(5, millis)
+    :wait_for(trigger, millis) => word_of(6, millis * 4 + Int(trigger))
   }
 }
 
@@ -52,7 +57,8 @@ pub fn decode(word: Word) -> Instruction {
     2 => :effect(:hold_layer(operand % layer_count))
     3 => :effect(:toggle_layer(operand % layer_count))
     4 => :unless(trigger_in(operand))
-    else => :settle_after(operand % (max_millis + 1))
+    5 => :settle_after(operand % (max_millis + 1))
+    else => :wait_for(trigger_in(operand), operand / 4)
   }
 }
 

@@ -74,19 +74,16 @@ fn Machine.advance(edit self, event: Event?, at: Time, emit: fn(Keystroke)) fail
     } else if @keymap.binding(first.key, @layers) is some(binding) {
       // The layers can't change during a race, so this is the binding that it began with.
       if not @is_racing { @race.fork(binding) }
-      verdict = @race.run(@backlog, @keymap.delay, at)
+      verdict = @race.run(binding, @backlog, @keymap.delay, at)
       @is_racing = verdict is :undecided
       match verdict {
         :undecided => return
         :no_survivor => {}
         :winner(winner) => {
-          commit(
-            binding.readings[winner].words,
-            KeySet.only(first.key),
-            edit @layers,
-            edit @output,
-            emit,
-          )
+          keys = KeySet.only(first.key)
+          @backlog.swallow(keys, winner.events_used)
+          commit(binding.readings[winner.reading].words, keys, edit @layers, edit @output, emit)
+          continue
         }
       }
     }

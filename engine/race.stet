@@ -6,8 +6,10 @@ import ./keymap { Binding, max_readings }
 import ./keys { Key, KeySet }
 import ./thread { Thread }
 
-// A winner is a position in the binding's readings.
-pub type Verdict = undecided | winner(Size) | no_survivor
+pub type Verdict = undecided | winner(Winner) | no_survivor
+
+// The reading is a position in the binding. It waited through this many events of the backlog.
+pub data Winner { reading: Size, events_used: Size }
 
 // Each reading's thread is at the same position as the reading, so the highest priority is first.
 pub type Race {
@@ -29,7 +31,13 @@ pub fn Race.fork(edit self, binding: Binding) {
 
 // Shows the threads whatever they haven't seen, up to the present, and stops once there's a
 // verdict.
-pub fn Race.run(edit self, backlog: Backlog, delay: Millis, now: Time) -> Verdict {
+pub fn Race.run(
+  edit self,
+  binding: Binding,
+  backlog: Backlog,
+  delay: Millis,
+  now: Time,
+) -> Verdict {
   require backlog.size > 0
 
   events = backlog.events()
@@ -48,7 +56,7 @@ pub fn Race.run(edit self, backlog: Backlog, delay: Millis, now: Time) -> Verdic
     verdict = judge(@threads[..@thread_count])
     if verdict is not :undecided { return verdict }
     event = next else return :undecided
-    @show(event, events[0].key)
+    @show(binding, event, events[0].key)
   }
 }
 
@@ -62,13 +70,11 @@ pub fn Race.timer(self, delay: Millis) -> Millis {
   soonest
 }
 
-fn Race.show(edit self, event: Event, key: Key) {
-  if @trigger(event, key) is some(trigger) {
-    for at in 0..@thread_count { @threads[at].observe(trigger) }
-  }
-
-  if event.is_press { @pressed.add(event.key) }
+fn Race.show(edit self, binding: Binding, event: Event, key: Key) {
   @events_seen += 1
+  if event.is_press { @pressed.add(event.key) }
+  trigger = @trigger(event, key) else return
+  for at, reading in binding.readings { @threads[at].observe(reading.words, trigger, @events_seen) }
 }
 
 // Letting go of a key that was down before the race began is just a roll, and means nothing.
@@ -81,10 +87,15 @@ fn Race.trigger(self, event: Event, key: Key) -> Trigger? {
   if @pressed.has(event.key) { :other_tapped } else { none }
 }
 
-// The best thread that's alive wins once it's alone. It also wins once it's settled, since it would
-// then beat the rest at the deadline whatever happened.
+// The best thread that's alive wins once it has finished and is alone. It also wins once it's
+// settled, since it would then beat the rest at the deadline whatever happened.
 fn judge(threads: [Thread]) -> Verdict {
-  best = threads.find_where(thread => thread.is_alive()) else return :no_survivor
-  is_alone = not threads[best + 1..].any(thread => thread.is_alive())
-  if threads[best].is_settled() or is_alone { :winner(best) } else { :undecided }
+  at = threads.find_where(thread => thread.is_alive()) else return :no_survivor
+  best = threads[at]
+  is_alone = not threads[at + 1..].any(thread => thread.is_alive())
+  if best.is_settled() or (best.stage is :finished and is_alone) {
+    :winner(Winner { reading: at, events_used: best.events_used })
+  } else {
+    :undecided
+  }
 }

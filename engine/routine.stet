@@ -26,7 +26,17 @@ pub fn Routine.toggle_layer(take self, layer: Layer) -> Routine {
   @followed_by(:effect(:toggle_layer(layer)))
 }
 
-// Rules this reading out if the trigger comes before the key is decided.
+// Pauses this reading until the trigger comes. It can't win while it waits, and it's ruled out
+// if the trigger hasn't come `within` milliseconds of the key's press.
+//
+// A second press that it waited for counts as part of the first, and doesn't run the key again.
+// One that comes while it's waiting for something else rules it out.
+pub fn Routine.wait_for(take self, trigger: Trigger, within: Millis) -> Routine {
+  @followed_by(:wait_for(trigger, within))
+}
+
+// Rules this reading out if the trigger comes before its next wait is over. If it has no more
+// waits, that lasts until the key is decided.
 pub fn Routine.unless(take self, trigger: Trigger) -> Routine { @followed_by(:unless(trigger)) }
 
 // Makes `unless` lapse this long after the press, so that the key can be decided before the
@@ -43,7 +53,10 @@ pub fn Routine.then(take self, next: Routine) -> Routine {
 
 // Whether the routine names a time that's later than this.
 internal fn Routine.outlasts(self, delay: Millis) -> Bool {
-  @words.any(word => decode(word) is :settle_after(millis) and millis > delay)
+  @words.any(word => match decode(word) {
+    :settle_after(millis) | :wait_for(_, millis) => millis > delay
+    :effect(_) | :unless(_) => false
+  })
 }
 
 fn Routine.followed_by(take self, instruction: Instruction) -> Routine {

@@ -5,27 +5,25 @@
 
 import ./bytecode { Millis, Trigger, Word, decode, max_millis }
 
-pub type Stage = finished | ruled_out
+// A finished thread has reached the end of its routine, and can win. A veto may still rule it out.
+pub type Stage = waiting(Trigger) | finished | ruled_out
 
 pub type Thread {
   pub readonly stage: Stage = :ruled_out,
+  next_word: Size = 0,
   vetoes: u8 = 0,  // This has a bit for each trigger that would rule the thread out.
   settles_at: Millis = max_millis,
+  gives_up_at: Millis = max_millis,
+  // How many events it took to get this far, counting the press that began the race.
+  pub readonly events_used: Size = 1,
 }
 
 // Returns a thread that isn't in use.
 pub fn Thread.new() -> Thread { Thread {} }
 
 pub fn Thread.start(words: [Word]) -> Thread {
-  var thread = Thread { stage: :finished }
-  for word in words {
-    match decode(word) {
-      :effect(_) => {}
-      :unless(trigger) => thread.vetoes |= bit(trigger)
-      :settle_after(millis) => thread.settles_at = millis
-    }
-  }
-
+  var thread = Thread {}
+  thread.resume(words)
   thread
 }
 
@@ -34,18 +32,51 @@ pub fn Thread.is_alive(self) -> Bool { @stage is not :ruled_out }
 // Whether nothing can rule the thread out any more.
 pub fn Thread.is_settled(self) -> Bool { @stage is :finished and @vetoes == 0 }
 
-// Returns how long after the press the thread will change if no event comes first.
+// Returns how long after the press the thread may win or lose, if no event comes first.
 pub fn Thread.timer(self) -> Millis? {
-  if @is_alive() and not @is_settled() { @settles_at } else { none }
+  match @stage {
+    :waiting(_) => @gives_up_at
+    :finished if @vetoes != 0 => @settles_at
+    :finished | :ruled_out => none
+  }
 }
 
 // Tells the thread how long it has been since the press.
 pub fn Thread.pass_time(edit self, elapsed: Int) {
   if elapsed >= @settles_at { @vetoes = 0 }
+  if @stage is :waiting(_) and elapsed >= @gives_up_at { @stage = :ruled_out }
 }
 
-pub fn Thread.observe(edit self, trigger: Trigger) {
+// Tells the thread what the latest event was, and how many there have now been.
+pub fn Thread.observe(edit self, words: [Word], trigger: Trigger, events_seen: Size) {
   if @vetoes & bit(trigger) != 0 { @stage = :ruled_out }
+  :waiting(awaited) = @stage else return
+  if trigger == awaited {
+    @events_used = events_seen
+    @resume(words)
+  } else if trigger is :pressed_again {
+    // A winner swallows its key's presses, so it mustn't pass over one that it didn't ask for.
+    @stage = :ruled_out
+  }
+}
+
+// Runs up to the next wait, or to the end.
+fn Thread.resume(edit self, words: [Word]) {
+  @vetoes = 0
+  @stage = :finished
+  while @stage is :finished and @next_word < words.size {
+    match decode(words[@next_word]) {
+      :effect(_) => {}
+      :unless(trigger) => @vetoes |= bit(trigger)
+      :settle_after(millis) => @settles_at = millis
+      :wait_for(trigger, millis) => {
+        @stage = :waiting(trigger)
+        @gives_up_at = millis
+      }
+    }
+
+    @next_word += 1
+  }
 }
 
 fn bit(trigger: Trigger) -> u8 { u8(1) << Int(trigger) }

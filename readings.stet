@@ -1,0 +1,34 @@
+// The readings of common kinds of key, ready for `Keymap.bind_readings`. They're ordinary routines,
+// so they also show how to write your own.
+
+pub module
+
+import ./tryboth { Millis, Routine }
+
+// What makes a tap-hold key count as held before its time is up.
+pub type Flavor =
+  | tap_preferred   // Nothing does. This is the safest for fast typing.
+  | balanced        // Another key is pressed and let go while this one is down.
+  | hold_preferred  // Another key is pressed while this one is down.
+
+// A key that runs `hold` if it's kept down for `term` milliseconds, and otherwise `tap`.
+pub fn tap_hold(
+  tap: Routine,
+  hold: Routine,
+  term: Millis,
+  flavor: Flavor = :balanced,
+) -> List<Routine> {
+  while_down = Routine().unless(:let_go)
+  held_long = while_down.settle_after(term).then(hold)
+  match flavor {
+    :tap_preferred => [held_long, tap]
+    :balanced => [while_down.wait_for(:other_tapped, term).then(hold), held_long, tap]
+    :hold_preferred => [while_down.wait_for(:other_pressed, term).then(hold), held_long, tap]
+  }
+}
+
+// A key that runs `twice` if it's pressed again within `term` milliseconds, with no other key
+// pressed in between, and otherwise `once`.
+pub fn double_tap(once: Routine, twice: Routine, term: Millis) -> List<Routine> {
+  [Routine().unless(:other_pressed).wait_for(:pressed_again, term).then(twice), once]
+}
