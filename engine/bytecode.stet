@@ -19,7 +19,8 @@ pub type Millis = Int where 0 <= it <= max_millis
 
 pub type Word = u16
 
-// Something that can happen after a key is pressed, and so tell its readings apart.
+// Something that can happen after a key is pressed, and so tell its readings apart. In a chord's
+// reading, "the key" is any of the chord's keys.
 pub type Trigger =
   | let_go         // The key is let go.
   | pressed_again  // The key is pressed once more.

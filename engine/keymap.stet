@@ -1,23 +1,36 @@
 // Says what each key does on each layer. All of the machine's use of the heap is here, and is over
 // by the time that the first key is pressed.
 
-import ./bytecode { Layer, Millis }
-import ./keys { Key, key_count }
+import ./bytecode { Layer, Millis, Word, layer_count }
+import ./keys { Key, KeySet, key_count }
 import ./layers { Layers }
 import ./routine { Routine }
 
 // The machine has this many threads.
 pub const max_readings = 16
 
-pub type Keymap { pub readonly delay: Millis, bindings: [List<Binding>; key_count] }
+pub type Keymap {
+  pub readonly delay: Millis,
+  bindings: [List<Binding>; key_count],
+  bound_keys: [KeySet; layer_count] = [KeySet(); layer_count],
+}
 
 // What one key may mean on one layer, with the highest priority first. A key's bindings are kept
 // with the highest layer first.
-internal type Binding { layer: Layer, internal readonly readings: List<Routine> }
+internal type Binding { internal readonly layer: Layer, internal readonly readings: List<Reading> }
   where readings.size <= max_readings
 
-// Why a keymap refused a change, which then left it as it was. Each case names the key.
-pub type KeymapError = already_bound(Key) | too_many_readings(Key) | outlasts_delay(Key)
+// A routine's bytecode, and the key or the chord that it belongs to.
+internal data Reading { keys: KeySet, words: List<Word> }
+
+// Why a keymap refused a change, which then left it as it was.
+pub type KeymapError =
+  | already_bound(Key)
+  | too_many_readings(Key)
+  | outlasts_delay(Key)
+  | chord_too_small
+  | chord_key_unbound(Key)
+  | chord_already_bound
 
 KeymapError is Shown {
   fn text(self) -> Text {
@@ -25,6 +38,9 @@ KeymapError is Shown {
       :already_bound(key) => "key {key} is already bound on that layer"
       :too_many_readings(key) => "key {key} would have more than {max_readings} readings"
       :outlasts_delay(key) => "a reading of key {key} names a time that's past the keymap's delay"
+      :chord_too_small => "a chord needs at least two different keys"
+      :chord_key_unbound(key) => "key {key} has to be bound on that layer before it joins a chord"
+      :chord_already_bound => "that chord is already bound on that layer"
     }
   }
 }
@@ -46,12 +62,82 @@ pub fn Keymap.bind_readings(edit self, layer: Layer, key: Key, readings: [Routin
   if readings.size > max_readings { fail :too_many_readings(key) }
   if readings.any(routine => routine.outlasts(@delay)) { fail :outlasts_delay(key) }
 
+  if @bound_keys[layer].has(key) { fail :already_bound(key) }
+
+  binding = Binding {
+    layer,
+    readings: readings.map(routine => Reading { keys: KeySet.only(key), words: routine.words }),
+  }
+
   edit bindings = @bindings[key]
-  if bindings.any(binding => binding.layer == layer) { fail :already_bound(key) }
-  bindings.insert(bindings.count(binding => binding.layer > layer), Binding { layer, readings })
+  bindings.insert(bindings.count(other => other.layer > layer), binding)
+  @bound_keys[layer].add(key)
+}
+
+// Gives a meaning to some keys that are pressed together: in any order, within `window`
+// milliseconds of the first, and with no other key pressed in between. Each key has to be bound on
+// the layer already, since that's what it means when it's pressed alone.
+pub fn Keymap.bind_chord(
+  edit self,
+  layer: Layer,
+  keys: [Key],
+  window: Millis,
+  take routine: Routine,
+) fails KeymapError {
+  @bind_chord_readings(layer, keys, window, [routine])
+}
+
+// Gives a chord several meanings, with the highest priority first. They all outrank those of a
+// smaller chord or a single key.
+pub fn Keymap.bind_chord_readings(
+  edit self,
+  layer: Layer,
+  keys: [Key],
+  window: Millis,
+  readings: [Routine],
+) fails KeymapError {
+  var chord = KeySet()
+  for key in keys { chord.add(key) }
+  if chord.size() < 2 { fail :chord_too_small }
+
+  gather = Routine().unless(:let_go).unless(:other_pressed).wait_for(:pressed_again, window)
+  routines = readings.map(routine => gather.then(routine))
+  if routines.any(routine => routine.outlasts(@delay)) { fail :outlasts_delay(keys[0]) }
+
+  for key in keys {
+    binding = @binding_on(layer, key) else fail :chord_key_unbound(key)
+    if binding.readings.any(reading => reading.keys == chord) { fail :chord_already_bound }
+    if binding.readings.size + routines.size > max_readings { fail :too_many_readings(key) }
+  }
+
+  // Any of the keys may be pressed first, so each gets the readings.
+  for key in Set.of(keys) {
+    edit binding = @binding_on(layer, key) else panic("each key was found above")
+    binding = binding.with_chord(chord, routines)
+  }
+}
+
+fn Keymap.binding_on(self, layer: Layer, key: Key) -> edit Binding? {
+  @bindings[key].first_where(binding => binding.layer == layer)
+}
+
+fn Binding.with_chord(self, chord: KeySet, routines: [Routine]) -> Binding {
+  at = @readings.count(reading => reading.keys.size() >= chord.size())
+  added = routines.map(routine => Reading { keys: chord, words: routine.words })
+  Binding { layer: @layer, readings: @readings[..at] + added + @readings[at..] }
 }
 
 // Returns a key's binding on the highest layer that's on and has one.
 internal fn Keymap.binding(self, key: Key, layers: Layers) -> read Binding? {
   @bindings[key].first_where(binding => layers.is_on(binding.layer))
+}
+
+// Returns the keys whose meaning on a layer is covered by a higher layer that's on.
+internal fn Keymap.covered_keys(self, layer: Layer, layers: Layers) -> KeySet {
+  var covered = KeySet()
+  for higher in layer + 1..layer_count {
+    if layers.is_on(higher) { covered = covered.union(@bound_keys[higher]) }
+  }
+
+  covered
 }

@@ -36,6 +36,14 @@ pub fn KeySet.is_empty(self) -> Bool {
   @low == 0 and @high == 0
 }
 
+pub fn KeySet.size(self) -> Int { @low.count_ones() + @high.count_ones() }
+
+pub fn KeySet.has_all(self, other: KeySet) -> Bool { other.difference(self).is_empty() }
+
+pub fn KeySet.has_any(self, other: KeySet) -> Bool {
+  (@low & other.low) | (@high & other.high) != 0
+}
+
 pub fn KeySet.union(self, other: KeySet) -> KeySet {
   claim every key: Key { result.has(key) == (@has(key) or other.has(key)) }
 

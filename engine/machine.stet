@@ -5,8 +5,8 @@
 // its effects are committed, and those events then take their turns, on the layers that it left.
 
 import ./backlog { Backlog, Event, Time }
-import ./bytecode { Layer, Word, decode }
-import ./keymap { Keymap }
+import ./bytecode { Layer, decode }
+import ./keymap { Keymap, Reading }
 import ./keys { Key, KeySet }
 import ./layers { Layers }
 import ./output { Keystroke, Output }
@@ -73,16 +73,19 @@ fn Machine.advance(edit self, event: Event?, at: Time, emit: fn(Keystroke)) fail
       @output.let_go(first.key, emit)
     } else if @keymap.binding(first.key, @layers) is some(binding) {
       // The layers can't change during a race, so this is the binding that it began with.
-      if not @is_racing { @race.fork(binding) }
+      if not @is_racing {
+        @race.fork(first.key, binding, @keymap.covered_keys(binding.layer, @layers))
+      }
+
       verdict = @race.run(binding, @backlog, @keymap.delay, at)
       @is_racing = verdict is :undecided
       match verdict {
         :undecided => return
         :no_survivor => {}
         :winner(winner) => {
-          keys = KeySet.only(first.key)
-          @backlog.swallow(keys, winner.events_used)
-          commit(binding.readings[winner.reading].words, keys, edit @layers, edit @output, emit)
+          reading = binding.readings[winner.reading]
+          @backlog.swallow(reading.keys, winner.events_used)
+          commit(reading, edit @layers, edit @output, emit)
           continue
         }
       }
@@ -92,22 +95,14 @@ fn Machine.advance(edit self, event: Event?, at: Time, emit: fn(Keystroke)) fail
   }
 }
 
-// Carries out a routine's effects on behalf of some keys.
-fn commit(
-  words: [Word],
-  keys: KeySet,
-  edit layers: Layers,
-  edit output: Output,
-  emit: fn(Keystroke),
-) {
-  require not keys.is_empty()
-
-  for word in words {
+// Carries out the effects that a winner held back.
+fn commit(reading: Reading, edit layers: Layers, edit output: Output, emit: fn(Keystroke)) {
+  for word in reading.words {
     :effect(effect) = decode(word) else continue
     match effect {
-      :press(code) => output.press(code, keys, emit)
-      :release(code) => output.release(code, keys, emit)
-      :hold_layer(layer) => layers.hold(layer, keys)
+      :press(code) => output.press(code, reading.keys, emit)
+      :release(code) => output.release(code, reading.keys, emit)
+      :hold_layer(layer) => layers.hold(layer, reading.keys)
       :toggle_layer(layer) => layers.toggle(layer)
     }
   }

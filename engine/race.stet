@@ -1,7 +1,7 @@
 // Runs the readings of one key side by side, until one of them wins.
 
 import ./backlog { Backlog, Event, Time }
-import ./bytecode { Millis, Trigger, max_millis }
+import ./bytecode { Millis, max_millis }
 import ./keymap { Binding, max_readings }
 import ./keys { Key, KeySet }
 import ./thread { Thread }
@@ -16,17 +16,25 @@ pub type Race {
   threads: [Thread; max_readings] = [Thread(); max_readings],
   thread_count: Size = 0,
   events_seen: Size = 0,
-  pressed: KeySet = KeySet(),  // These keys have been pressed during the race.
+  keys_down: KeySet = KeySet(),  // This has only keys that were pressed during the race.
 } where thread_count <= max_readings
 
 pub fn Race.new() -> Race { Race {} }
 
-// Starts a thread for each reading of a key that's at the front of the backlog.
-pub fn Race.fork(edit self, binding: Binding) {
-  for at, reading in binding.readings { @threads[at] = Thread.start(reading.words) }
+// Starts a thread for each reading of the key that's at the front of the backlog. A chord is out
+// from the start if a higher layer has given one of its keys another meaning.
+pub fn Race.fork(edit self, key: Key, binding: Binding, covered_keys: KeySet) {
+  for at, reading in binding.readings {
+    @threads[at] = if reading.keys.has_any(covered_keys) {
+      Thread()
+    } else {
+      Thread.start(reading.words)
+    }
+  }
+
   @thread_count = binding.readings.size
   @events_seen = 1
-  @pressed = KeySet()
+  @keys_down = KeySet.only(key)
 }
 
 // Shows the threads whatever they haven't seen, up to the present, and stops once there's a
@@ -56,7 +64,7 @@ pub fn Race.run(
     verdict = judge(@threads[..@thread_count])
     if verdict is not :undecided { return verdict }
     event = next else return :undecided
-    @show(binding, event, events[0].key)
+    @show(binding, event)
   }
 }
 
@@ -70,21 +78,13 @@ pub fn Race.timer(self, delay: Millis) -> Millis {
   soonest
 }
 
-fn Race.show(edit self, binding: Binding, event: Event, key: Key) {
+fn Race.show(edit self, binding: Binding, event: Event) {
   @events_seen += 1
-  if event.is_press { @pressed.add(event.key) }
-  trigger = @trigger(event, key) else return
-  for at, reading in binding.readings { @threads[at].observe(reading.words, trigger, @events_seen) }
-}
-
-// Letting go of a key that was down before the race began is just a roll, and means nothing.
-fn Race.trigger(self, event: Event, key: Key) -> Trigger? {
-  if event.key == key {
-    return if event.is_press { :pressed_again } else { :let_go }
+  for at, reading in binding.readings {
+    @threads[at].observe(reading, event, @keys_down, @events_seen)
   }
 
-  if event.is_press { return :other_pressed }
-  if @pressed.has(event.key) { :other_tapped } else { none }
+  if event.is_press { @keys_down.add(event.key) } else { @keys_down.remove(event.key) }
 }
 
 // The best thread that's alive wins once it has finished and is alone. It also wins once it's

@@ -30,7 +30,8 @@ pub fn Routine.toggle_layer(take self, layer: Layer) -> Routine {
 // if the trigger hasn't come `within` milliseconds of the key's press.
 //
 // A second press that it waited for counts as part of the first, and doesn't run the key again.
-// One that comes while it's waiting for something else rules it out.
+// One that comes while it's waiting for something else rules it out. A chord's wait for
+// `:pressed_again` is over once all of its keys are down.
 pub fn Routine.wait_for(take self, trigger: Trigger, within: Millis) -> Routine {
   @followed_by(:wait_for(trigger, within))
 }
@@ -39,8 +40,8 @@ pub fn Routine.wait_for(take self, trigger: Trigger, within: Millis) -> Routine 
 // waits, that lasts until the key is decided.
 pub fn Routine.unless(take self, trigger: Trigger) -> Routine { @followed_by(:unless(trigger)) }
 
-// Makes `unless` lapse this long after the press, so that the key can be decided before the
-// deadline.
+// Makes any `unless` that follows the last wait lapse this long after the key's press, so that the
+// key can be decided before the deadline.
 pub fn Routine.settle_after(take self, millis: Millis) -> Routine {
   @followed_by(:settle_after(millis))
 }

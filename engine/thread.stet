@@ -3,7 +3,10 @@
 // A thread has no way to reach the computer or the layers. It steps over its effects, which stay
 // held back in its routine, so that it needs no buffer however long they are.
 
+import ./backlog { Event }
 import ./bytecode { Millis, Trigger, Word, decode, max_millis }
+import ./keymap { Reading }
+import ./keys { KeySet }
 
 // A finished thread has reached the end of its routine, and can win. A veto may still rule it out.
 pub type Stage = waiting(Trigger) | finished | ruled_out
@@ -43,21 +46,51 @@ pub fn Thread.timer(self) -> Millis? {
 
 // Tells the thread how long it has been since the press.
 pub fn Thread.pass_time(edit self, elapsed: Int) {
-  if elapsed >= @settles_at { @vetoes = 0 }
+  if @stage is :finished and elapsed >= @settles_at { @vetoes = 0 }
   if @stage is :waiting(_) and elapsed >= @gives_up_at { @stage = :ruled_out }
 }
 
-// Tells the thread what the latest event was, and how many there have now been.
-pub fn Thread.observe(edit self, words: [Word], trigger: Trigger, events_seen: Size) {
+// Shows the thread the latest of `events_seen` events. Of the keys that were pressed during the
+// race, `was_down` has those that were still down just before it.
+pub fn Thread.observe(
+  edit self,
+  reading: Reading,
+  event: Event,
+  was_down: KeySet,
+  events_seen: Size,
+) {
+  trigger = trigger_of(event, reading.keys, was_down) else return
   if @vetoes & bit(trigger) != 0 { @stage = :ruled_out }
   :waiting(awaited) = @stage else return
+
+  if trigger is :pressed_again {
+    // A winner swallows its keys' presses, so it mustn't pass over one that it didn't ask for.
+    if awaited is not :pressed_again {
+      @stage = :ruled_out
+      return
+    }
+
+    // Only part of a chord is down, and that part has to stay down until the rest joins it.
+    if not was_down.union(KeySet.only(event.key)).has_all(reading.keys) {
+      @vetoes |= bit(:let_go)
+      return
+    }
+  }
+
   if trigger == awaited {
     @events_used = events_seen
-    @resume(words)
-  } else if trigger is :pressed_again {
-    // A winner swallows its key's presses, so it mustn't pass over one that it didn't ask for.
-    @stage = :ruled_out
+    @resume(reading.words)
   }
+}
+
+// Letting go of another key that was down before the race began is just a roll, and means nothing.
+fn trigger_of(event: Event, own_keys: KeySet, was_down: KeySet) -> Trigger? {
+  if own_keys.has(event.key) {
+    return if event.is_press { :pressed_again } else { :let_go }
+  }
+
+  if event.is_press { return :other_pressed }
+  if was_down.has(event.key) { :other_tapped } else { none }
 }
 
 // Runs up to the next wait, or to the end.
