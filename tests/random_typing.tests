@@ -1,0 +1,214 @@
+// Types at random on random keymaps. There are few keys, codes and times, so that they collide.
+
+import random { Rng }
+import tryboth { Code, Key, Keymap, Keystroke, Layer, Machine, Millis, Routine, Time, Trigger }
+import ./model { Event, Model, Rule, Step }
+
+const keys: List<Key> = [0, 63, 64, 127]
+const layers: List<Layer> = [0, 1, 15]
+const codes: List<Code> = [0, 4, 5, 0xdf, 0xe0, 0xe7, 0xe8, 255]
+
+fn pick<T: Copy>(edit rng: Rng, choices: [T]) -> T { choices[rng.below(choices.size)] }
+
+fn random_step(edit rng: Rng, delay: Millis) -> Step {
+  match rng.below(13) {
+    0..=3 => :press(pick(edit rng, codes))
+    4 => :release(pick(edit rng, codes))
+    5 => :hold_layer(pick(edit rng, layers))
+    6 => :toggle_layer(pick(edit rng, layers))
+    7..=9 => :unless(pick(edit rng, Trigger.all))
+    10 => :settle_after(rng.below(delay + 1))
+    else => :wait_for(pick(edit rng, Trigger.all), delay - rng.below(delay / 2 + 1))
+  }
+}
+
+fn random_rule(edit rng: Rng, delay: Millis, layer: Layer, rule_keys: [Key]) -> Rule {
+  var readings = List<List<Step>>()
+  for _ in 0..=rng.below(3) {
+    var steps = List<Step>()
+    for _ in 0..rng.below(7) { steps.push(random_step(edit rng, delay)) }
+    readings.push(steps)
+  }
+
+  Rule { layer, keys: rule_keys, window: rng.below(delay + 1), readings }
+}
+
+fn random_rules(edit rng: Rng, delay: Millis) -> List<Rule> {
+  var rules = List<Rule>(), shuffled_layers = layers
+  rng.shuffle(edit shuffled_layers)
+  for layer in shuffled_layers {
+    var bound = keys.filter(_ => layer == 0 or rng.below(2) == 0)
+    rng.shuffle(edit bound)
+    for key in bound { rules.push(random_rule(edit rng, delay, layer, [key])) }
+    for (start, end) in [(0, 2), (0, 3), (1, 3), (0, 4)] {
+      if end <= bound.size and rng.below(2) == 0 {
+        rules.push(random_rule(edit rng, delay, layer, bound[start..end]))
+      }
+    }
+  }
+
+  rules
+}
+
+fn routine_of(steps: [Step]) -> Routine {
+  var routine = Routine()
+  for step in steps {
+    routine = match step {
+      :press(code) => routine.press(code)
+      :release(code) => routine.release(code)
+      :hold_layer(layer) => routine.hold_layer(layer)
+      :toggle_layer(layer) => routine.toggle_layer(layer)
+      :unless(trigger) => routine.unless(trigger)
+      :settle_after(millis) => routine.settle_after(millis)
+      :wait_for(trigger, millis) => routine.wait_for(trigger, millis)
+    }
+  }
+
+  routine
+}
+
+fn keymap_of(delay: Millis, rules: [Rule]) -> Keymap {
+  var keymap = Keymap(delay)
+  for rule in rules {
+    routines = rule.readings.map(routine_of)
+    if rule.keys is [key] {
+      keymap.bind_readings(rule.layer, key, routines)
+    } else {
+      keymap.bind_chord_readings(rule.layer, rule.keys, rule.window, routines)
+    }
+  }
+
+  keymap
+}
+
+// Returns typing that ends with every key let go. Some events are repeats, and some typing has long
+// bursts in which no time passes, to fill the backlog.
+fn random_events(edit rng: Rng, delay: Millis) -> List<Event> {
+  var events = List<Event>(), is_down = [false; 128], at: Time = 0
+  pause_odds = pick(edit rng, [1, 2, 4, 60])
+  for _ in 0..100 {
+    if rng.below(pause_odds) == 0 {
+      at += rng.below(if rng.below(5) == 0 { delay + 3 } else { 3 })
+    }
+
+    key = pick(edit rng, keys)
+    if rng.below(10) > 0 { is_down[key] = not is_down[key] }
+    events.push(Event { key, is_press: is_down[key], at })
+  }
+
+  events + keys.map(key => Event { key, is_press: false, at })
+}
+
+fn feed(edit machine: Machine, event: Event?, now: Time) -> List<Keystroke> {
+  var sent = List<Keystroke>()
+  match event {
+    none => machine.tick(now, stroke => sent.push(stroke))
+    some(change) if change.is_press => machine.press(change.key, now, stroke => sent.push(stroke))
+    some(change) => machine.release(change.key, now, stroke => sent.push(stroke))
+  }
+
+  sent
+}
+
+type Ticking = every_millisecond | when_asked | only_at_the_end
+
+// Returns each keystroke with the time at which it was sent.
+fn run(keymap: Keymap, events: [Event], ticking: Ticking) -> List<(Time, Keystroke)> {
+  var machine = Machine(keymap), sent = List<(Time, Keystroke)>()
+  end = events[events.size - 1].at + keymap.delay
+  for at in 0..=events.size {
+    until = events.get(at)?.at else end
+    loop {
+      tick_at = match ticking {
+        :every_millisecond => machine.now + 1
+        :when_asked => machine.next_tick() else break
+        :only_at_the_end => break
+      }
+
+      if tick_at > until { break }
+      sent.append(feed(edit machine, none, tick_at).map(stroke => (machine.now, stroke)))
+    }
+
+    sent.append(feed(edit machine, events.get(at), until).map(stroke => (until, stroke)))
+  }
+
+  sent
+}
+
+test "the machine sends what the plain version does, at the same times" (seed: u32) {
+  set_time_limit(120s)
+  var rng = random.new(seed)
+  for _ in 0..5 {
+    delay = rng.below(13)
+    rules = random_rules(edit rng, delay)
+    var machine = Machine(keymap_of(delay, rules)), model = Model(delay, rules)
+    for event in random_events(edit rng, delay) {
+      for now in machine.now + 1..event.at {
+        if rng.below(2) == 0 {
+          expect feed(edit machine, none, now) == model.feed(none, now)
+        }
+      }
+
+      expect feed(edit machine, event, event.at) == model.feed(event, event.at)
+      expect layers.all(layer => machine.is_layer_on(layer) == model.is_layer_on(layer))
+      expect (machine.next_tick() is none) == model.is_idle()
+    }
+  }
+}
+
+test "each press gets one release, by one delay after the last key is let go" (seed: u32) {
+  var rng = random.new(seed), down = Set<Code>()
+  delay = rng.below(13)
+  keymap = keymap_of(delay, random_rules(edit rng, delay))
+  for (_, stroke) in run(keymap, random_events(edit rng, delay), :when_asked) {
+    match stroke {
+      :down(code) => {
+        expect not down.has(code)
+        down.add(code)
+      }
+      :up(code) => expect down.swap_remove(code)
+    }
+  }
+
+  expect down.is_empty()
+}
+
+test "ticking when asked is enough, and late ticks change only the timing" (seed: u32) {
+  var rng = random.new(seed)
+  delay = rng.below(13)
+  keymap = keymap_of(delay, random_rules(edit rng, delay))
+  events = random_events(edit rng, delay)
+  on_time = run(keymap, events, :every_millisecond)
+  expect run(keymap, events, :when_asked) == on_time
+  expect run(keymap, events, :only_at_the_end).map(sent => sent.1) == on_time.map(sent => sent.1)
+}
+
+// Each reading presses the code that has its key's number, so the output should echo the input.
+test "every press takes effect once, in order, and within the delay" (seed: u32) {
+  var rng = random.new(seed)
+  delay = rng.below(13)
+  var rules = random_rules(edit rng, delay)
+  rules.retain(rule => rule.layer == 0 and rule.keys.size == 1)
+  for edit rule in rules {
+    rule.readings.push([])
+    for edit steps in rule.readings {
+      steps.retain(step => step is :unless(_) | :settle_after(_) | :wait_for(_, _))
+      steps.retain(step => step is not :wait_for(:pressed_again, _))
+      steps.push(:press(Code(rule.keys[0])))
+    }
+  }
+
+  events = random_events(edit rng, delay)
+  var is_down = [false; 128], changes = List<Event>()
+  for event in events {
+    if replace(edit is_down[event.key], event.is_press) != event.is_press { changes.push(event) }
+  }
+
+  sent = run(keymap_of(delay, rules), events, :when_asked)
+  expect sent.size == changes.size
+  for at, change in changes {
+    code = Code(change.key)
+    expect sent[at].1 == if change.is_press { :down(code) } else { :up(code) }
+    expect change.at <= sent[at].0 <= change.at + delay
+  }
+}
