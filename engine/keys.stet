@@ -36,6 +36,15 @@ pub fn KeySet.is_empty(self) -> Bool {
   @low == 0 and @high == 0
 }
 
+// Returns the lowest key.
+pub fn KeySet.first(self) -> Key? {
+  claim if result is some(key) { @has(key) } else { @is_empty() }
+
+  if @low != 0 { return @low.trailing_zeros() }
+  if @high != 0 { return 64 + @high.trailing_zeros() }
+  none
+}
+
 pub fn KeySet.size(self) -> Int { @low.count_ones() + @high.count_ones() }
 
 pub fn KeySet.has_all(self, other: KeySet) -> Bool { other.difference(self).is_empty() }

@@ -2,7 +2,8 @@
 //
 // A release comes from this record and never from the keymap, so a change of layer can't lose one.
 
-must not panic
+// `must not panic` would also apply to the caller's `emit`.
+must only panic explicitly
 
 import ./bytecode { Code }
 import ./keys { Key, KeySet, key_count }
@@ -15,12 +16,22 @@ pub type Keystroke = down(Code) | up(Code)
 // Whether each code is down, going by the keystrokes that have been sent. Only proofs have one.
 type Computer = ProofOnly<[Bool; code_count]>
 
+// A range of codes, which is empty to begin with.
+data Span { lowest: u8 = 255, highest: u8 = 0 }
+
+spec fn Span.has(self, code: Int) -> Bool { @lowest <= code <= @highest }
+
 pub type Output {
   holders: [KeySet; code_count] = [KeySet(); code_count],
+  spans: [Span; key_count] = [Span {}; key_count],
   computer: Computer = proof_only([false; code_count]),
 }
   // The computer has a code down exactly while some key holds it.
   claim every code in 0..code_count { @computer[code] == not @holders[code].is_empty() }
+  // A key holds nothing outside its span, which is usually one code, so that's all a release scans.
+  claim every code in 0..code_count, key: Key {
+    if @holders[code].has(key) { @spans[key].has(code) }
+  }
 
 pub fn Output.new() -> Output {
   claim every code: Code, key: Key { not result.holds(key, code) }
@@ -46,6 +57,7 @@ pub fn Output.press(edit self, code: Code, keys: KeySet, emit: fn(Keystroke)) {
     send(:down(code), edit @computer, emit)
   }
 
+  widen(edit @spans, keys, code)
   @holders[Int(code)] = @holders[Int(code)].union(keys)
 }
 
@@ -67,12 +79,45 @@ pub fn Output.let_go(edit self, key: Key, emit: fn(Keystroke)) {
     @holds(other, code) == ((old self).holds(other, code) and other != key)
   }
 
-  for at in 0..code_count {
+  span = @spans[key]
+  for at in Int(span.lowest)..Int(span.highest) + 1 {
     invariant every code: Code, other: Key {
       @holds(other, code) == ((old self).holds(other, code) and (other != key or Int(code) >= at))
     }
 
     if @holders[at].has(key) { @release(Code(at), KeySet.only(key), emit) }
+  }
+
+  @spans[key] = Span {}
+}
+
+// Adds a code to each key's span.
+fn widen(edit spans: [Span; key_count], keys: KeySet, code: Code) {
+  claim every key: Key {
+    spans[key].lowest <= (old spans)[key].lowest and spans[key].highest >= (old spans)[key].highest
+  }
+
+  claim every key: Key {
+    if keys.has(key) { spans[key].has(Int(code)) }
+  }
+
+  var remaining = keys
+  while remaining.first() is some(key) {
+    invariant every other: Key {
+      spans[other].lowest <= (old spans)[other].lowest
+        and spans[other].highest >= (old spans)[other].highest
+    }
+
+    invariant every other: Key {
+      if keys.has(other) and not remaining.has(other) { spans[other].has(Int(code)) }
+    }
+
+    spans[key] = Span {
+      lowest: min(spans[key].lowest, u8(code)),
+      highest: max(spans[key].highest, u8(code)),
+    }
+
+    remaining.remove(key)
   }
 }
 
