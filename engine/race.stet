@@ -48,6 +48,25 @@ pub fn Race.run(
 ) -> Verdict {
   require backlog.size > 0
 
+  // A reading that's ruled out never comes back, and never wins.
+  claim every at in 0..max_readings {
+    if @threads[at].is_alive() { old @threads[at].is_alive() }
+  }
+
+  claim if result is :winner(winner) { is_best(@threads, winner.reading) }
+
+  // The race is over by the deadline.
+  spec is_past_deadline = now - backlog.events()[0].at >= delay
+
+  claim if result is :undecided { not is_past_deadline and not backlog.is_full() }
+
+  // If no event comes first, the deadline goes to the highest priority that had met its waits.
+  claim if is_past_deadline and old @events_seen >= backlog.size {
+    every at in 0..@thread_count {
+      if old @threads[at].stage is :finished { result is :winner(winner) and winner.reading <= at }
+    }
+  }
+
   events = backlog.events()
   loop {
     next = events.get(@events_seen)
@@ -57,10 +76,7 @@ pub fn Race.run(
     is_deadline = elapsed >= delay or (next is none and backlog.is_full())
 
     // Time passes first, so an event that comes exactly at a limit is too late.
-    for at in 0..@thread_count {
-      @threads[at].pass_time(if is_deadline { max_millis } else { elapsed })
-    }
-
+    @pass_time(if is_deadline { max_millis } else { elapsed })
     verdict = judge(@threads[..@thread_count])
     if verdict is not :undecided { return verdict }
     event = next else return :undecided
@@ -78,6 +94,23 @@ pub fn Race.timer(self, delay: Millis) -> Millis {
   soonest
 }
 
+fn Race.pass_time(edit self, elapsed: Int) {
+  // Time never rules out a reading that has met its waits, and the deadline leaves none in doubt.
+  claim every at in 0..max_readings {
+    (@threads[at].stage is :finished) == (old @threads[at].stage is :finished)
+  }
+
+  claim every at in 0..max_readings {
+    if @threads[at].is_alive() { old @threads[at].is_alive() }
+  }
+
+  claim if elapsed >= max_millis {
+    every at in 0..@thread_count { @threads[at].is_settled() or not @threads[at].is_alive() }
+  }
+
+  for at in 0..@thread_count { @threads[at].pass_time(elapsed) }
+}
+
 fn Race.show(edit self, binding: Binding, event: Event) {
   @events_seen += 1
   for at, reading in binding.readings {
@@ -90,6 +123,17 @@ fn Race.show(edit self, binding: Binding, event: Event) {
 // The best thread that's alive wins once it has finished and is alone. It also wins once it's
 // settled, since it would then beat the rest at the deadline whatever happened.
 fn judge(threads: [Thread]) -> Verdict {
+  claim (result is :no_survivor) == threads.all(thread => not thread.is_alive())
+  claim if result is :winner(winner) { is_best(threads, winner.reading) }
+
+  // A reading wins early only if it can't lose, or if no other is left.
+  claim every at in 0..threads.size {
+    spec is_alone = every other in 0..threads.size { other == at or not threads[other].is_alive() }
+
+    (result is :winner(winner) and winner.reading == at)
+      == (is_best(threads, at) and (threads[at].is_settled() or is_alone))
+  }
+
   at = threads.find_where(thread => thread.is_alive()) else return :no_survivor
   best = threads[at]
   is_alone = not threads[at + 1..].any(thread => thread.is_alive())
@@ -98,4 +142,11 @@ fn judge(threads: [Thread]) -> Verdict {
   } else {
     :undecided
   }
+}
+
+// Whether a thread has met all of its waits, and every thread that outranks it is ruled out.
+spec fn is_best(threads: [Thread], at: Size) -> Bool {
+  at < threads.size
+    and threads[at].stage is :finished
+    and every higher in 0..at { threads[higher].stage is :ruled_out }
 }
