@@ -16,6 +16,8 @@ pub fn Layers.is_on(self, layer: Layer) -> Bool {
   layer == 0 or @is_locked[layer] or not @holders[layer].is_empty()
 }
 
+pub spec fn Layers.holds(self, key: Key, layer: Layer) -> Bool { @holders[layer].has(key) }
+
 // Keeps a layer on until all of the keys have been let go.
 pub fn Layers.hold(edit self, layer: Layer, keys: KeySet) {
   @holders[layer] = @holders[layer].union(keys)
@@ -24,5 +26,9 @@ pub fn Layers.hold(edit self, layer: Layer, keys: KeySet) {
 pub fn Layers.toggle(edit self, layer: Layer) { @is_locked[layer] = not @is_locked[layer] }
 
 pub fn Layers.let_go(edit self, key: Key) {
+  claim every other: Key, layer: Layer {
+    @holds(other, layer) == ((old self).holds(other, layer) and other != key)
+  }
+
   for layer in 0..layer_count { @holders[layer].remove(key) }
 }

@@ -5,8 +5,8 @@
 // its effects are committed, and those events then take their turns, on the layers that it left.
 
 import ./backlog { Backlog, Event, Time }
-import ./bytecode { Layer, decode }
-import ./keymap { Keymap, Reading }
+import ./bytecode { Code, Layer, Word, decode }
+import ./keymap { Keymap }
 import ./keys { Key, KeySet }
 import ./layers { Layers }
 import ./output { Keystroke, Output }
@@ -22,6 +22,16 @@ pub type Machine {
   layers: Layers = Layers(),
   output: Output = Output(),
 }
+  claim not @backlog.is_full() and @backlog.has_nothing_after(@now)
+  claim if @is_racing { @race.events_seen <= @backlog.size }
+
+  // Nothing is held back for as long as the delay.
+  claim every event in @backlog.events() { @now - event.at < @keymap.delay }
+
+  // No key sticks. Once it's let go, either its release is in the backlog, or it holds nothing.
+  claim every key: Key {
+    @keys_down.has(key) or is_released(key, @backlog, @layers, @output)
+  }
 
 // A call's time was earlier than one that came before it. The call changed nothing.
 pub data OutOfOrder { at: Time, latest: Time }
@@ -35,12 +45,14 @@ pub fn Machine.new(take keymap: Keymap) -> Machine { Machine { keymap } }
 // Reports that a key went down, and calls `emit` with each keystroke that's now decided. If the key
 // is down already, as with auto-repeat, it's the same as a tick.
 pub fn Machine.press(edit self, key: Key, at: Time, emit: fn(Keystroke)) fails OutOfOrder {
-  @advance(Event { key, is_press: true, at }, at, emit)
+  @advance(Change { key, is_press: true }, at, emit)
 }
 
 // Reports that a key was let go. If it wasn't down, it's the same as a tick.
 pub fn Machine.release(edit self, key: Key, at: Time, emit: fn(Keystroke)) fails OutOfOrder {
-  @advance(Event { key, is_press: false, at }, at, emit)
+  claim if succeeds { not @keys_down.has(key) }
+
+  @advance(Change { key, is_press: false }, at, emit)
 }
 
 // Reports that time has passed. Call it on every scan of the keys, or at `next_tick`. A late tick
@@ -51,59 +63,110 @@ pub fn Machine.tick(edit self, at: Time, emit: fn(Keystroke)) fails OutOfOrder {
 
 // Returns when the machine next needs a tick, or none if it's holding nothing back.
 pub fn Machine.next_tick(self) -> Int? {
+  claim (result is none) == (@backlog.size == 0)
+  claim if result is some(time) {
+    every event in @backlog.events() { time <= event.at + @keymap.delay }
+  }
+
+  // When it's holding nothing back, and every key is up, the computer has no code down.
+  claim if result is none and @keys_down.is_empty() { @output.is_all_up() }
+
   first = try @backlog.events().first()
   first.at + @race.timer(@keymap.delay)
 }
 
 pub fn Machine.is_layer_on(self, layer: Layer) -> Bool { @layers.is_on(layer) }
 
-fn Machine.advance(edit self, event: Event?, at: Time, emit: fn(Keystroke)) fails OutOfOrder {
+data Change { key: Key, is_press: Bool }
+
+fn Machine.advance(edit self, change: Change?, at: Time, emit: fn(Keystroke)) fails OutOfOrder {
+  claim fails == (at < old @now)
+  claim if succeeds { @now == at } else { identical(self, old self) }
+  claim every key: Key {
+    @keys_down.has(key)
+      == if succeeds and change is some(made) and made.key == key {
+        made.is_press
+      } else {
+        old @keys_down.has(key)
+      }
+  }
+
   if at < @now { fail OutOfOrder { at, latest: @now } }
   @now = at
 
-  if event is some(change) and change.is_press != @keys_down.has(change.key) {
-    if change.is_press { @keys_down.add(change.key) } else { @keys_down.remove(change.key) }
-    @backlog.push(change)
+  if change is some(Change { key, is_press }) and is_press != @keys_down.has(key) {
+    if is_press { @keys_down.add(key) } else { @keys_down.remove(key) }
+    @backlog.push(Event { key, is_press, at })
   }
 
   while @backlog.size > 0 {
+    decreases @backlog.size
+    invariant @backlog.has_nothing_after(at)
+    invariant if @is_racing { @race.events_seen <= @backlog.size }
+    invariant every key: Key {
+      @keys_down.has(key) or is_released(key, @backlog, @layers, @output)
+    }
+
     first = @backlog.events()[0]
+    is_new = not replace(edit @is_racing, false)
     if not first.is_press {
       @layers.let_go(first.key)
       @output.let_go(first.key, emit)
     } else if @keymap.binding(first.key, @layers) is some(binding) {
       // The layers can't change during a race, so this is the binding that it began with.
-      if not @is_racing {
+      if is_new {
         @race.fork(first.key, binding, @keymap.covered_keys(binding.layer, @layers))
       }
 
-      verdict = @race.run(binding, @backlog, @keymap.delay, at)
-      @is_racing = verdict is :undecided
-      match verdict {
-        :undecided => return
-        :no_survivor => {}
+      match @race.run(binding, @backlog, @keymap.delay, at) {
+        :undecided => {
+          @is_racing = true
+          return
+        }
         :winner(winner) => {
           reading = binding.readings[winner.reading]
-          @backlog.swallow(reading.keys, winner.events_used)
-          commit(reading, edit @layers, edit @output, emit)
+          keys = @backlog.swallow(reading.keys, winner.events_used)
+          commit(reading.words, keys, edit @layers, edit @output, emit)
           continue
         }
+        :no_survivor => {}
       }
     }
 
-    @backlog.remove_first()
+    @backlog.remove(0)
   }
 }
 
 // Carries out the effects that a winner held back.
-fn commit(reading: Reading, edit layers: Layers, edit output: Output, emit: fn(Keystroke)) {
-  for word in reading.words {
+fn commit(
+  words: [Word],
+  keys: KeySet,
+  edit layers: Layers,
+  edit output: Output,
+  emit: fn(Keystroke),
+) {
+  require not keys.is_empty()
+  claim every key: Key, code: Code {
+    if not keys.has(key) { output.holds(key, code) == (old output).holds(key, code) }
+  }
+
+  claim every key: Key, layer: Layer {
+    if not keys.has(key) { layers.holds(key, layer) == (old layers).holds(key, layer) }
+  }
+
+  for word in words {
     :effect(effect) = decode(word) else continue
     match effect {
-      :press(code) => output.press(code, reading.keys, emit)
-      :release(code) => output.release(code, reading.keys, emit)
-      :hold_layer(layer) => layers.hold(layer, reading.keys)
+      :press(code) => output.press(code, keys, emit)
+      :release(code) => output.release(code, keys, emit)
+      :hold_layer(layer) => layers.hold(layer, keys)
       :toggle_layer(layer) => layers.toggle(layer)
     }
   }
+}
+
+spec fn is_released(key: Key, backlog: Backlog, layers: Layers, output: Output) -> Bool {
+  if backlog.mentions(key) { return backlog.will_release(key) }
+  (every code: Code { not output.holds(key, code) })
+    and every layer: Layer { not layers.holds(key, layer) }
 }

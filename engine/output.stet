@@ -41,6 +41,10 @@ pub fn Output.new() -> Output {
 
 pub spec fn Output.holds(self, key: Key, code: Code) -> Bool { @holders[Int(code)].has(key) }
 
+pub spec fn Output.is_all_up(self) -> Bool {
+  every code: Code { not @computer[Int(code)] }
+}
+
 // Holds a code down until all of the keys have been let go.
 pub fn Output.press(edit self, code: Code, keys: KeySet, emit: fn(Keystroke)) {
   require not keys.is_empty()

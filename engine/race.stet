@@ -15,7 +15,7 @@ pub data Winner { reading: Size, events_used: Size }
 pub type Race {
   threads: [Thread; max_readings] = [Thread(); max_readings],
   thread_count: Size = 0,
-  events_seen: Size = 0,
+  pub readonly events_seen: Size = 0,
   keys_down: KeySet = KeySet(),  // This has only keys that were pressed during the race.
 } where thread_count <= max_readings
 
@@ -46,7 +46,8 @@ pub fn Race.run(
   delay: Millis,
   now: Time,
 ) -> Verdict {
-  require backlog.size > 0
+  require backlog.size > 0, @events_seen <= backlog.size
+  claim @events_seen <= backlog.size
 
   // A reading that's ruled out never comes back, and never wins.
   claim every at in 0..max_readings {
