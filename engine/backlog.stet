@@ -27,6 +27,7 @@ pub fn Backlog.is_full(self) -> Bool { @size == backlog_capacity }
 pub fn Backlog.push(edit self, event: Event) {
   require not @is_full()
   proved require @has_nothing_after(event.at)
+  claim every at in 0..old @size { @slots[at] == (old @slots)[at] }
   claim @size == old @size + 1 and @has_nothing_after(event.at)
   claim @mentions(event.key) and @will_release(event.key) == not event.is_press
   claim every key: Key {

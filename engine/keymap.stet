@@ -128,7 +128,7 @@ fn Binding.with_chord(self, chord: KeySet, routines: [Routine]) -> Binding {
 }
 
 // Returns a key's binding on the highest layer that's on and has one.
-internal fn Keymap.binding(self, key: Key, layers: Layers) -> read Binding? {
+internal fn Keymap.binding(self, key: Key, layers: Layers) -> edit Binding? {
   @bindings[key].first_where(binding => layers.is_on(binding.layer))
 }
 

@@ -39,6 +39,11 @@ pub fn KeySet.is_empty(self) -> Bool {
 // Returns the lowest key.
 pub fn KeySet.first(self) -> Key? {
   claim if result is some(key) { @has(key) } else { @is_empty() }
+  claim if result is some(key) {
+    every lower: Key {
+      if lower < key { not @has(lower) }
+    }
+  }
 
   if @low != 0 { return @low.trailing_zeros() }
   if @high != 0 { return 64 + @high.trailing_zeros() }

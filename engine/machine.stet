@@ -23,7 +23,7 @@ pub type Machine {
   output: Output = Output(),
 }
   claim not @backlog.is_full() and @backlog.has_nothing_after(@now)
-  claim if @is_racing { @race.events_seen <= @backlog.size }
+  claim if @is_racing { is_race_for_front(@race, @backlog, @keymap, @layers) }
 
   // Nothing is held back for as long as the delay.
   claim every event in @backlog.events() { @now - event.at < @keymap.delay }
@@ -102,7 +102,7 @@ fn Machine.advance(edit self, change: Change?, at: Time, emit: fn(Keystroke)) fa
   while @backlog.size > 0 {
     decreases @backlog.size
     invariant @backlog.has_nothing_after(at)
-    invariant if @is_racing { @race.events_seen <= @backlog.size }
+    invariant if @is_racing { is_race_for_front(@race, @backlog, @keymap, @layers) }
     invariant every key: Key {
       @keys_down.has(key) or is_released(key, @backlog, @layers, @output)
     }
@@ -169,4 +169,11 @@ spec fn is_released(key: Key, backlog: Backlog, layers: Layers, output: Output) 
   if backlog.mentions(key) { return backlog.will_release(key) }
   (every code: Code { not output.holds(key, code) })
     and every layer: Layer { not layers.holds(key, layer) }
+}
+
+spec fn is_race_for_front(race: Race, backlog: Backlog, keymap: Keymap, layers: Layers) -> Bool {
+  backlog.size > 0
+    and race.events_seen <= backlog.size
+    and keymap.binding(backlog.events()[0].key, layers) is some(binding)
+    and race.thread_count == binding.readings.size
 }

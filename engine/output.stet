@@ -107,6 +107,7 @@ fn widen(edit spans: [Span; key_count], keys: KeySet, code: Code) {
 
   var remaining = keys
   while remaining.first() is some(key) {
+    decreases key_count - (remaining.first() else key_count)
     invariant every other: Key {
       spans[other].lowest <= (old spans)[other].lowest
         and spans[other].highest >= (old spans)[other].highest

@@ -14,10 +14,11 @@ pub data Winner { reading: Size, events_used: Size }
 // Each reading's thread is at the same position as the reading, so the highest priority is first.
 pub type Race {
   threads: [Thread; max_readings] = [Thread(); max_readings],
-  thread_count: Size = 0,
+  pub readonly thread_count: Size = 0,
   pub readonly events_seen: Size = 0,
   keys_down: KeySet = KeySet(),  // This has only keys that were pressed during the race.
 } where thread_count <= max_readings
+  claim every at in 0..@thread_count { @threads[at].events_used <= @events_seen }
 
 pub fn Race.new() -> Race { Race {} }
 
@@ -46,8 +47,11 @@ pub fn Race.run(
   delay: Millis,
   now: Time,
 ) -> Verdict {
-  require backlog.size > 0, @events_seen <= backlog.size
+  require backlog.size > 0, @events_seen <= backlog.size, @thread_count == binding.readings.size
   claim @events_seen <= backlog.size
+  claim if result is :winner(winner) {
+    winner.reading < binding.readings.size and winner.events_used <= backlog.size
+  }
 
   // A reading that's ruled out never comes back, and never wins.
   claim every at in 0..max_readings {
