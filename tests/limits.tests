@@ -1,0 +1,56 @@
+import bytes
+import tryboth { Code, Keymap, KeymapError, Keystroke, Machine, OutOfOrder, Routine, Time }
+import tryboth/codes
+
+test "a machine fits in 11 KiB, apart from its bindings" {
+  expect bytes.memory_size(Machine(Keymap(delay: 200))) is some(size) and size <= 11 * 1024
+}
+
+test "every key can be down at once, each with the most readings, on the highest layer" {
+  var keymap = Keymap(delay: 2047), sent = List<Keystroke>()
+  for key in 0..128 {
+    keymap.bind(0, key, Routine().toggle_layer(15))
+    readings = List.filled(15, Routine().press(255).wait_for(:let_go, 2047))
+    keymap.bind_readings(15, key, readings + [Routine().press(Code(key))])
+  }
+
+  var machine = Machine(keymap)
+  machine.press(0, 0, stroke => sent.push(stroke))
+  machine.release(0, 0, stroke => sent.push(stroke))
+  for key in 0..128 { machine.press(key, key, stroke => sent.push(stroke)) }
+  for key in 0..128 { machine.release(key, 3000, stroke => sent.push(stroke)) }
+
+  all_codes = List.filled_by(128, key => Code(key))
+  expect sent
+    == all_codes.map(code => Keystroke.down(code)) + all_codes.map(code => Keystroke.up(code))
+}
+
+test "a reading can hold back a very long macro" {
+  var macro = Routine(), keymap = Keymap(delay: 200), sent = 0
+  for _ in 0..50_000 { macro = macro.tap(codes.a) }
+  keymap.bind_readings(0, 0, [macro.unless(:let_go), Routine()])
+
+  var machine = Machine(keymap)
+  machine.press(0, 0, _ => { sent += 1 })
+  expect sent == 0
+  machine.tick(200, _ => { sent += 1 })
+  expect sent == 100_000
+}
+
+test "the deadline comes on time, however long the clock has run" {
+  start: Time = each(0, (1 << 32) - 100, (1 << 56) - 200)
+  var keymap = Keymap(delay: 200), sent = List<Keystroke>()
+  keymap.bind_readings(0, 0, [Routine().press(codes.a).unless(:let_go), Routine()])
+
+  var machine = Machine(keymap)
+  machine.press(0, start, stroke => sent.push(stroke))
+  machine.tick(start + 199, stroke => sent.push(stroke))
+  expect sent.is_empty() and machine.next_tick() == start + 200
+  machine.tick(start + 200, stroke => sent.push(stroke))
+  expect sent == [:down(codes.a)]
+}
+
+test "a refusal says what was wrong" {
+  expect "{KeymapError.too_many_readings(7)}" == "key 7 would have more than 16 readings"
+  expect "{OutOfOrder { at: 5, latest: 9 }}" == "the time 5 ms was given after 9 ms"
+}
