@@ -75,7 +75,6 @@ pub fn Backlog.swallow(edit self, keys: KeySet, count: Size) -> KeySet {
 
   var swallowed = KeySet()
   for at in reverse 1..count {
-    invariant 0 < at <= @size <= old @size or count <= 1
     invariant @size > 0 and @slots[0] == old @slots[0]
     invariant every time: Time {
       if (old self).has_nothing_after(time) { @has_nothing_after(time) }

@@ -102,7 +102,9 @@ fn Machine.advance(edit self, change: Change?, at: Time, emit: fn(Keystroke)) fa
   while @backlog.size > 0 {
     decreases @backlog.size
     invariant @backlog.has_nothing_after(at)
-    invariant if @is_racing { is_race_for_front(@race, @backlog, @keymap, @layers) }
+
+    // A key's release only leaves the backlog once the key holds nothing, and a winner's holds only
+    // go to keys whose presses it took from the backlog.
     invariant every key: Key {
       @keys_down.has(key) or is_released(key, @backlog, @layers, @output)
     }

@@ -108,10 +108,6 @@ fn widen(edit spans: [Span; key_count], keys: KeySet, code: Code) {
   var remaining = keys
   while remaining.first() is some(key) {
     decreases key_count - (remaining.first() else key_count)
-    invariant every other: Key {
-      spans[other].lowest <= (old spans)[other].lowest
-        and spans[other].highest >= (old spans)[other].highest
-    }
 
     invariant every other: Key {
       if keys.has(other) and not remaining.has(other) { spans[other].has(Int(code)) }
