@@ -12,3 +12,19 @@
 4. Nothing that I type is held back for longer than the delay that I set.
 5. However fast I type, my keys take effect in the order that I pressed them, and none is dropped.
 6. The machine runs in a fixed amount of memory, and no typing can crash it or hang it.
+
+## Other rules
+- A key's deadline counts from its own press, even if it was held back behind another key.
+- An event that comes exactly at a deadline or a time limit is too late.
+- The machine can hold back 32 events. When the 32nd comes, the oldest key is decided as if its deadline had come.
+- Releases wait their turn behind an undecided key too, so that a Shift which is let go early still applies to it.
+- A second press of a key that's down, or a release of one that's up, only moves the clock.
+- A call whose time is earlier than the last one's is refused, and changes nothing. The caller can repeat it with `machine.now`.
+- A key that's let go releases its codes from the lowest to the highest, so letters go up before modifiers.
+- Layer 0 is always on. A key that isn't bound on a layer takes its meaning from the next one down, and does nothing if it has none.
+- A layer is on while it's locked or any key holds it.
+- A chord's keys have to be bound on its layer first. A chord is off while a higher layer covers any of them.
+- A chord is ruled out if one of its keys is let go, or another key is pressed, before it's complete.
+- A larger chord outranks a smaller one, and both outrank a key's own readings. Among chords of one size, the first to be bound ranks higher.
+- A key or a chord can be bound only once on each layer.
+- A second press that a winner waited for belongs to that winner, whose output is held until that press is let go. A second press rules out a reading that's waiting for anything else.
