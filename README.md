@@ -63,7 +63,7 @@ The best reading that's alive wins as soon as it has met its waits, and it's eit
 ## Size and speed
 There are 128 keys, 16 layers, 16 readings for a key (counting its chords), and a delay of up to 2,047 ms. A routine can be any length. A machine takes about 10 KiB, plus its bindings.
 
-On ten million events, bench/main.stet measured about 60 ns an event for plain keys, 90 ns when each key is a tap, a hold and a chord, and 1 µs with all 16 threads running and the backlog full.
+On ten million events, bench/main.stet measured about 60 ns an event for plain keys, 100 ns when each key is a tap, a hold and a chord, and 1.2 µs with all 16 threads running and the backlog full.
 
 ## What's proved
 These hold for any keymap and any typing. The proofs are checked with the `emit` functions in this package.
