@@ -1,8 +1,8 @@
 // This file is only here for its proofs, and the package's users can't import it. Its claims would
-// cover a caller's `emit` if they were on the machine's own methods, so they're made of calls whose
-// `emit` does nothing.
+// cover a caller's `emit` if they were on the machine's own methods, so they're made of calls with
+// an `emit` of their own.
 
-import ./tryboth { Key, Machine, Time }
+import ./tryboth { Key, Keystroke, Machine, Time }
 
 pub type Call = press(Key) | release(Key) | tick
 
@@ -20,4 +20,29 @@ pub fn make_call(edit machine: Machine, call: Call, at: Time) -> Int? {
   }
 
   machine.next_tick()
+}
+
+// `emit` is given exactly the keystrokes in `machine.sent()`, in the same order. So every claim
+// about that record is a claim about what a caller's computer gets.
+pub fn listen(edit machine: Machine, call: Call, at: Time, edit heard: List<Keystroke>) {
+  proved require heard == machine.sent()
+  claim heard == machine.sent()
+
+  match call {
+    :press(key) => machine.press(key, at, keystroke => {
+      invariant heard == machine.sent()
+
+      heard.push(keystroke)
+    })
+    :release(key) => machine.release(key, at, keystroke => {
+      invariant heard == machine.sent()
+
+      heard.push(keystroke)
+    })
+    :tick => machine.tick(at, keystroke => {
+      invariant heard == machine.sent()
+
+      heard.push(keystroke)
+    })
+  }
 }

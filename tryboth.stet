@@ -5,17 +5,17 @@ pub module
 
 import ./engine/backlog
 import ./engine/bytecode
+import ./engine/computer
 import ./engine/keymap
 import ./engine/keys
 import ./engine/machine
-import ./engine/output
 import ./engine/routine
 
 pub type Code = bytecode.Code
 pub type Key = keys.Key
 pub type Keymap = keymap.Keymap
 pub type KeymapError = keymap.KeymapError
-pub type Keystroke = output.Keystroke
+pub type Keystroke = computer.Keystroke
 pub type Layer = bytecode.Layer
 pub type Machine = machine.Machine
 pub type Millis = bytecode.Millis

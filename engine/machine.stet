@@ -6,10 +6,11 @@
 
 import ./backlog { Backlog, Event, Time }
 import ./bytecode { Code, Layer, Word, decode }
+import ./computer { Keystroke, is_down }
 import ./keymap { Keymap }
 import ./keys { Key, KeySet }
 import ./layers { Layers }
-import ./output { Keystroke, Output }
+import ./output { Output }
 import ./race { Race }
 
 pub type Machine {
@@ -40,7 +41,11 @@ OutOfOrder is Shown {
   fn text(self) -> Text { "the time {@at} ms was given after {@latest} ms" }
 }
 
-pub fn Machine.new(take keymap: Keymap) -> Machine { Machine { keymap } }
+pub fn Machine.new(take keymap: Keymap) -> Machine {
+  claim result.sent().is_empty()
+
+  Machine { keymap }
+}
 
 // Reports that a key went down, and calls `emit` with each keystroke that's now decided. If the key
 // is down already, as with auto-repeat, it's the same as a tick.
@@ -69,13 +74,18 @@ pub fn Machine.next_tick(self) -> Int? {
   }
 
   // When it's holding nothing back, and every key is up, the computer has no code down.
-  claim if result is none and @keys_down.is_empty() { @output.is_all_up() }
+  claim if result is none and @keys_down.is_empty() {
+    every code: Code { not is_down(@sent(), code) }
+  }
 
   first = try @backlog.events().first()
   first.at + @race.timer(@keymap.delay)
 }
 
 pub fn Machine.is_layer_on(self, layer: Layer) -> Bool { @layers.is_on(layer) }
+
+// Every keystroke that `emit` has been given.
+pub spec fn Machine.sent(self) -> [Keystroke] { @output.sent() }
 
 data Change { key: Key, is_press: Bool }
 

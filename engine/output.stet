@@ -1,4 +1,4 @@
-// Remembers which keys hold each code down, and is the only code that sends a keystroke.
+// Remembers which keys hold each code down, and sends a keystroke when that changes.
 //
 // A release comes from this record and never from the keymap, so a change of layer can't lose one.
 
@@ -6,15 +6,10 @@
 must only panic explicitly
 
 import ./bytecode { Code }
+import ./computer { Computer, Keystroke, is_down }
 import ./keys { Key, KeySet, key_count }
 
 const code_count = 256
-
-// A change for the computer.
-pub type Keystroke = down(Code) | up(Code)
-
-// Whether each code is down, going by the keystrokes that have been sent. Only proofs have one.
-type Computer = ProofOnly<[Bool; code_count]>
 
 // A range of codes, which is empty to begin with.
 data Span { lowest: u8 = 255, highest: u8 = 0 }
@@ -24,16 +19,19 @@ spec fn Span.has(self, code: Int) -> Bool { @lowest <= code <= @highest }
 pub type Output {
   holders: [KeySet; code_count] = [KeySet(); code_count],
   spans: [Span; key_count] = [Span {}; key_count],
-  computer: Computer = proof_only([false; code_count]),
+  computer: Computer = Computer(),
 }
   // The computer has a code down exactly while some key holds it.
-  claim every code in 0..code_count { @computer[code] == not @holders[code].is_empty() }
+  claim every code: Code {
+    is_down(@computer.heard, code) == not @holders[Int(code)].is_empty()
+  }
   // A key holds nothing outside its span, which is usually one code, so that's all a release scans.
   claim every code in 0..code_count, key: Key {
     if @holders[code].has(key) { @spans[key].has(code) }
   }
 
 pub fn Output.new() -> Output {
+  claim result.sent().is_empty()
   claim every code: Code, key: Key { not result.holds(key, code) }
 
   Output {}
@@ -41,9 +39,7 @@ pub fn Output.new() -> Output {
 
 pub spec fn Output.holds(self, key: Key, code: Code) -> Bool { @holders[Int(code)].has(key) }
 
-pub spec fn Output.is_all_up(self) -> Bool {
-  every code: Code { not @computer[Int(code)] }
-}
+pub spec fn Output.sent(self) -> [Keystroke] { @computer.heard }
 
 // Holds a code down until all of the keys have been let go.
 pub fn Output.press(edit self, code: Code, keys: KeySet, emit: fn(Keystroke)) {
@@ -53,12 +49,12 @@ pub fn Output.press(edit self, code: Code, keys: KeySet, emit: fn(Keystroke)) {
   }
 
   if @holders[Int(code)].is_empty() {
-    send(:down(code), edit @computer, emit)
+    @computer.send(:down(code), emit)
   } else if not is_modifier(code) {
     // Without this, rolling over two keys that type the same letter would type it once. It would
     // be wrong for a modifier, since releasing Alt ends an Alt-Tab.
-    send(:up(code), edit @computer, emit)
-    send(:down(code), edit @computer, emit)
+    @computer.send(:up(code), emit)
+    @computer.send(:down(code), emit)
   }
 
   widen(edit @spans, keys, code)
@@ -73,7 +69,7 @@ pub fn Output.release(edit self, code: Code, keys: KeySet, emit: fn(Keystroke)) 
 
   if @holders[Int(code)].is_empty() { return }
   remaining = @holders[Int(code)].difference(keys)
-  if remaining.is_empty() { send(:up(code), edit @computer, emit) }
+  if remaining.is_empty() { @computer.send(:up(code), emit) }
   @holders[Int(code)] = remaining
 }
 
@@ -123,28 +119,3 @@ fn widen(edit spans: [Span; key_count], keys: KeySet, code: Code) {
 }
 
 fn is_modifier(code: Code) -> Bool { 0xe0 <= code <= 0xe7 }
-
-fn send(keystroke: Keystroke, edit computer: Computer, emit: fn(Keystroke)) {
-  spec code = match keystroke {
-    :down(code) | :up(code) => Int(code)
-  }
-
-  // Each code's presses and releases alternate, starting with a press.
-  proved require computer[code] == (keystroke is :up(_))
-  claim every at in 0..code_count {
-    computer[at] == if at == code { keystroke is :down(_) } else { (old computer)[at] }
-  }
-
-  emit(keystroke)
-  computer = proof_only(after(computer, keystroke))
-}
-
-spec fn after(computer: [Bool; code_count], keystroke: Keystroke) -> [Bool; code_count] {
-  var next = computer
-  match keystroke {
-    :down(code) => next[Int(code)] = true
-    :up(code) => next[Int(code)] = false
-  }
-
-  next
-}
