@@ -1,6 +1,8 @@
 // Says what each key does on each layer. All of the machine's use of the heap is here, and is over
 // by the time that the first key is pressed.
 
+must not panic
+
 import ./bytecode { Layer, Millis, Word, layer_count }
 import ./keys { Key, KeySet, key_count }
 import ./layers { Layers }
@@ -59,6 +61,9 @@ pub fn Keymap.bind(edit self, layer: Layer, key: Key, take routine: Routine) fai
 // out, the key does nothing, so the last one should usually have no conditions.
 pub fn Keymap.bind_readings(edit self, layer: Layer, key: Key, readings: [Routine])
     fails KeymapError {
+  claim terminates
+  claim if fails { identical(self, old self) }
+
   if readings.size > max_readings { fail :too_many_readings(key) }
   if readings.any(routine => routine.outlasts(@delay)) { fail :outlasts_delay(key) }
 
@@ -96,23 +101,32 @@ pub fn Keymap.bind_chord_readings(
   window: Millis,
   readings: [Routine],
 ) fails KeymapError {
-  var chord = KeySet()
-  for key in keys { chord.add(key) }
+  claim terminates
+  claim if fails { identical(self, old self) }
+
+  chord = KeySet.of(keys)
   if chord.size() < 2 { fail :chord_too_small }
 
   gather = Routine().unless(:let_go).unless(:other_pressed).wait_for(:pressed_again, window)
   routines = readings.map(routine => gather.then(routine))
   if routines.any(routine => routine.outlasts(@delay)) { fail :outlasts_delay(keys[0]) }
 
-  for key in keys {
+  for done, key in keys {
+    invariant every earlier in keys[..done] { @has_room(layer, earlier, routines.size) }
+
     binding = @binding_on(layer, key) else fail :chord_key_unbound(key)
     if binding.readings.any(reading => reading.keys == chord) { fail :chord_already_bound }
     if binding.readings.size + routines.size > max_readings { fail :too_many_readings(key) }
   }
 
   // Any of the keys may be pressed first, so each gets the readings.
-  for key in Set.of(keys) {
-    edit binding = @binding_on(layer, key) else panic("each key was found above")
+  for key in 0..key_count {
+    invariant every later: Key {
+      if later >= key and chord.has(later) { @has_room(layer, later, routines.size) }
+    }
+
+    if not chord.has(key) { continue }
+    edit binding = @binding_on(layer, key) else never
     binding = binding.with_chord(chord, routines)
   }
 }
@@ -121,7 +135,13 @@ fn Keymap.binding_on(self, layer: Layer, key: Key) -> edit Binding? {
   @bindings[key].first_where(binding => binding.layer == layer)
 }
 
+spec fn Keymap.has_room(self, layer: Layer, key: Key, count: Int) -> Bool {
+  @binding_on(layer, key) is some(binding) and binding.readings.size + count <= max_readings
+}
+
 fn Binding.with_chord(self, chord: KeySet, routines: [Routine]) -> Binding {
+  require @readings.size + routines.size <= max_readings
+
   at = @readings.count(reading => reading.keys.size() >= chord.size())
   added = routines.map(routine => Reading { keys: chord, words: routine.words })
   Binding { layer: @layer, readings: @readings[..at] + added + @readings[at..] }

@@ -26,6 +26,14 @@ pub fn KeySet.only(key: Key) -> KeySet {
   }
 }
 
+pub fn KeySet.of(keys: [Key]) -> KeySet {
+  claim every key: Key { result.has(key) == keys.has(key) }
+
+  var set = KeySet()
+  for key in keys { set.add(key) }
+  set
+}
+
 pub fn KeySet.has(self, key: Key) -> Bool {
   if key < 64 { (@low >> key) & 1 == 1 } else { (@high >> (key - 64)) & 1 == 1 }
 }
@@ -50,7 +58,11 @@ pub fn KeySet.first(self) -> Key? {
   none
 }
 
-pub fn KeySet.size(self) -> Int { @low.count_ones() + @high.count_ones() }
+pub fn KeySet.size(self) -> Int {
+  claim (result == 0) == @is_empty()
+
+  @low.count_ones() + @high.count_ones()
+}
 
 pub fn KeySet.has_all(self, other: KeySet) -> Bool { other.difference(self).is_empty() }
 

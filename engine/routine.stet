@@ -1,5 +1,7 @@
 // Builds the bytecode for one reading of a key, a call at a time.
 
+must not panic
+
 import ./bytecode { Code, Instruction, Layer, Millis, Trigger, Word, decode, encode }
 
 pub type Routine { pub readonly words: List<Word> }

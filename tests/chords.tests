@@ -87,3 +87,11 @@ test "a chord that's refused changes nothing" {
   expect keymap.bind_chord(0, [key('a'), key('z')], 50, x) fails :too_many_readings(25)
   expect keymap == before
 }
+
+test "a key that's listed twice joins its chord once, and may then have 16 readings" {
+  var keymap = letters()
+  keymap.bind_readings(0, key('z'), List.filled(15, Routine()))
+  keymap.bind_chord(0, [key('z'), key('a'), key('z')], 50, Routine().press(codes.x))
+  expect play(keymap, "+z 10 +a 20 -a -z") == "10 +x 20 -x"
+  expect keymap.bind_chord(0, [key('k'), key('z')], 50, Routine()) fails :too_many_readings(25)
+}
