@@ -24,7 +24,9 @@ pub type Machine {
   output: Output = Output(),
 }
   claim not @backlog.is_full() and @backlog.has_nothing_after(@now)
+  claim @is_racing == (@backlog.size > 0)
   claim if @is_racing { is_race_for_front(@race, @backlog, @keymap, @layers) }
+  claim if @is_racing { @race.is_up_to(@now - @backlog.events()[0].at) }
 
   // Nothing is held back for as long as the delay.
   claim every event in @backlog.events() { @now - event.at < @keymap.delay }
@@ -66,9 +68,13 @@ pub fn Machine.tick(edit self, at: Time, emit: fn(Keystroke)) fails OutOfOrder {
   @advance(none, at, emit)
 }
 
-// Returns when the machine next needs a tick, or none if it's holding nothing back.
+// Returns when the machine next needs a tick, which is always later than `now`, or none if it's
+// holding nothing back.
 pub fn Machine.next_tick(self) -> Int? {
   claim (result is none) == (@backlog.size == 0)
+
+  // A caller who ticks when asked always moves the clock on, and is never too late.
+  claim if result is some(time) { time > @now }
   claim if result is some(time) {
     every event in @backlog.events() { time <= event.at + @keymap.delay }
   }

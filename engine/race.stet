@@ -64,6 +64,7 @@ pub fn Race.run(
   spec is_past_deadline = now - backlog.events()[0].at >= delay
 
   claim if result is :undecided { not is_past_deadline and not backlog.is_full() }
+  claim if result is :undecided { @is_up_to(now - backlog.events()[0].at) }
 
   // If no event comes first, the deadline goes to the highest priority that had met its waits.
   claim if is_past_deadline and old @events_seen >= backlog.size {
@@ -91,6 +92,11 @@ pub fn Race.run(
 
 // Returns how long after the press the threads next need to be told the time.
 pub fn Race.timer(self, delay: Millis) -> Millis {
+  claim result <= delay
+  claim every elapsed: Int {
+    if @is_up_to(elapsed) and elapsed < delay { elapsed < result }
+  }
+
   var soonest = delay
   for thread in @threads[..@thread_count] {
     if thread.timer() is some(timer) { soonest = min(soonest, timer) }
@@ -99,7 +105,16 @@ pub fn Race.timer(self, delay: Millis) -> Millis {
   soonest
 }
 
+// Whether every timer that's still running ends later than this.
+pub spec fn Race.is_up_to(self, elapsed: Int) -> Bool {
+  every at in 0..@thread_count {
+    if @threads[at].timer() is some(timer) { elapsed < timer }
+  }
+}
+
 fn Race.pass_time(edit self, elapsed: Int) {
+  claim @is_up_to(elapsed)
+
   // Time never rules out a reading that has met its waits, and the deadline leaves none in doubt.
   claim every at in 0..max_readings {
     (@threads[at].stage is :finished) == (old @threads[at].stage is :finished)

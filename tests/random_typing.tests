@@ -125,6 +125,7 @@ fn run(keymap: Keymap, events: [Event], ticking: Ticking) -> List<(Time, Keystro
         :only_at_the_end => break
       }
 
+      expect tick_at > machine.now
       if tick_at > until { break }
       sent.append(feed(edit machine, none, tick_at).map(stroke => (machine.now, stroke)))
     }
