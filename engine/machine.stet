@@ -11,6 +11,7 @@ import ./keymap { Keymap }
 import ./keys { Key, KeySet }
 import ./layers { Layers }
 import ./output { Output }
+import ./plain/effects { World }
 import ./race { Race }
 
 pub type Machine {
@@ -164,6 +165,7 @@ fn commit(
   emit: fn(Keystroke),
 ) {
   require not keys.is_empty()
+  claim world_of(layers, output) == world_of(old layers, old output).after_routine(words, keys)
   claim every key: Key, code: Code {
     if not keys.has(key) { output.holds(key, code) == (old output).holds(key, code) }
   }
@@ -172,7 +174,10 @@ fn commit(
     if not keys.has(key) { layers.holds(key, layer) == (old layers).holds(key, layer) }
   }
 
-  for word in words {
+  for done, word in words {
+    invariant world_of(layers, output)
+      == world_of(old layers, old output).after_routine(words[..done], keys)
+
     :effect(effect) = decode(word) else continue
     match effect {
       :press(code) => output.press(code, keys, emit)
@@ -181,6 +186,10 @@ fn commit(
       :toggle_layer(layer) => layers.toggle(layer)
     }
   }
+}
+
+spec fn world_of(layers: Layers, output: Output) -> World {
+  World { codes: output.codes(), layers }
 }
 
 spec fn is_released(key: Key, backlog: Backlog, layers: Layers, output: Output) -> Bool {

@@ -8,6 +8,7 @@ must only panic explicitly
 import ./bytecode { Code }
 import ./computer { Computer, Keystroke, is_down }
 import ./keys { Key, KeySet, key_count }
+import ./plain/effects { Codes }
 
 const code_count = 256
 
@@ -41,9 +42,12 @@ pub spec fn Output.holds(self, key: Key, code: Code) -> Bool { @holders[Int(code
 
 pub spec fn Output.sent(self) -> [Keystroke] { @computer.heard }
 
+pub spec fn Output.codes(self) -> Codes { Codes { holders: @holders, sent: @computer.heard } }
+
 // Holds a code down until all of the keys have been let go.
 pub fn Output.press(edit self, code: Code, keys: KeySet, emit: fn(Keystroke)) {
   require not keys.is_empty()
+  claim @codes() == (old self).codes().after_press(code, keys)
   claim every other: Code, key: Key {
     @holds(key, other) == ((old self).holds(key, other) or (other == code and keys.has(key)))
   }
@@ -63,6 +67,7 @@ pub fn Output.press(edit self, code: Code, keys: KeySet, emit: fn(Keystroke)) {
 
 // Ends these keys' hold on a code, which goes up unless another key holds it too.
 pub fn Output.release(edit self, code: Code, keys: KeySet, emit: fn(Keystroke)) {
+  claim @codes() == (old self).codes().after_release(code, keys)
   claim every other: Code, key: Key {
     @holds(key, other) == ((old self).holds(key, other) and not (other == code and keys.has(key)))
   }
@@ -75,12 +80,16 @@ pub fn Output.release(edit self, code: Code, keys: KeySet, emit: fn(Keystroke)) 
 
 // Ends all of a key's holds. Modifiers have the highest codes, so they go up after the rest.
 pub fn Output.let_go(edit self, key: Key, emit: fn(Keystroke)) {
+  claim @codes() == (old self).codes().after_letting_go(key, code_count)
   claim every code: Code, other: Key {
     @holds(other, code) == ((old self).holds(other, code) and other != key)
   }
 
   span = @spans[key]
+  spec start = @codes()
+  proof skips_other_codes(start, key, 0, span.lowest)
   for at in Int(span.lowest)..Int(span.highest) + 1 {
+    invariant @codes() == start.after_letting_go(key, at)
     invariant every code: Code, other: Key {
       @holds(other, code) == ((old self).holds(other, code) and (other != key or Int(code) >= at))
     }
@@ -88,7 +97,14 @@ pub fn Output.let_go(edit self, key: Key, emit: fn(Keystroke)) {
     if @holders[at].has(key) { @release(Code(at), KeySet.only(key), emit) }
   }
 
+  proof skips_other_codes(start, key, max(Int(span.lowest), Int(span.highest) + 1), code_count)
   @spans[key] = Span {}
+}
+
+proof fn skips_other_codes(codes: Codes, key: Key, start: Int, end: Int) {
+  require 0 <= start <= end <= code_count
+  require every at in start..end { not codes.holders[at].has(key) }
+  claim codes.after_letting_go(key, end) == codes.after_letting_go(key, start)
 }
 
 // Adds a code to each key's span.
