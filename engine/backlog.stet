@@ -1,6 +1,7 @@
 // The events that haven't taken effect yet, because the key at the front is still undecided.
 
 import ./keys { Key, KeySet }
+import ./plain/swallowing { events_left, holding_keys, keys_pressed }
 
 pub const backlog_capacity = 32
 
@@ -27,7 +28,7 @@ pub fn Backlog.is_full(self) -> Bool { @size == backlog_capacity }
 pub fn Backlog.push(edit self, event: Event) {
   require not @is_full()
   proved require @has_nothing_after(event.at)
-  claim every at in 0..old @size { @slots[at] == (old @slots)[at] }
+  claim @events() == (old self).events() + [event]
   claim @size == old @size + 1 and @has_nothing_after(event.at)
   claim @mentions(event.key) and @will_release(event.key) == not event.is_press
   claim every key: Key {
@@ -42,6 +43,7 @@ pub fn Backlog.push(edit self, event: Event) {
 pub fn Backlog.remove(edit self, position: Size) {
   require position < @size
   claim @size == old @size - 1
+  claim @events() == (old self).events().without(position)
   claim every at in 0..@size {
     @slots[at] == (old @slots)[if at < position { at } else { at + 1 }]
   }
@@ -59,6 +61,10 @@ pub fn Backlog.remove(edit self, position: Size) {
 // presses it removed. What's left is as if each of them had been pressed once, before the backlog.
 pub fn Backlog.swallow(edit self, keys: KeySet, count: Size) -> KeySet {
   require 0 < @size, count <= @size, @slots[0].is_press
+  spec before = (old self).events()
+
+  claim @events() == events_left(before, keys, count, 1)
+  claim result == holding_keys(before, keys, count)
   claim @size < old @size and not result.is_empty()
   claim every time: Time {
     if (old self).has_nothing_after(time) { @has_nothing_after(time) }
@@ -76,6 +82,8 @@ pub fn Backlog.swallow(edit self, keys: KeySet, count: Size) -> KeySet {
   var swallowed = KeySet()
   for at in reverse 1..count {
     invariant @size > 0 and @slots[0] == old @slots[0]
+    invariant @events() == before[..at] + events_left(before, keys, count, at)
+    invariant swallowed == keys_pressed(before, keys, count, at)
     invariant every time: Time {
       if (old self).has_nothing_after(time) { @has_nothing_after(time) }
     }
