@@ -22,27 +22,37 @@ pub fn make_call(edit machine: Machine, call: Call, at: Time) -> Int? {
   machine.next_tick()
 }
 
-// `emit` is given exactly the keystrokes in `machine.sent()`, in the same order. So every claim
-// about that record is a claim about what a caller's computer gets.
-pub fn listen(edit machine: Machine, call: Call, at: Time, edit heard: List<Keystroke>) {
+// In these three, `emit` is given exactly the keystrokes in `machine.sent()`, in the same order. So
+// every claim about that record is a claim about what a caller's computer gets.
+pub fn hear_press(edit machine: Machine, key: Key, at: Time, edit heard: List<Keystroke>) {
   proved require heard == machine.sent()
   claim heard == machine.sent()
 
-  match call {
-    :press(key) => machine.press(key, at, keystroke => {
-      invariant heard == machine.sent()
+  machine.press(key, at, keystroke => {
+    invariant heard == machine.sent()
 
-      heard.push(keystroke)
-    })
-    :release(key) => machine.release(key, at, keystroke => {
-      invariant heard == machine.sent()
+    heard.push(keystroke)
+  })
+}
 
-      heard.push(keystroke)
-    })
-    :tick => machine.tick(at, keystroke => {
-      invariant heard == machine.sent()
+pub fn hear_release(edit machine: Machine, key: Key, at: Time, edit heard: List<Keystroke>) {
+  proved require heard == machine.sent()
+  claim heard == machine.sent()
 
-      heard.push(keystroke)
-    })
-  }
+  machine.release(key, at, keystroke => {
+    invariant heard == machine.sent()
+
+    heard.push(keystroke)
+  })
+}
+
+pub fn hear_tick(edit machine: Machine, at: Time, edit heard: List<Keystroke>) {
+  proved require heard == machine.sent()
+  claim heard == machine.sent()
+
+  machine.tick(at, keystroke => {
+    invariant heard == machine.sent()
+
+    heard.push(keystroke)
+  })
 }

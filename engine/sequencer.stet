@@ -1,0 +1,145 @@
+// Has events take effect, one turn at a time.
+//
+// Every event joins a backlog, and takes effect when it reaches the front. A press there forks a
+// thread for each of its key's readings, and the events behind it rule threads out. When one wins,
+// its effects are committed, and those events then take their turns, on the layers that it left.
+
+import ./backlog { Backlog, Event, Time }
+import ./bytecode { Code, Layer, Word, decode }
+import ./computer { Keystroke }
+import ./keymap { Keymap }
+import ./keys { Key, KeySet }
+import ./layers { Layers }
+import ./output { Output }
+import ./plain/effects { World }
+import ./race { Race }
+
+pub type Sequencer {
+  pub readonly keymap: Keymap,
+  pub readonly backlog: Backlog = Backlog(),
+  pub readonly race: Race = Race(),
+  pub readonly is_racing: Bool = false,  // Whether the race belongs to the front of the backlog.
+  pub readonly layers: Layers = Layers(),
+  pub readonly output: Output = Output(),
+}
+  claim if @is_racing { is_race_for_front(@race, @backlog, @keymap, @layers) }
+
+pub fn Sequencer.new(take keymap: Keymap) -> Sequencer { Sequencer { keymap } }
+
+pub fn Sequencer.add(edit self, event: Event) {
+  require not @backlog.is_full()
+  proved require @backlog.has_nothing_after(event.at)
+  claim @backlog.has_nothing_after(event.at)
+  claim every key: Key {
+    @is_released(key)
+      == if key == event.key { not event.is_press } else { (old self).is_released(key) }
+  }
+
+  @backlog.push(event)
+}
+
+// Has the oldest event take effect. Returns false if there's none, or if it's still undecided.
+pub fn Sequencer.take_turn(edit self, now: Time, emit: fn(Keystroke)) -> Bool {
+  proved require @backlog.has_nothing_after(now)
+  claim @backlog.has_nothing_after(now) and identical(@keymap, old @keymap)
+  claim if result { @backlog.size < old @backlog.size } else { @is_at_rest(now) }
+
+  // A key's release only leaves the backlog once the key holds nothing, and a winner's holds only
+  // go to keys whose presses it took from the backlog.
+  claim every key: Key {
+    if (old self).is_released(key) { @is_released(key) }
+  }
+
+  first = @backlog.events().first() else return false
+  is_new = not replace(edit @is_racing, false)
+  if not first.is_press {
+    @layers.let_go(first.key)
+    @output.let_go(first.key, emit)
+  } else if @keymap.binding(first.key, @layers) is some(binding) {
+    // The layers can't change during a race, so this is the binding that it began with.
+    if is_new {
+      @race.fork(first.key, binding, @keymap.covered_keys(binding.layer, @layers))
+    }
+
+    match @race.run(binding, @backlog, @keymap.delay, now) {
+      :undecided => {
+        @is_racing = true
+        return false
+      }
+      :winner(winner) => {
+        reading = binding.readings[winner.reading]
+        keys = @backlog.swallow(reading.keys, winner.events_used)
+        commit(reading.words, keys, edit @layers, edit @output, emit)
+        return true
+      }
+      :no_survivor => {}
+    }
+  }
+
+  @backlog.remove(0)
+  true
+}
+
+// Carries out the effects that a winner held back.
+fn commit(
+  words: [Word],
+  keys: KeySet,
+  edit layers: Layers,
+  edit output: Output,
+  emit: fn(Keystroke),
+) {
+  require not keys.is_empty()
+  claim world_of(layers, output) == world_of(old layers, old output).after_routine(words, keys)
+  claim every key: Key, code: Code {
+    if not keys.has(key) { output.holds(key, code) == (old output).holds(key, code) }
+  }
+
+  claim every key: Key, layer: Layer {
+    if not keys.has(key) { layers.holds(key, layer) == (old layers).holds(key, layer) }
+  }
+
+  for done, word in words {
+    invariant world_of(layers, output)
+      == world_of(old layers, old output).after_routine(words[..done], keys)
+
+    invariant every key: Key, code: Code {
+      if not keys.has(key) { output.holds(key, code) == (old output).holds(key, code) }
+    }
+
+    invariant every key: Key, layer: Layer {
+      if not keys.has(key) { layers.holds(key, layer) == (old layers).holds(key, layer) }
+    }
+
+    :effect(effect) = decode(word) else continue
+    match effect {
+      :press(code) => output.press(code, keys, emit)
+      :release(code) => output.release(code, keys, emit)
+      :hold_layer(layer) => layers.hold(layer, keys)
+      :toggle_layer(layer) => layers.toggle(layer)
+    }
+  }
+}
+
+spec fn world_of(layers: Layers, output: Output) -> World {
+  World { codes: output.codes(), layers }
+}
+
+// Whether there's room for another event, and any that are held back are waiting for a later time.
+pub spec fn Sequencer.is_at_rest(self, now: Time) -> Bool {
+  first = @backlog.events().first() else return true
+  not @backlog.is_full() and now - first.at < @keymap.delay and @race.is_up_to(now - first.at)
+}
+
+// Whether a key's latest event is a release that's still to take effect, or else it holds nothing.
+pub spec fn Sequencer.is_released(self, key: Key) -> Bool {
+  if @backlog.mentions(key) { return @backlog.will_release(key) }
+  (every code: Code { not @output.holds(key, code) })
+    and every layer: Layer { not @layers.holds(key, layer) }
+}
+
+spec fn is_race_for_front(race: Race, backlog: Backlog, keymap: Keymap, layers: Layers) -> Bool {
+  backlog.size > 0
+    and race.events_seen <= backlog.size
+    and keymap.binding(backlog.events()[0].key, layers) is some(binding)
+    and race.thread_count == binding.readings.size
+}
