@@ -64,9 +64,15 @@ pub fn KeySet.size(self) -> Int {
   @low.count_ones() + @high.count_ones()
 }
 
-pub fn KeySet.has_all(self, other: KeySet) -> Bool { other.difference(self).is_empty() }
+pub fn KeySet.has_all(self, other: KeySet) -> Bool {
+  claim result == every key: Key { @has(key) or not other.has(key) }
+
+  other.difference(self).is_empty()
+}
 
 pub fn KeySet.has_any(self, other: KeySet) -> Bool {
+  claim result == any key: Key { @has(key) and other.has(key) }
+
   (@low & other.low) | (@high & other.high) != 0
 }
 

@@ -3,10 +3,12 @@
 // A thread has no way to reach the computer or the layers. It steps over its effects, which stay
 // held back in its routine, so that it needs no buffer however long they are.
 
+must not panic
+
 import ./backlog { Event }
 import ./bytecode { Millis, Trigger, Word, decode, max_millis }
 import ./keymap { Reading }
-import ./keys { KeySet }
+import ./keys { Key, KeySet }
 
 // A finished thread has reached the end of its routine, and can win. A veto may still rule it out.
 pub type Stage = waiting(Trigger) | finished | ruled_out
@@ -25,6 +27,8 @@ pub type Thread {
 pub fn Thread.new() -> Thread { Thread {} }
 
 pub fn Thread.start(words: [Word]) -> Thread {
+  claim result.events_used == 1 and result.has_run(words, Thread())
+
   var thread = Thread {}
   thread.resume(words)
   thread
@@ -46,6 +50,13 @@ pub fn Thread.timer(self) -> Millis? {
 
 // Tells the thread how long it has been since the press.
 pub fn Thread.pass_time(edit self, elapsed: Int) {
+  // A wait ends exactly at its limit, and the last `unless` lapses exactly at its `settle_after`.
+  claim self == match old @stage {
+    :waiting(_) if elapsed >= @gives_up_at => Thread { ..old self, stage: :ruled_out }
+    :finished if elapsed >= @settles_at => Thread { ..old self, vetoes: 0 }
+    else => old self
+  }
+
   if @stage is :finished and elapsed >= @settles_at { @vetoes = 0 }
   if @stage is :waiting(_) and elapsed >= @gives_up_at { @stage = :ruled_out }
 }
@@ -59,6 +70,15 @@ pub fn Thread.observe(
   was_down: KeySet,
   events_seen: Size,
 ) {
+  spec was = old self
+
+  claim @is_alive() == (was.is_alive() and not was.is_ruled_out_by(event, reading.keys, was_down))
+  claim if @is_alive() and was.has_wait_ended_by(event, reading.keys, was_down) {
+    @events_used == events_seen and @has_run(reading.words, was)
+  } else {
+    @has_stayed(was, is_trigger(event, :pressed_again, reading.keys, was_down))
+  }
+
   trigger = trigger_of(event, reading.keys, was_down) else return
   if @vetoes & bit(trigger) != 0 { @stage = :ruled_out }
   :waiting(awaited) = @stage else return
@@ -95,9 +115,14 @@ fn trigger_of(event: Event, own_keys: KeySet, was_down: KeySet) -> Trigger? {
 
 // Runs up to the next wait, or to the end.
 fn Thread.resume(edit self, words: [Word]) {
+  claim terminates
+  claim @has_run(words, old self) and @events_used == old @events_used
+
   @vetoes = 0
   @stage = :finished
   while @stage is :finished and @next_word < words.size {
+    invariant @has_read(words, old self)
+
     match decode(words[@next_word]) {
       :effect(_) => {}
       :unless(trigger) => @vetoes |= bit(trigger)
@@ -113,3 +138,75 @@ fn Thread.resume(edit self, words: [Word]) {
 }
 
 fn bit(trigger: Trigger) -> u8 { u8(1) << Int(trigger) }
+
+// Whether an `unless` is in force for a trigger.
+spec fn Thread.vetoes_on(self, trigger: Trigger) -> Bool { @vetoes & bit(trigger) != 0 }
+
+// An event only rules a reading out by an `unless`, or as a second press that it didn't ask for.
+spec fn Thread.is_ruled_out_by(self, event: Event, keys: KeySet, was_down: KeySet) -> Bool {
+  is_own_press = is_trigger(event, :pressed_again, keys, was_down)
+  if is_own_press and @stage is :waiting(awaited) and awaited is not :pressed_again { return true }
+  any trigger: Trigger {
+    @vetoes_on(trigger) and is_trigger(event, trigger, keys, was_down)
+  }
+}
+
+// A wait ends when its trigger comes, but a wait for a press needs all of a chord's keys down.
+spec fn Thread.has_wait_ended_by(self, event: Event, keys: KeySet, was_down: KeySet) -> Bool {
+  :waiting(awaited) = @stage else return false
+  are_all_down = every key: Key { not keys.has(key) or key == event.key or was_down.has(key) }
+  is_trigger(event, awaited, keys, was_down) and (awaited is not :pressed_again or are_all_down)
+}
+
+// Whether the thread hasn't moved on. A press of part of its chord adds an `unless(:let_go)`.
+spec fn Thread.has_stayed(self, earlier: Thread, is_own_press: Bool) -> Bool {
+  if not @is_alive() { return @events_used == earlier.events_used }
+  is_gathering = is_own_press and @stage is :waiting(_)
+  self == Thread { ..earlier, vetoes: earlier.vetoes | if is_gathering { bit(:let_go) } else { 0 } }
+}
+
+// Whether the thread has run on from an earlier state to its next wait, or else to the end.
+spec fn Thread.has_run(self, words: [Word], earlier: Thread) -> Bool {
+  @has_read(words, earlier) and (@stage is :waiting(_) or @next_word >= words.size)
+}
+
+// Whether the thread has obeyed each word since an earlier state, and has run past no wait.
+spec fn Thread.has_read(self, words: [Word], earlier: Thread) -> Bool {
+  if earlier.next_word > @next_word { return false }
+  start = earlier.next_word
+  end = min(@next_word, words.size)
+  stops_at_wait = every at in start..end {
+    if decode(words[at]) is :wait_for(trigger, limit) {
+      at == @next_word - 1 and @stage == :waiting(trigger) and @gives_up_at == limit
+    }
+  }
+
+  has_vetoes = every trigger: Trigger {
+    @vetoes_on(trigger) == any at in start..end { decode(words[at]) == :unless(trigger) }
+  }
+
+  stops_at_wait
+    and has_vetoes
+    and (@stage is :finished or (start < end and decode(words[end - 1]) is :wait_for(_, _)))
+    and @settles_at == (last_settle_after(words, start, end) else earlier.settles_at)
+}
+
+spec fn last_settle_after(words: [Word], start: Int, end: Int) -> Millis? {
+  require 0 <= start, end <= words.size
+  decreases end
+
+  if end <= start { return none }
+  :settle_after(millis) =
+    decode(words[end - 1]) else return last_settle_after(words, start, end - 1)
+  millis
+}
+
+// What each trigger means, for the reading of `keys`.
+spec fn is_trigger(event: Event, trigger: Trigger, keys: KeySet, was_down: KeySet) -> Bool {
+  match trigger {
+    :let_go => keys.has(event.key) and not event.is_press
+    :pressed_again => keys.has(event.key) and event.is_press
+    :other_pressed => not keys.has(event.key) and event.is_press
+    :other_tapped => not keys.has(event.key) and not event.is_press and was_down.has(event.key)
+  }
+}
