@@ -5,14 +5,14 @@ import ./bytecode { Code, Layer }
 import ./computer { Keystroke, is_down }
 import ./keymap { Keymap }
 import ./keys { Key, KeySet }
-import ./sequencer { Sequencer }
+import ./sequencer { Sequencer, stays_ready }
 
 pub type Machine {
   pub readonly now: Time = 0,    // This is the latest time that the machine has been told.
   keys_down: KeySet = KeySet(),  // This is what the fingers are doing, ahead of the backlog.
   sequencer: Sequencer,
 }
-  claim @sequencer.is_at_rest(@now) and @sequencer.backlog.has_nothing_after(@now)
+  claim @sequencer.is_at_rest(@now) and @sequencer.is_ready_for(@now)
 
   // Nothing is held back for as long as the delay.
   claim every event in @sequencer.backlog.events() { @now - event.at < @sequencer.keymap.delay }
@@ -92,6 +92,7 @@ fn Machine.advance(edit self, change: Change?, at: Time, emit: fn(Keystroke)) fa
   }
 
   if at < @now { fail OutOfOrder { at, latest: @now } }
+  proof stays_ready(@sequencer, @now, at)
   @now = at
 
   if change is some(Change { key, is_press }) and is_press != @keys_down.has(key) {
@@ -101,7 +102,7 @@ fn Machine.advance(edit self, change: Change?, at: Time, emit: fn(Keystroke)) fa
 
   while @sequencer.take_turn(at, emit) {
     decreases @sequencer.backlog.size
-    invariant @sequencer.backlog.has_nothing_after(at)
+    invariant @sequencer.is_ready_for(at)
     invariant every key: Key { @keys_down.has(key) or @sequencer.is_released(key) }
   }
 }

@@ -1,9 +1,12 @@
 // Runs the readings of one key side by side, until one of them wins.
 
-import ./backlog { Backlog, Event, Time }
+part proofs/race
+
+import ./backlog { Backlog, Event, Time, backlog_capacity }
 import ./bytecode { Millis, max_millis }
 import ./keymap { Binding, max_readings }
 import ./keys { Key, KeySet }
+import ./plain/contest { Contest, aged, forked, keys_down_after, shown }
 import ./thread { Thread }
 
 pub type Verdict = undecided | winner(Winner) | no_survivor
@@ -25,6 +28,8 @@ pub fn Race.new() -> Race { Race {} }
 // Starts a thread for each reading of the key that's at the front of the backlog. A chord is out
 // from the start if a higher layer has given one of its keys another meaning.
 pub fn Race.fork(edit self, key: Key, binding: Binding, covered_keys: KeySet) {
+  claim @is_forked(key, binding, covered_keys)
+
   for at, reading in binding.readings {
     @threads[at] = if reading.keys.has_any(covered_keys) {
       Thread()
@@ -46,8 +51,16 @@ pub fn Race.run(
   backlog: Backlog,
   delay: Millis,
   now: Time,
+  contest: ProofOnly<Contest>,
 ) -> Verdict {
   require backlog.size > 0, @events_seen <= backlog.size, @thread_count == binding.readings.size
+  proved require contest.binding == binding and contest.delay == delay
+  proved require backlog.has_nothing_after(now) and @follows(contest, backlog.events(), now)
+
+  // However the calls were spread out, the verdict is the one that the events themselves give.
+  claim result == contest.verdict(backlog.events(), now)
+  claim if result is :undecided { @follows(contest, backlog.events(), now) }
+
   claim @events_seen <= backlog.size
   claim if result is :winner(winner) {
     winner.reading < binding.readings.size and winner.events_used <= backlog.size
@@ -75,6 +88,8 @@ pub fn Race.run(
 
   events = backlog.events()
   loop {
+    invariant @follows(contest, events, now)
+
     next = events.get(@events_seen)
     elapsed = (next?.at else now) - events[0].at
 
@@ -82,11 +97,15 @@ pub fn Race.run(
     is_deadline = elapsed >= delay or (next is none and backlog.is_full())
 
     // Time passes first, so an event that comes exactly at a limit is too late.
+    spec untold = self
     @pass_time(if is_deadline { max_millis } else { elapsed })
     verdict = judge(@threads[..@thread_count])
+    proof judged(untold, self, contest, events, now)
     if verdict is not :undecided { return verdict }
     event = next else return :undecided
+    spec unshown = self
     @show(binding, event)
+    proof showed(unshown, self, contest, events, now)
   }
 }
 
@@ -114,6 +133,7 @@ pub spec fn Race.is_up_to(self, elapsed: Int) -> Bool {
 
 fn Race.pass_time(edit self, elapsed: Int) {
   claim @is_up_to(elapsed)
+  claim @is_after_time(old self, elapsed)
 
   // Time never rules out a reading that has met its waits, and the deadline leaves none in doubt.
   claim every at in 0..max_readings {
@@ -132,6 +152,8 @@ fn Race.pass_time(edit self, elapsed: Int) {
 }
 
 fn Race.show(edit self, binding: Binding, event: Event) {
+  claim @is_after_event(old self, binding, event)
+
   @events_seen += 1
   for at, reading in binding.readings {
     @threads[at].observe(reading, event, @keys_down, @events_seen)
@@ -142,7 +164,9 @@ fn Race.show(edit self, binding: Binding, event: Event) {
 
 // The best thread that's alive wins once it has finished and is alone. It also wins once it's
 // settled, since it would then beat the rest at the deadline whatever happened.
-fn judge(threads: [Thread]) -> Verdict {
+internal fn judge(threads: [Thread]) -> Verdict {
+  claim never panics
+  claim terminates
   claim (result is :no_survivor) == threads.all(thread => not thread.is_alive())
   claim if result is :winner(winner) { is_best(threads, winner.reading) }
 

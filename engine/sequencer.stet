@@ -11,8 +11,9 @@ import ./keymap { Keymap }
 import ./keys { Key, KeySet }
 import ./layers { Layers }
 import ./output { Output }
+import ./plain/contest { Contest }
 import ./plain/effects { World }
-import ./race { Race }
+import ./race { Race, is_joined, starts, waits }
 
 pub type Sequencer {
   pub readonly keymap: Keymap,
@@ -28,11 +29,15 @@ pub fn Sequencer.new(take keymap: Keymap) -> Sequencer { Sequencer { keymap } }
 
 pub fn Sequencer.add(edit self, event: Event) {
   require not @backlog.is_full()
-  proved require @backlog.has_nothing_after(event.at)
-  claim @backlog.has_nothing_after(event.at)
+  proved require @is_ready_for(event.at)
+  claim @is_ready_for(event.at)
   claim every key: Key {
     @is_released(key)
       == if key == event.key { not event.is_press } else { (old self).is_released(key) }
+  }
+
+  proof if @is_racing and @contest() is some(contest) {
+    is_joined(@race, contest, @backlog.events(), event)
   }
 
   @backlog.push(event)
@@ -40,8 +45,8 @@ pub fn Sequencer.add(edit self, event: Event) {
 
 // Has the oldest event take effect. Returns false if there's none, or if it's still undecided.
 pub fn Sequencer.take_turn(edit self, now: Time, emit: fn(Keystroke)) -> Bool {
-  proved require @backlog.has_nothing_after(now)
-  claim @backlog.has_nothing_after(now) and identical(@keymap, old @keymap)
+  proved require @is_ready_for(now)
+  claim @is_ready_for(now) and identical(@keymap, old @keymap)
   claim if result { @backlog.size < old @backlog.size } else { @is_at_rest(now) }
 
   // A key's release only leaves the backlog once the key holds nothing, and a winner's holds only
@@ -57,11 +62,13 @@ pub fn Sequencer.take_turn(edit self, now: Time, emit: fn(Keystroke)) -> Bool {
     @output.let_go(first.key, emit)
   } else if @keymap.binding(first.key, @layers) is some(binding) {
     // The layers can't change during a race, so this is the binding that it began with.
+    contest: ProofOnly<Contest> = proof_only(Contest.of(binding, @keymap, @layers))
     if is_new {
       @race.fork(first.key, binding, @keymap.covered_keys(binding.layer, @layers))
+      proof starts(@race, contest, @backlog.events(), now)
     }
 
-    match @race.run(binding, @backlog, @keymap.delay, now) {
+    match @race.run(binding, @backlog, @keymap.delay, now, contest) {
       :undecided => {
         @is_racing = true
         return false
@@ -122,6 +129,27 @@ fn commit(
 
 spec fn world_of(layers: Layers, output: Output) -> World {
   World { codes: output.codes(), layers }
+}
+
+// Whether the clock can be set to a time: no event is later, and any race is sound up to then.
+pub spec fn Sequencer.is_ready_for(self, now: Time) -> Bool {
+  @backlog.has_nothing_after(now)
+    and (not @is_racing
+      or (@contest() is some(contest) and @race.follows(contest, @backlog.events(), now)))
+}
+
+pub proof fn stays_ready(sequencer: Sequencer, now: Time, later: Time) {
+  require sequencer.is_ready_for(now), now <= later
+  claim sequencer.is_ready_for(later)
+
+  if sequencer.is_racing and sequencer.contest() is some(contest) {
+    waits(sequencer.race, contest, sequencer.backlog.events(), now, later)
+  }
+}
+
+spec fn Sequencer.contest(self) -> Contest? {
+  first = try @backlog.events().first()
+  Contest.of(try @keymap.binding(first.key, @layers), @keymap, @layers)
 }
 
 // Whether there's room for another event, and any that are held back are waiting for a later time.

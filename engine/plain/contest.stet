@@ -1,0 +1,90 @@
+// Which reading of a key has to win, going by the events alone, for the proofs. It's never built.
+//
+// It keeps nothing from one call to the next. Each reading is run by itself, from the key's press,
+// which is the first of the events.
+
+import ../backlog { Event, backlog_capacity }
+import ../bytecode { Millis, max_millis }
+import ../keymap { Binding, Keymap, Reading }
+import ../keys { KeySet }
+import ../layers { Layers }
+import ../race { Verdict, judge }
+import ../thread { Thread }
+
+pub spec data Contest { binding: Binding, covered_keys: KeySet, delay: Millis }
+
+pub spec fn Contest.of(binding: Binding, keymap: Keymap, layers: Layers) -> Contest {
+  Contest { binding, covered_keys: keymap.covered_keys(binding.layer, layers), delay: keymap.delay }
+}
+
+// The first verdict stands, whatever comes after it.
+pub spec fn Contest.verdict(self, events: [Event], now: Int) -> Verdict {
+  require 0 < events.size <= backlog_capacity
+  decreases events.size
+
+  if events.size > 1 {
+    earlier = @verdict(events[..events.size - 1], events[events.size - 1].at)
+    if earlier is not :undecided { return earlier }
+  }
+
+  judge(@fates(events, now))
+}
+
+// Where each reading stands, with the highest priority first.
+pub spec fn Contest.fates(self, events: [Event], now: Int) -> [Thread] {
+  require 0 < events.size <= backlog_capacity
+  claim result.size == @binding.readings.size
+
+  @binding.readings.map(reading => aged(@progress(reading, events), @clock(events, now)))
+}
+
+// At the deadline, or with a full backlog, every time limit is over.
+pub spec fn Contest.clock(self, events: [Event], now: Int) -> Int {
+  require 0 < events.size
+
+  elapsed = now - events[0].at
+  if elapsed >= @delay or events.size == backlog_capacity { max_millis } else { max(elapsed, 0) }
+}
+
+// Where a reading stands just after the last of the events.
+pub spec fn Contest.progress(self, reading: Reading, events: [Event]) -> Thread {
+  require 0 < events.size <= backlog_capacity
+  decreases events.size
+
+  if events.size == 1 { return forked(reading, @covered_keys) }
+  earlier = events[..events.size - 1]
+  last = events[events.size - 1]
+  thread = aged(@progress(reading, earlier), last.at - events[0].at)
+  shown(thread, reading, last, keys_down_after(earlier), events.size)
+}
+
+// A chord is out from the start if a higher layer covers any of its keys.
+pub spec fn forked(reading: Reading, covered_keys: KeySet) -> Thread {
+  if reading.keys.has_any(covered_keys) { Thread() } else { Thread.start(reading.words) }
+}
+
+pub spec fn shown(
+  thread: Thread,
+  reading: Reading,
+  event: Event,
+  was_down: KeySet,
+  count: Size,
+) -> Thread {
+  var next = thread
+  next.observe(reading, event, was_down, count)
+  next
+}
+
+pub spec fn aged(thread: Thread, elapsed: Int) -> Thread {
+  var older = thread
+  older.pass_time(elapsed)
+  older
+}
+
+// The keys whose latest event is a press.
+pub spec fn keys_down_after(events: [Event]) -> KeySet {
+  last = events.last() else return KeySet()
+  earlier = keys_down_after(events[..events.size - 1])
+  key = KeySet.only(last.key)
+  if last.is_press { earlier.union(key) } else { earlier.difference(key) }
+}

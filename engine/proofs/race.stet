@@ -1,0 +1,133 @@
+// Shows that a race, which is run a piece at a time, gives the verdict in plain/contest.stet.
+
+part of race
+
+// Whether the race had no verdict before the last event that it saw, and each thread stands where
+// its reading would by itself, once it's told the time.
+pub spec fn Race.follows(self, contest: Contest, events: [Event], now: Time) -> Bool {
+  opaque
+
+  readings = contest.binding.readings
+  if not (0 < @events_seen <= events.size <= backlog_capacity) { return false }
+  seen = events[..@events_seen]
+  elapsed = @until(events, now) - events[0].at
+  @thread_count == readings.size
+    and @keys_down == keys_down_after(seen)
+    and was_undecided(contest, seen)
+    and every at, reading in readings {
+      aged(@threads[at], elapsed) == aged(contest.progress(reading, seen), elapsed)
+    }
+}
+
+// The time of the next event that the race will see, or else the present.
+spec fn Race.until(self, events: [Event], now: Time) -> Time {
+  events.get(@events_seen)?.at else now
+}
+
+spec fn was_undecided(contest: Contest, seen: [Event]) -> Bool {
+  require 0 < seen.size <= backlog_capacity
+
+  seen.size == 1 or contest.verdict(seen[..seen.size - 1], seen[seen.size - 1].at) is :undecided
+}
+
+pub spec fn Race.is_forked(self, key: Key, binding: Binding, covered_keys: KeySet) -> Bool {
+  @thread_count == binding.readings.size
+    and @events_seen == 1
+    and @keys_down == KeySet.only(key)
+    and every at, reading in binding.readings { @threads[at] == forked(reading, covered_keys) }
+}
+
+spec fn Race.is_after_time(self, earlier: Race, elapsed: Int) -> Bool {
+  self == Race { ..earlier, threads: @threads }
+    and every at in 0..@thread_count { @threads[at] == aged(earlier.threads[at], elapsed) }
+}
+
+spec fn Race.is_after_event(self, earlier: Race, binding: Binding, event: Event) -> Bool {
+  key = KeySet.only(event.key)
+  was_down = earlier.keys_down
+  @events_seen == earlier.events_seen + 1
+    and @thread_count == earlier.thread_count
+    and @keys_down == (if event.is_press { was_down.union(key) } else { was_down.difference(key) })
+    and every at, reading in binding.readings {
+      @threads[at] == shown(earlier.threads[at], reading, event, was_down, @events_seen)
+    }
+}
+
+// A new race follows its contest.
+pub proof fn starts(race: Race, contest: Contest, events: [Event], now: Time) {
+  require 0 < events.size <= backlog_capacity and events[0].is_press
+  require race.is_forked(events[0].key, contest.binding, contest.covered_keys)
+  claim race.follows(contest, events, now)
+
+  prove keys_down_after(events[..1]) == KeySet.only(events[0].key) by {
+    unfold keys_down_after(events[..1]) 2
+  }
+}
+
+// A race still follows its contest later on.
+pub proof fn waits(race: Race, contest: Contest, events: [Event], now: Time, later: Time) {
+  require race.follows(contest, events, now), now <= later
+  claim race.follows(contest, events, later)
+}
+
+// It also does when another event joins the backlog.
+pub proof fn is_joined(race: Race, contest: Contest, events: [Event], event: Event) {
+  require race.follows(contest, events, event.at), events.size < backlog_capacity
+  claim race.follows(contest, events + [event], event.at)
+
+  prove (events + [event])[..race.events_seen] == events[..race.events_seen]
+}
+
+proof fn judged(earlier: Race, race: Race, contest: Contest, events: [Event], now: Time) {
+  require earlier.follows(contest, events, now), events[0].at <= earlier.until(events, now)
+
+  spec seen = events[..earlier.events_seen]
+  spec until = earlier.until(events, now)
+  spec verdict = judge(race.threads[..race.thread_count])
+
+  require race.is_after_time(earlier, contest.clock(seen, until))
+
+  claim verdict == contest.verdict(seen, until)
+  claim if verdict is not :undecided { verdict == contest.verdict(events, now) }
+  claim if contest.clock(seen, until) == until - events[0].at { race.follows(contest, events, now) }
+
+  prove race.threads[..race.thread_count] == contest.fates(seen, until)
+  verdict_stands(contest, events, now, earlier.events_seen)
+}
+
+proof fn showed(earlier: Race, race: Race, contest: Contest, events: [Event], now: Time) {
+  require earlier.follows(contest, events, now), earlier.events_seen < events.size
+
+  spec seen = events[..earlier.events_seen]
+  spec event = events[earlier.events_seen]
+
+  require earlier.is_up_to(event.at - events[0].at)
+  require contest.verdict(seen, event.at) is :undecided
+  require race.is_after_event(earlier, contest.binding, event)
+
+  claim race.follows(contest, events, now)
+
+  longer = events[..race.events_seen]
+  prove longer[..longer.size - 1] == seen and longer[longer.size - 1] == event
+  prove race.keys_down == keys_down_after(longer)
+  prove every at in 0..earlier.thread_count {
+    aged(earlier.threads[at], event.at - events[0].at) == earlier.threads[at]
+  }
+
+  prove every at, reading in contest.binding.readings {
+    race.threads[at] == contest.progress(reading, longer)
+  }
+}
+
+proof fn verdict_stands(contest: Contest, events: [Event], now: Time, count: Int) {
+  require 0 < count <= events.size <= backlog_capacity
+  decreases events.size
+
+  spec early = contest.verdict(events[..count], events.get(count)?.at else now)
+
+  claim if early is not :undecided { contest.verdict(events, now) == early }
+
+  if count < events.size {
+    verdict_stands(contest, events[..events.size - 1], events[events.size - 1].at, count)
+  }
+}
