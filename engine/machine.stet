@@ -5,6 +5,7 @@ import ./bytecode { Code, Layer }
 import ./computer { Keystroke, is_down }
 import ./keymap { Keymap }
 import ./keys { Key, KeySet }
+import ./plain/turns { State }
 import ./sequencer { Sequencer, stays_ready }
 
 pub type Machine {
@@ -36,11 +37,14 @@ pub fn Machine.new(take keymap: Keymap) -> Machine {
 // Reports that a key went down, and calls `emit` with each keystroke that's now decided. If the key
 // is down already, as with auto-repeat, it's the same as a tick.
 pub fn Machine.press(edit self, key: Key, at: Time, emit: fn(Keystroke)) fails OutOfOrder {
+  claim if succeeds { @is_after(old self, Change { key, is_press: true }, at) } else { at < @now }
+
   @advance(Change { key, is_press: true }, at, emit)
 }
 
 // Reports that a key was let go. If it wasn't down, it's the same as a tick.
 pub fn Machine.release(edit self, key: Key, at: Time, emit: fn(Keystroke)) fails OutOfOrder {
+  claim if succeeds { @is_after(old self, Change { key, is_press: false }, at) } else { at < @now }
   claim if succeeds { not @keys_down.has(key) }
 
   @advance(Change { key, is_press: false }, at, emit)
@@ -49,6 +53,8 @@ pub fn Machine.release(edit self, key: Key, at: Time, emit: fn(Keystroke)) fails
 // Reports that time has passed. Call it on every scan of the keys, or at `next_tick`. A late tick
 // delays keystrokes, but never changes them.
 pub fn Machine.tick(edit self, at: Time, emit: fn(Keystroke)) fails OutOfOrder {
+  claim if succeeds { @is_after(old self, none, at) } else { at < @now }
+
   @advance(none, at, emit)
 }
 
@@ -81,7 +87,7 @@ data Change { key: Key, is_press: Bool }
 
 fn Machine.advance(edit self, change: Change?, at: Time, emit: fn(Keystroke)) fails OutOfOrder {
   claim fails == (at < old @now)
-  claim if succeeds { @now == at } else { identical(self, old self) }
+  claim if succeeds { @is_after(old self, change, at) } else { identical(self, old self) }
   claim every key: Key {
     @keys_down.has(key)
       == if succeeds and change is some(made) and made.key == key {
@@ -100,9 +106,28 @@ fn Machine.advance(edit self, change: Change?, at: Time, emit: fn(Keystroke)) fa
     @sequencer.add(Event { key, is_press, at })
   }
 
+  spec start = @sequencer.state()
   while @sequencer.take_turn(at, emit) {
     decreases @sequencer.backlog.size
+    invariant identical(@sequencer.keymap, old @sequencer.keymap)
+    invariant @sequencer.state().after_turns(@sequencer.keymap, at)
+      == start.after_turns(@sequencer.keymap, at)
     invariant @sequencer.is_ready_for(at)
     invariant every key: Key { @keys_down.has(key) or @sequencer.is_released(key) }
   }
+}
+
+// Whether a call did just what plain/turns.stet says: a change of a key joined the end of the
+// backlog, and then the events there took their turns.
+spec fn Machine.is_after(self, earlier: Machine, change: Change?, at: Time) -> Bool {
+  if earlier.sequencer.backlog.is_full() { return false }
+  keymap = earlier.sequencer.keymap
+  var start = earlier.sequencer.state()
+  if change is some(Change { key, is_press }) and is_press != earlier.keys_down.has(key) {
+    start = State { waiting: start.waiting + [Event { key, is_press, at }], world: start.world }
+  }
+
+  @now == at
+    and identical(@sequencer.keymap, keymap)
+    and @sequencer.state() == start.after_turns(keymap, at)
 }

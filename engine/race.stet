@@ -168,7 +168,9 @@ internal fn judge(threads: [Thread]) -> Verdict {
   claim never panics
   claim terminates
   claim (result is :no_survivor) == threads.all(thread => not thread.is_alive())
-  claim if result is :winner(winner) { is_best(threads, winner.reading) }
+  claim if result is :winner(winner) {
+    is_best(threads, winner.reading) and winner.events_used == threads[winner.reading].events_used
+  }
 
   // A reading wins early only if it can't lose, or if no other is left.
   claim every at in 0..threads.size {

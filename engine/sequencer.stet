@@ -13,6 +13,7 @@ import ./layers { Layers }
 import ./output { Output }
 import ./plain/contest { Contest }
 import ./plain/effects { World }
+import ./plain/turns { State }
 import ./race { Race, is_joined, starts, waits }
 
 pub type Sequencer {
@@ -30,13 +31,15 @@ pub fn Sequencer.new(take keymap: Keymap) -> Sequencer { Sequencer { keymap } }
 pub fn Sequencer.add(edit self, event: Event) {
   require not @backlog.is_full()
   proved require @is_ready_for(event.at)
-  claim @is_ready_for(event.at)
+  claim @is_ready_for(event.at) and identical(@keymap, old @keymap)
+  claim @state().waiting == (old self).state().waiting + [event]
+  claim @state().world == (old self).state().world
   claim every key: Key {
     @is_released(key)
       == if key == event.key { not event.is_press } else { (old self).is_released(key) }
   }
 
-  proof if @is_racing and @contest() is some(contest) {
+  proof if @is_racing and @state().contest(@keymap) is some(contest) {
     is_joined(@race, contest, @backlog.events(), event)
   }
 
@@ -48,6 +51,10 @@ pub fn Sequencer.take_turn(edit self, now: Time, emit: fn(Keystroke)) -> Bool {
   proved require @is_ready_for(now)
   claim @is_ready_for(now) and identical(@keymap, old @keymap)
   claim if result { @backlog.size < old @backlog.size } else { @is_at_rest(now) }
+  claim match (old self).state().after_turn(@keymap, now) {
+    some(next) => result and @state() == next
+    none => not result and @state() == (old self).state()
+  }
 
   // A key's release only leaves the backlog once the key holds nothing, and a winner's holds only
   // go to keys whose presses it took from the backlog.
@@ -135,21 +142,21 @@ spec fn world_of(layers: Layers, output: Output) -> World {
 pub spec fn Sequencer.is_ready_for(self, now: Time) -> Bool {
   @backlog.has_nothing_after(now)
     and (not @is_racing
-      or (@contest() is some(contest) and @race.follows(contest, @backlog.events(), now)))
+      or (@state().contest(@keymap) is some(contest)
+        and @race.follows(contest, @backlog.events(), now)))
 }
 
 pub proof fn stays_ready(sequencer: Sequencer, now: Time, later: Time) {
   require sequencer.is_ready_for(now), now <= later
   claim sequencer.is_ready_for(later)
 
-  if sequencer.is_racing and sequencer.contest() is some(contest) {
+  if sequencer.is_racing and sequencer.state().contest(sequencer.keymap) is some(contest) {
     waits(sequencer.race, contest, sequencer.backlog.events(), now, later)
   }
 }
 
-spec fn Sequencer.contest(self) -> Contest? {
-  first = try @backlog.events().first()
-  Contest.of(try @keymap.binding(first.key, @layers), @keymap, @layers)
+pub spec fn Sequencer.state(self) -> State {
+  State { waiting: @backlog.events(), world: world_of(@layers, @output) }
 }
 
 // Whether there's room for another event, and any that are held back are waiting for a later time.

@@ -21,6 +21,9 @@ pub spec fn Contest.of(binding: Binding, keymap: Keymap, layers: Layers) -> Cont
 pub spec fn Contest.verdict(self, events: [Event], now: Int) -> Verdict {
   require 0 < events.size <= backlog_capacity
   decreases events.size
+  claim if result is :winner(winner) {
+    winner.reading < @binding.readings.size and winner.events_used <= events.size
+  }
 
   if events.size > 1 {
     earlier = @verdict(events[..events.size - 1], events[events.size - 1].at)
@@ -34,6 +37,7 @@ pub spec fn Contest.verdict(self, events: [Event], now: Int) -> Verdict {
 pub spec fn Contest.fates(self, events: [Event], now: Int) -> [Thread] {
   require 0 < events.size <= backlog_capacity
   claim result.size == @binding.readings.size
+  claim every thread in result { thread.events_used <= events.size }
 
   @binding.readings.map(reading => aged(@progress(reading, events), @clock(events, now)))
 }
@@ -50,6 +54,7 @@ pub spec fn Contest.clock(self, events: [Event], now: Int) -> Int {
 pub spec fn Contest.progress(self, reading: Reading, events: [Event]) -> Thread {
   require 0 < events.size <= backlog_capacity
   decreases events.size
+  claim result.events_used <= events.size
 
   if events.size == 1 { return forked(reading, @covered_keys) }
   earlier = events[..events.size - 1]

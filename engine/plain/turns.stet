@@ -1,0 +1,55 @@
+// What the machine has to do with the events that are waiting, for the proofs. It's never built.
+
+import ../backlog { Event, backlog_capacity }
+import ../keymap { Keymap, Reading }
+import ./contest { Contest }
+import ./effects { World }
+import ./swallowing { events_left, holding_keys }
+
+// The events that haven't taken effect, with the oldest first, and all that the others have done.
+pub spec data State { waiting: List<Event>, world: World } where waiting.size <= backlog_capacity
+
+// Takes turns until there's no event left, or the oldest is undecided.
+pub spec fn State.after_turns(self, keymap: Keymap, now: Int) -> State {
+  opaque
+
+  decreases @waiting.size
+
+  next = @after_turn(keymap, now) else return self
+  next.after_turns(keymap, now)
+}
+
+// Has the oldest event take effect. It's none if there isn't one, or if that's still undecided.
+pub spec fn State.after_turn(self, keymap: Keymap, now: Int) -> State? {
+  opaque
+
+  claim if result is some(next) { next.waiting.size < @waiting.size }
+
+  first = try @waiting.first()
+  rest = @waiting[1..]
+  if not first.is_press {
+    return State { waiting: rest, world: @world.after_letting_go(first.key) }
+  }
+
+  contest = @contest(keymap) else return State { waiting: rest, world: @world }
+  match contest.verdict(@waiting, now) {
+    :undecided => none
+    :no_survivor => State { waiting: rest, world: @world }
+    :winner(winner) => @after_win(contest.binding.readings[winner.reading], winner.events_used)
+  }
+}
+
+// The contest among the readings of the oldest event's key, or none if it isn't bound.
+pub spec fn State.contest(self, keymap: Keymap) -> Contest? {
+  first = try @waiting.first()
+  Contest.of(try keymap.binding(first.key, @world.layers), keymap, @world.layers)
+}
+
+pub spec fn State.after_win(self, reading: Reading, events_used: Int) -> State {
+  require 0 < @waiting.size, events_used <= @waiting.size
+
+  State {
+    waiting: events_left(@waiting, reading.keys, events_used, 1),
+    world: @world.after_routine(reading.words, holding_keys(@waiting, reading.keys, events_used)),
+  }
+}
