@@ -10,9 +10,15 @@ pub type Layers {
   is_locked: [Bool; layer_count] = [false; layer_count],
 }
 
-pub fn Layers.new() -> Layers { Layers {} }
+pub fn Layers.new() -> Layers {
+  claim every layer: Layer { result.is_on(layer) == (layer == 0) }
+
+  Layers {}
+}
 
 pub fn Layers.is_on(self, layer: Layer) -> Bool {
+  claim result == (layer == 0 or @is_locked[layer] or any key: Key { @holds(key, layer) })
+
   layer == 0 or @is_locked[layer] or not @holders[layer].is_empty()
 }
 
@@ -20,12 +26,25 @@ pub spec fn Layers.holds(self, key: Key, layer: Layer) -> Bool { @holders[layer]
 
 // Keeps a layer on until all of the keys have been let go.
 pub fn Layers.hold(edit self, layer: Layer, keys: KeySet) {
+  claim @is_locked == old @is_locked
+  claim every key: Key, other: Layer {
+    @holds(key, other) == ((old self).holds(key, other) or (other == layer and keys.has(key)))
+  }
+
   @holders[layer] = @holders[layer].union(keys)
 }
 
-pub fn Layers.toggle(edit self, layer: Layer) { @is_locked[layer] = not @is_locked[layer] }
+pub fn Layers.toggle(edit self, layer: Layer) {
+  claim @holders == old @holders
+  claim every other: Layer {
+    (@is_locked[other] != old @is_locked[other]) == (other == layer)
+  }
+
+  @is_locked[layer] = not @is_locked[layer]
+}
 
 pub fn Layers.let_go(edit self, key: Key) {
+  claim @is_locked == old @is_locked
   claim every other: Key, layer: Layer {
     @holds(other, layer) == ((old self).holds(other, layer) and other != key)
   }

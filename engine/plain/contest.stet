@@ -3,7 +3,7 @@
 // It keeps nothing from one call to the next. Each reading is run by itself, from the key's press,
 // which is the first of the events.
 
-import ../backlog { Event, backlog_capacity }
+import ../backlog { Event, Time, backlog_capacity }
 import ../bytecode { Millis, max_millis }
 import ../keymap { Binding, Keymap, Reading }
 import ../keys { KeySet }
@@ -18,7 +18,7 @@ pub spec fn Contest.of(binding: Binding, keymap: Keymap, layers: Layers) -> Cont
 }
 
 // The first verdict stands, whatever comes after it.
-pub spec fn Contest.verdict(self, events: [Event], now: Int) -> Verdict {
+pub spec fn Contest.verdict(self, events: [Event], now: Time) -> Verdict {
   require 0 < events.size <= backlog_capacity
   decreases events.size
   claim if result is :winner(winner) {
@@ -34,7 +34,7 @@ pub spec fn Contest.verdict(self, events: [Event], now: Int) -> Verdict {
 }
 
 // Where each reading stands, with the highest priority first.
-pub spec fn Contest.fates(self, events: [Event], now: Int) -> [Thread] {
+pub spec fn Contest.fates(self, events: [Event], now: Time) -> [Thread] {
   require 0 < events.size <= backlog_capacity
   claim result.size == @binding.readings.size
   claim every thread in result { thread.events_used <= events.size }
@@ -43,11 +43,11 @@ pub spec fn Contest.fates(self, events: [Event], now: Int) -> [Thread] {
 }
 
 // At the deadline, or with a full backlog, every time limit is over.
-pub spec fn Contest.clock(self, events: [Event], now: Int) -> Int {
+pub spec fn Contest.clock(self, events: [Event], now: Time) -> Int {
   require 0 < events.size
 
   elapsed = now - events[0].at
-  if elapsed >= @delay or events.size == backlog_capacity { max_millis } else { max(elapsed, 0) }
+  if elapsed >= @delay or events.size == backlog_capacity { max_millis } else { elapsed }
 }
 
 // Where a reading stands just after the last of the events.

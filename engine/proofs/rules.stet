@@ -1,0 +1,102 @@
+// The lemmas behind rules.stet.
+
+part of rules
+
+proof fn kinds_of_turn(state: State, next: State, keymap: Keymap, now: Time) {
+  require state.after_turn(keymap, now) == next
+  claim state.waiting.size > 0
+  claim if winner_of(state, keymap, now) is some(reading) {
+    next == state.after_win(reading, events_used(state, keymap, now))
+  } else {
+    next.waiting == state.waiting[1..]
+      and next.world
+        == if key_let_go(state) is some(key) {
+          state.world.after_letting_go(key)
+        } else {
+          state.world
+        }
+  }
+
+  unfold state.after_turn(keymap, now)
+}
+
+// How many events this turn's winner waited through.
+spec fn events_used(state: State, keymap: Keymap, now: Time) -> Int {
+  claim 0 <= result <= state.waiting.size
+
+  contest = state.contest(keymap) else return 0
+  if contest.verdict(state.waiting, now) is :winner(winner) { winner.events_used } else { 0 }
+}
+
+spec fn holders_of(state: State, keymap: Keymap, now: Time) -> KeySet {
+  reading = winner_of(state, keymap, now) else return KeySet()
+  holding_keys(state.waiting, reading.keys, events_used(state, keymap, now))
+}
+
+proof fn routine_sends(world: World, words: [Word], keys: KeySet) {
+  decreases words.size
+
+  spec sent = world.after_routine(words, keys).codes.sent
+
+  claim world.codes.sent.is_prefix_of(sent)
+  claim every at in world.codes.sent.size..sent.size { asks_for(words, sent[at]) }
+
+  if words.size > 0 { routine_sends(world, words[..words.size - 1], keys) }
+}
+
+proof fn letting_go_sends(codes: Codes, key: Key, end: Int) {
+  require 0 <= end <= 256
+  decreases end
+
+  spec sent = codes.after_letting_go(key, end).sent
+
+  claim codes.sent.is_prefix_of(sent)
+  claim every at in codes.sent.size..sent.size { sent[at] is :up(code) and codes.holds(key, code) }
+
+  if end > 0 { letting_go_sends(codes, key, end - 1) }
+}
+
+proof fn routine_keeps_layer(world: World, words: [Word], keys: KeySet, layer: Layer) {
+  decreases words.size
+  claim names_layer(words, layer)
+    or world.after_routine(words, keys).layers.is_on(layer) == world.layers.is_on(layer)
+
+  if words.size > 0 {
+    routine_keeps_layer(world, words[..words.size - 1], keys, layer)
+  }
+}
+
+proof fn stays_out(contest: Contest, events: [Event], now: Time, count: Int, reading: Size) {
+  require 0 < count <= events.size <= backlog_capacity, reading < contest.binding.readings.size
+
+  spec until = events.get(count)?.at else now
+
+  require count == 1 or contest.verdict(events[..count - 1], events[count - 1].at) is :undecided
+  require contest.fates(events[..count], until)[reading].stage is :ruled_out
+  decreases events.size
+
+  claim match contest.verdict(events, now) {
+    :winner(winner) => winner.reading != reading
+    :undecided => contest.fates(events, now)[reading].stage is :ruled_out
+    :no_survivor => true
+  }
+
+  if count < events.size {
+    earlier = events[..events.size - 1]
+    last = events[events.size - 1]
+    prove earlier[..count] == events[..count] and earlier[..count - 1] == events[..count - 1]
+    stays_out(contest, earlier, last.at, count, reading)
+    decided_by_deadline(contest, earlier, last.at)
+    if contest.verdict(earlier, last.at) is :undecided {
+      prove contest.progress(contest.binding.readings[reading], events).stage is :ruled_out
+      prove contest.fates(events, now)[reading].stage is :ruled_out
+    }
+  } else {
+    prove events[..count] == events
+  }
+}
+
+proof fn decided_by_deadline(contest: Contest, events: [Event], now: Time) {
+  require 0 < events.size <= backlog_capacity
+  claim if contest.verdict(events, now) is :undecided { contest.clock(events, now) < max_millis }
+}

@@ -1,0 +1,138 @@
+// The harms that must never happen, for the proofs. Each is ruled out for any one turn of plain/,
+// and every call is proved to be a run of such turns. So a mistake that the code shares with its
+// plain version is still refused here.
+
+part proofs/rules
+
+import ./backlog { Event, Time, backlog_capacity }
+import ./bytecode { Code, Effect, Layer, Word, decode, max_millis }
+import ./computer { Keystroke }
+import ./keymap { Keymap, Reading }
+import ./keys { Key, KeySet }
+import ./plain/contest { Contest }
+import ./plain/effects { Codes, World }
+import ./plain/swallowing { events_left, holding_keys }
+import ./plain/turns { State }
+
+// Each keystroke is one that the winner asked for, or else releases a code for a key that's let go.
+pub proof fn only_the_winner_is_heard(state: State, next: State, keymap: Keymap, now: Time) {
+  require state.after_turn(keymap, now) == next
+
+  spec before = state.world.codes
+  spec sent = next.world.codes.sent
+
+  claim before.sent.is_prefix_of(sent)
+  claim every at in before.sent.size..sent.size {
+    if winner_of(state, keymap, now) is some(reading) {
+      asks_for(reading.words, sent[at])
+    } else {
+      key_let_go(state) is some(key) and sent[at] is :up(code) and before.holds(key, code)
+    }
+  }
+
+  kinds_of_turn(state, next, keymap, now)
+  if key_let_go(state) is some(key) { letting_go_sends(before, key, 256) }
+  if winner_of(state, keymap, now) is some(reading) {
+    routine_sends(state.world, reading.words, holders_of(state, keymap, now))
+  }
+}
+
+// A layer only goes on or off if the winner names it, or a key that holds it is let go.
+pub proof fn only_the_winner_changes_layers(
+  state: State,
+  next: State,
+  keymap: Keymap,
+  now: Time,
+  layer: Layer,
+) {
+  require state.after_turn(keymap, now) == next
+  require state.world.layers.is_on(layer) != next.world.layers.is_on(layer)
+  claim if winner_of(state, keymap, now) is some(reading) {
+    names_layer(reading.words, layer)
+  } else {
+    key_let_go(state) is some(key) and state.world.layers.holds(key, layer)
+  }
+
+  kinds_of_turn(state, next, keymap, now)
+  if winner_of(state, keymap, now) is some(reading) {
+    routine_keeps_layer(state.world, reading.words, holders_of(state, keymap, now), layer)
+  }
+}
+
+// A reading that's ruled out after `count` events, with its key still undecided, never wins.
+pub proof fn a_rejected_reading_never_wins(
+  contest: Contest,
+  events: [Event],
+  now: Time,
+  count: Int,
+  reading: Size,
+) {
+  require 0 < count <= events.size <= backlog_capacity, reading < contest.binding.readings.size
+
+  spec until = events.get(count)?.at else now
+
+  require count == 1 or contest.verdict(events[..count - 1], events[count - 1].at) is :undecided
+  require contest.fates(events[..count], until)[reading].stage is :ruled_out
+  decreases events.size
+
+  claim if contest.verdict(events, now) is :winner(winner) { winner.reading != reading }
+
+  stays_out(contest, events, now, count, reading)
+}
+
+// If a key is still undecided at its deadline, the highest priority that has met its waits wins.
+pub proof fn the_deadline_goes_to_the_highest_priority(
+  contest: Contest,
+  events: [Event],
+  now: Time,
+) {
+  require 0 < events.size <= backlog_capacity, now - events[0].at >= contest.delay
+  require events.size == 1
+    or contest.verdict(events[..events.size - 1], events[events.size - 1].at) is :undecided
+
+  spec readings = contest.binding.readings
+
+  claim match readings.find_where(reading => contest.progress(reading, events).stage is :finished) {
+    some(best) => contest.verdict(events, now) is :winner(winner) and winner.reading == best
+    none => contest.verdict(events, now) is :no_survivor
+  }
+
+  fates = contest.fates(events, now)
+  prove every at, reading in readings {
+    if contest.progress(reading, events).stage is :finished {
+      fates[at].is_settled()
+    } else {
+      not fates[at].is_alive()
+    }
+  }
+}
+
+// The reading that wins this turn, if the oldest event is a press and one does.
+spec fn winner_of(state: State, keymap: Keymap, now: Time) -> Reading? {
+  if not (try state.waiting.first()).is_press { return none }
+  contest = try state.contest(keymap)
+  :winner(winner) = contest.verdict(state.waiting, now) else return none
+  contest.binding.readings[winner.reading]
+}
+
+// The key whose release takes effect this turn, if the oldest event is one.
+spec fn key_let_go(state: State) -> Key? {
+  first = try state.waiting.first()
+  if first.is_press { none } else { first.key }
+}
+
+// Pressing a letter that's already down releases it first.
+spec fn asks_for(words: [Word], keystroke: Keystroke) -> Bool {
+  match keystroke {
+    :down(code) => has_effect(words, :press(code))
+    :up(code) => has_effect(words, :release(code)) or has_effect(words, :press(code))
+  }
+}
+
+spec fn names_layer(words: [Word], layer: Layer) -> Bool {
+  has_effect(words, :hold_layer(layer)) or has_effect(words, :toggle_layer(layer))
+}
+
+spec fn has_effect(words: [Word], effect: Effect) -> Bool {
+  any word in words { decode(word) == :effect(effect) }
+}
