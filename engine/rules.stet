@@ -11,7 +11,7 @@ import ./keymap { Keymap, Reading }
 import ./keys { Key, KeySet }
 import ./plain/contest { Contest }
 import ./plain/effects { Codes, World }
-import ./plain/swallowing { events_left, holding_keys }
+import ./plain/swallowing { events_left, holding_keys, keys_pressed }
 import ./plain/turns { State }
 
 // Each keystroke is one that the winner asked for, or else releases a code for a key that's let go.
@@ -107,6 +107,91 @@ pub proof fn the_deadline_goes_to_the_highest_priority(
   }
 }
 
+// A turn uses up the oldest event, and the rest keep their order. Only a winner that waits for a
+// further press, as a chord or a double tap does, uses up more, and those are of its own keys.
+pub proof fn no_event_is_lost(state: State, next: State, keymap: Keymap, now: Time) {
+  require state.after_turn(keymap, now) == next
+  claim state.waiting.size > 0
+  claim if winner_of(state, keymap, now) is some(reading) and waits_for_press(reading.words) {
+    of_other_keys(next.waiting, reading.keys) == of_other_keys(state.waiting[1..], reading.keys)
+  } else {
+    next.waiting == state.waiting[1..]
+  }
+
+  kinds_of_turn(state, next, keymap, now)
+  if winner_of(state, keymap, now) is some(reading) {
+    used = events_used(state, keymap, now)
+    others_are_left(state.waiting, reading.keys, used, 1)
+    if not waits_for_press(reading.words) {
+      prove every at in 1..used { not is_press_of(state.waiting[at], reading.keys) } by {
+        a_swallowed_press_was_awaited(state, keymap, now, at)
+      }
+
+      all_are_left(state.waiting, reading.keys, used, 1)
+    }
+  }
+}
+
+// Each further press that a winner uses up came while it was waiting for one.
+pub proof fn a_swallowed_press_was_awaited(state: State, keymap: Keymap, now: Time, at: Int) {
+  require 0 < at < events_used(state, keymap, now)
+  claim if winner_of(state, keymap, now) is some(reading)
+      and is_press_of(state.waiting[at], reading.keys) {
+    waits_for_press(reading.words)
+      and state.contest(keymap) is some(contest)
+      and contest.progress(reading, state.waiting[..at]).stage is :waiting(:pressed_again)
+  }
+
+  if state.contest(keymap) is some(contest) { winner_awaited(contest, state.waiting, now, at) }
+  if state.contest(keymap) is some(contest) and winner_of(state, keymap, now) is some(reading) {
+    waits_are_written(contest, reading, state.waiting[..at])
+  }
+}
+
+// A key keeps a code down until it's let go, unless a routine of that same key releases it.
+pub proof fn a_code_stays_down(
+  state: State,
+  next: State,
+  keymap: Keymap,
+  now: Time,
+  key: Key,
+  code: Code,
+) {
+  require state.after_turn(keymap, now) == next, state.world.codes.holds(key, code)
+  claim next.world.codes.holds(key, code)
+    or key_let_go(state) == key
+    or (winner_of(state, keymap, now) is some(reading)
+      and (reading.keys.has(key) or state.waiting[0].key == key)
+      and has_effect(reading.words, :release(code)))
+
+  kinds_of_turn(state, next, keymap, now)
+  if key_let_go(state) is some(other) { letting_go_keeps(state.world.codes, other, 256, key, code) }
+  if winner_of(state, keymap, now) is some(reading) {
+    routine_keeps(state.world, reading.words, holders_of(state, keymap, now), key, code)
+  }
+}
+
+// A code that the winner presses, and doesn't release, is then held by the key that was pressed.
+pub proof fn the_winner_is_heard(state: State, next: State, keymap: Keymap, now: Time, code: Code) {
+  require state.after_turn(keymap, now) == next
+  claim if winner_of(state, keymap, now) is some(reading)
+      and has_effect(reading.words, :press(code))
+      and not has_effect(reading.words, :release(code)) {
+    next.world.codes.holds(state.waiting[0].key, code)
+  }
+
+  kinds_of_turn(state, next, keymap, now)
+  if winner_of(state, keymap, now) is some(reading) {
+    routine_keeps(
+      state.world,
+      reading.words,
+      holders_of(state, keymap, now),
+      state.waiting[0].key,
+      code,
+    )
+  }
+}
+
 // The reading that wins this turn, if the oldest event is a press and one does.
 spec fn winner_of(state: State, keymap: Keymap, now: Time) -> Reading? {
   if not (try state.waiting.first()).is_press { return none }
@@ -135,4 +220,14 @@ spec fn names_layer(words: [Word], layer: Layer) -> Bool {
 
 spec fn has_effect(words: [Word], effect: Effect) -> Bool {
   any word in words { decode(word) == :effect(effect) }
+}
+
+spec fn waits_for_press(words: [Word]) -> Bool {
+  any word in words { decode(word) is :wait_for(:pressed_again, _) }
+}
+
+spec fn is_press_of(event: Event, keys: KeySet) -> Bool { event.is_press and keys.has(event.key) }
+
+spec fn of_other_keys(events: [Event], keys: KeySet) -> [Event] {
+  events.filter(event => not keys.has(event.key))
 }

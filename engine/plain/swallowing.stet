@@ -28,6 +28,11 @@ pub spec fn events_left(events: [Event], keys: KeySet, count: Int, start: Int) -
 pub spec fn keys_pressed(events: [Event], keys: KeySet, count: Int, start: Int) -> KeySet {
   require 0 <= start, count <= events.size
   decreases count - start
+  claim every key: Key {
+    result.has(key)
+      == (keys.has(key)
+        and any at in start..count { events[at].is_press and events[at].key == key })
+  }
 
   if start >= count { return KeySet() }
   later = keys_pressed(events, keys, count, start + 1)

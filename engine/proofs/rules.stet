@@ -100,3 +100,105 @@ proof fn decided_by_deadline(contest: Contest, events: [Event], now: Time) {
   require 0 < events.size <= backlog_capacity
   claim if contest.verdict(events, now) is :undecided { contest.clock(events, now) < max_millis }
 }
+
+proof fn others_are_left(events: [Event], keys: KeySet, count: Int, start: Int) {
+  require 0 <= start <= events.size, count <= events.size
+  decreases events.size - start
+  claim of_other_keys(events_left(events, keys, count, start), keys)
+    == of_other_keys(events[start..], keys)
+
+  if start < count {
+    others_are_left(events, keys, count, start + 1)
+    prove events[start..] == [events[start]] + events[start + 1..]
+  }
+}
+
+proof fn all_are_left(events: [Event], keys: KeySet, count: Int, start: Int) {
+  require 0 <= start <= events.size, count <= events.size
+  require every at in start..count { not is_press_of(events[at], keys) }
+  decreases events.size - start
+  claim events_left(events, keys, count, start) == events[start..]
+
+  if start < count { all_are_left(events, keys, count, start + 1) }
+}
+
+proof fn winner_awaited(contest: Contest, events: [Event], now: Time, at: Int) {
+  require 0 < at < events.size <= backlog_capacity
+  decreases events.size
+  claim if contest.verdict(events, now) is :winner(winner) and at < winner.events_used {
+    was_awaited(contest, contest.binding.readings[winner.reading], events, at)
+  }
+
+  earlier = events[..events.size - 1]
+  prove earlier[..at] == events[..at]
+  if at < earlier.size {
+    winner_awaited(contest, earlier, events[events.size - 1].at, at)
+  }
+
+  if contest.verdict(events, now) is :winner(winner) {
+    thread_awaited(contest, contest.binding.readings[winner.reading], events, at)
+  }
+}
+
+// A thread that has finished was waiting up to the last event that it used.
+proof fn thread_awaited(contest: Contest, reading: Reading, events: [Event], at: Int) {
+  require 0 < at < events.size <= backlog_capacity
+  decreases events.size
+
+  spec thread = contest.progress(reading, events)
+
+  claim if thread.stage is :waiting(_) or (thread.stage is :finished and at < thread.events_used) {
+    was_awaited(contest, reading, events, at)
+  }
+
+  earlier = events[..events.size - 1]
+  prove earlier[..at] == events[..at]
+  if at < earlier.size {
+    thread_awaited(contest, reading, earlier, at)
+  } else {
+    prove earlier == events[..at]
+  }
+}
+
+spec fn was_awaited(contest: Contest, reading: Reading, events: [Event], at: Int) -> Bool {
+  require 0 < at < events.size <= backlog_capacity
+
+  not is_press_of(events[at], reading.keys)
+    or contest.progress(reading, events[..at]).stage is :waiting(:pressed_again)
+}
+
+proof fn waits_are_written(contest: Contest, reading: Reading, events: [Event]) {
+  require 0 < events.size <= backlog_capacity
+  decreases events.size
+  claim if contest.progress(reading, events).stage is :waiting(:pressed_again) {
+    waits_for_press(reading.words)
+  }
+
+  if events.size > 1 {
+    waits_are_written(contest, reading, events[..events.size - 1])
+  }
+}
+
+proof fn letting_go_keeps(codes: Codes, other: Key, end: Int, key: Key, code: Code) {
+  require 0 <= end <= 256
+  decreases end
+  claim key == other
+    or codes.after_letting_go(other, end).holds(key, code) == codes.holds(key, code)
+
+  if end > 0 { letting_go_keeps(codes, other, end - 1, key, code) }
+}
+
+proof fn routine_keeps(world: World, words: [Word], keys: KeySet, key: Key, code: Code) {
+  decreases words.size
+
+  spec is_pressed = keys.has(key) and has_effect(words, :press(code))
+  spec is_released = keys.has(key) and has_effect(words, :release(code))
+
+  claim if (is_pressed or world.codes.holds(key, code)) and not is_released {
+    world.after_routine(words, keys).codes.holds(key, code)
+  }
+
+  if words.size > 0 {
+    routine_keeps(world, words[..words.size - 1], keys, key, code)
+  }
+}
