@@ -16,11 +16,21 @@ pub type Keymap {
   bindings: [List<Binding>; key_count],
   bound_keys: [KeySet; layer_count] = [KeySet(); layer_count],
 }
+  // A key's bindings are kept with the highest layer first.
+  claim every key: Key { is_highest_first(@bindings[key]) }
+  claim every layer: Layer, key: Key {
+    @bound_keys[layer].has(key) == any binding in @bindings[key] { binding.layer == layer }
+  }
 
-// What one key may mean on one layer, with the highest priority first. A key's bindings are kept
-// with the highest layer first.
+// What one key may mean on one layer, with the highest priority first.
 internal type Binding { internal readonly layer: Layer, internal readonly readings: List<Reading> }
   where readings.size <= max_readings
+  // A larger chord outranks a smaller one, and both outrank the key's own readings.
+  claim every later in 0..@readings.size {
+    every earlier in 0..later {
+      @readings[earlier].keys.size() >= @readings[later].keys.size()
+    }
+  }
 
 // A routine's bytecode, and the key or the chord that it belongs to.
 internal data Reading { keys: KeySet, words: List<Word> }
@@ -49,6 +59,9 @@ KeymapError is Shown {
 
 // Returns an empty keymap. A key's deadline comes `delay` milliseconds after it's pressed.
 pub fn Keymap.new(delay: Millis) -> Keymap {
+  claim result.delay == delay
+  claim every layer: Layer, key: Key { result.binding_on(layer, key) is none }
+
   Keymap { delay, bindings: [List<Binding>(); key_count] }
 }
 
@@ -63,6 +76,21 @@ pub fn Keymap.bind_readings(edit self, layer: Layer, key: Key, readings: [Routin
     fails KeymapError {
   claim terminates
   claim if fails { identical(self, old self) }
+  claim fails
+    == (readings.size > max_readings
+      or readings.any(routine => routine.outlasts(@delay))
+      or (old self).binding_on(layer, key) is not none)
+
+  // The readings keep the priorities that they were given, and nothing else changes.
+  claim if succeeds {
+    @binding_on(layer, key) is some(binding)
+      and binding.readings.size == readings.size
+      and every at, reading in binding.readings {
+        reading.keys == KeySet.only(key) and reading.words == readings[at].words
+      }
+  }
+
+  claim @is_same_except(old self, layer, KeySet.only(key))
 
   if readings.size > max_readings { fail :too_many_readings(key) }
   if readings.any(routine => routine.outlasts(@delay)) { fail :outlasts_delay(key) }
@@ -103,6 +131,7 @@ pub fn Keymap.bind_chord_readings(
 ) fails KeymapError {
   claim terminates
   claim if fails { identical(self, old self) }
+  claim @is_same_except(old self, layer, KeySet.of(keys))
 
   chord = KeySet.of(keys)
   if chord.size() < 2 { fail :chord_too_small }
@@ -125,6 +154,8 @@ pub fn Keymap.bind_chord_readings(
       if later >= key and chord.has(later) { @has_room(layer, later, routines.size) }
     }
 
+    invariant @is_same_except(old self, layer, chord)
+
     if not chord.has(key) { continue }
     edit binding = @binding_on(layer, key) else never
     binding = binding.with_chord(chord, routines)
@@ -139,6 +170,19 @@ spec fn Keymap.has_room(self, layer: Layer, key: Key, count: Int) -> Bool {
   @binding_on(layer, key) is some(binding) and binding.readings.size + count <= max_readings
 }
 
+// Whether a change has touched only these keys on one layer.
+spec fn Keymap.is_same_except(self, earlier: Keymap, layer: Layer, keys: KeySet) -> Bool {
+  @delay == earlier.delay and every other: Layer, key: Key {
+    (other == layer and keys.has(key)) or @binding_on(other, key) == earlier.binding_on(other, key)
+  }
+}
+
+spec fn is_highest_first(bindings: [Binding]) -> Bool {
+  every later in 0..bindings.size {
+    every earlier in 0..later { bindings[earlier].layer > bindings[later].layer }
+  }
+}
+
 fn Binding.with_chord(self, chord: KeySet, routines: [Routine]) -> Binding {
   require @readings.size + routines.size <= max_readings
 
@@ -148,12 +192,33 @@ fn Binding.with_chord(self, chord: KeySet, routines: [Routine]) -> Binding {
 }
 
 // Returns a key's binding on the highest layer that's on and has one.
-internal fn Keymap.binding(self, key: Key, layers: Layers) -> edit Binding? {
+internal fn Keymap.binding(self, key: Key, layers: Layers) -> read Binding? {
+  from self
+
   @bindings[key].first_where(binding => layers.is_on(binding.layer))
+}
+
+// A key means what it was bound to on the highest layer that's on and binds it.
+pub proof fn the_highest_layer_counts(keymap: Keymap, key: Key, layers: Layers) {
+  claim if keymap.binding(key, layers) is some(binding) {
+    layers.is_on(binding.layer) and keymap.binding_on(binding.layer, key) == binding
+  }
+
+  claim every layer: Layer {
+    if layers.is_on(layer) and keymap.binding_on(layer, key) is not none {
+      keymap.binding(key, layers) is some(binding) and binding.layer >= layer
+    }
+  }
 }
 
 // Returns the keys whose meaning on a layer is covered by a higher layer that's on.
 internal fn Keymap.covered_keys(self, layer: Layer, layers: Layers) -> KeySet {
+  claim every key: Key {
+    result.has(key) == any higher in layer + 1..layer_count {
+      layers.is_on(higher) and @bound_keys[higher].has(key)
+    }
+  }
+
   var covered = KeySet()
   for higher in layer + 1..layer_count {
     if layers.is_on(higher) { covered = covered.union(@bound_keys[higher]) }
