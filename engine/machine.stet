@@ -6,7 +6,7 @@ import ./computer { Keystroke, is_down }
 import ./keymap { Keymap }
 import ./keys { Key, KeySet }
 import ./plain/turns { State }
-import ./sequencer { Sequencer, stays_ready }
+import ./sequencer { Sequencer, stays_at_rest, stays_ready }
 
 pub type Machine {
   pub readonly now: Time = 0,    // This is the latest time that the machine has been told.
@@ -69,13 +69,25 @@ pub fn Machine.next_tick(self) -> Int? {
     every event in @sequencer.backlog.events() { time <= event.at + @sequencer.keymap.delay }
   }
 
+  // An earlier tick would have nothing to do.
+  claim every at: Time {
+    if result is some(time) and @now <= at < time { @is_idle_at(at) }
+  }
+
   // When it's holding nothing back, and every key is up, the computer has no code down.
   claim if result is none and @keys_down.is_empty() {
     every code: Code { not is_down(@sent(), code) }
   }
 
   first = try @sequencer.backlog.events().first()
-  first.at + @sequencer.race.timer(@sequencer.keymap.delay)
+  due = first.at + @sequencer.race.timer(@sequencer.keymap.delay)
+  prove every at: Time {
+    if @now <= at < due { @is_idle_at(at) }
+  } by {
+    stays_at_rest(@sequencer, @now, at)
+  }
+
+  due
 }
 
 pub fn Machine.is_layer_on(self, layer: Layer) -> Bool { @sequencer.layers.is_on(layer) }
@@ -130,4 +142,8 @@ spec fn Machine.is_after(self, earlier: Machine, change: Change?, at: Time) -> B
   @now == at
     and identical(@sequencer.keymap, keymap)
     and @sequencer.state() == start.after_turns(keymap, at)
+}
+
+spec fn Machine.is_idle_at(self, at: Time) -> Bool {
+  @sequencer.state().after_turn(@sequencer.keymap, at) is none
 }

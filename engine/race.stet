@@ -59,7 +59,9 @@ pub fn Race.run(
 
   // However the calls were spread out, the verdict is the one that the events themselves give.
   claim result == contest.verdict(backlog.events(), now)
-  claim if result is :undecided { @follows(contest, backlog.events(), now) }
+  claim if result is :undecided {
+    @events_seen == backlog.size and @follows(contest, backlog.events(), now)
+  }
 
   claim @events_seen <= backlog.size
   claim if result is :winner(winner) {
@@ -113,7 +115,7 @@ pub fn Race.run(
 pub fn Race.timer(self, delay: Millis) -> Millis {
   claim result <= delay
   claim every elapsed: Int {
-    if @is_up_to(elapsed) and elapsed < delay { elapsed < result }
+    (elapsed < result) == (elapsed < delay and @is_up_to(elapsed))
   }
 
   var soonest = delay

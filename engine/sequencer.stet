@@ -14,7 +14,7 @@ import ./output { Output }
 import ./plain/contest { Contest }
 import ./plain/effects { World }
 import ./plain/turns { State }
-import ./race { Race, is_joined, starts, waits }
+import ./race { Race, is_joined, starts, stays_undecided, waits }
 
 pub type Sequencer {
   pub readonly keymap: Keymap,
@@ -162,7 +162,30 @@ pub spec fn Sequencer.state(self) -> State {
 // Whether there's room for another event, and any that are held back are waiting for a later time.
 pub spec fn Sequencer.is_at_rest(self, now: Time) -> Bool {
   first = @backlog.events().first() else return true
-  not @backlog.is_full() and now - first.at < @keymap.delay and @race.is_up_to(now - first.at)
+  not @backlog.is_full()
+    and @is_racing
+    and @race.events_seen == @backlog.size
+    and now - first.at < @keymap.delay
+    and @race.is_up_to(now - first.at)
+    and @state().after_turn(@keymap, now) is none
+}
+
+// There's no turn to take until the race's timer ends.
+pub proof fn stays_at_rest(sequencer: Sequencer, now: Time, later: Time) {
+  require sequencer.is_ready_for(now), sequencer.is_at_rest(now), sequencer.backlog.size > 0
+
+  spec state = sequencer.state()
+
+  require now <= later < state.waiting[0].at + sequencer.race.timer(sequencer.keymap.delay)
+
+  claim state.after_turn(sequencer.keymap, later) is none
+
+  prove sequencer.race.is_up_to(later - state.waiting[0].at)
+  unfold state.after_turn(sequencer.keymap, now)
+  unfold state.after_turn(sequencer.keymap, later)
+  if state.contest(sequencer.keymap) is some(contest) {
+    stays_undecided(sequencer.race, contest, state.waiting, now, later)
+  }
 }
 
 // Whether a key's latest event is a release that's still to take effect, or else it holds nothing.

@@ -78,6 +78,25 @@ pub proof fn is_joined(race: Race, contest: Contest, events: [Event], event: Eve
   prove (events + [event])[..race.events_seen] == events[..race.events_seen]
 }
 
+// An undecided race stays that way until an event comes, or one of its timers ends.
+pub proof fn stays_undecided(
+  race: Race,
+  contest: Contest,
+  events: [Event],
+  now: Time,
+  later: Time,
+) {
+  require race.follows(contest, events, now), race.events_seen == events.size, now <= later
+  require events.size < backlog_capacity, contest.verdict(events, now) is :undecided
+  require later - events[0].at < contest.delay, race.is_up_to(later - events[0].at)
+  claim contest.verdict(events, later) is :undecided
+
+  waits(race, contest, events, now, later)
+  prove events[..race.events_seen] == events
+  prove contest.fates(events, now) == race.threads[..race.thread_count]
+  prove contest.fates(events, later) == race.threads[..race.thread_count]
+}
+
 proof fn judged(earlier: Race, race: Race, contest: Contest, events: [Event], now: Time) {
   require earlier.follows(contest, events, now), events[0].at <= earlier.until(events, now)
 
