@@ -9,6 +9,7 @@ import ./bytecode { Code, Effect, Layer, Word, decode, max_millis }
 import ./computer { Keystroke }
 import ./keymap { Keymap, Reading }
 import ./keys { Key, KeySet }
+import ./layers { Layers }
 import ./plain/contest { Contest }
 import ./plain/effects { Codes, World }
 import ./plain/swallowing { events_left, holding_keys, keys_pressed }
@@ -132,6 +133,30 @@ pub proof fn no_event_is_lost(state: State, next: State, keymap: Keymap, now: Ti
   }
 }
 
+// A press always has a winner if one of its key's own readings has no conditions, however late its
+// turn comes and however full the backlog is.
+pub proof fn a_fallback_is_never_dropped(
+  state: State,
+  next: State,
+  keymap: Keymap,
+  now: Time,
+  fallback: Size,
+) {
+  require state.after_turn(keymap, now) == next, state.waiting.size > 0, state.waiting[0].is_press
+  claim if state.contest(keymap) is some(contest)
+      and contest.binding.readings.get(fallback) is some(reading)
+      and reading.keys == KeySet.only(state.waiting[0].key)
+      and has_only_effects(reading.words) {
+    winner_of(state, keymap, now) is not none
+  } by {
+    unfold state.after_turn(keymap, now)
+    a_key_never_covers_itself(keymap, state.waiting[0].key, state.world.layers)
+    if state.contest(keymap) is some(contest) {
+      fallback_survives(contest, state.waiting, now, fallback)
+    }
+  }
+}
+
 // Each further press that a winner uses up came while it was waiting for one.
 pub proof fn a_swallowed_press_was_awaited(state: State, keymap: Keymap, now: Time, at: Int) {
   require 0 < at < events_used(state, keymap, now)
@@ -220,6 +245,10 @@ spec fn names_layer(words: [Word], layer: Layer) -> Bool {
 
 spec fn has_effect(words: [Word], effect: Effect) -> Bool {
   any word in words { decode(word) == :effect(effect) }
+}
+
+spec fn has_only_effects(words: [Word]) -> Bool {
+  every word in words { decode(word) is :effect(_) }
 }
 
 spec fn waits_for_press(words: [Word]) -> Bool {

@@ -28,6 +28,7 @@ pub fn Thread.new() -> Thread { Thread {} }
 
 pub fn Thread.start(words: [Word]) -> Thread {
   claim result.events_used == 1 and result.has_run(words, Thread())
+  claim if every word in words { decode(word) is :effect(_) } { result.is_settled() }
 
   var thread = Thread {}
   thread.resume(words)
@@ -187,6 +188,7 @@ spec fn Thread.has_read(self, words: [Word], earlier: Thread) -> Bool {
 
   stops_at_wait
     and has_vetoes
+    and @vetoes < 16
     and (@stage is :finished or (start < end and decode(words[end - 1]) is :wait_for(_, _)))
     and @settles_at == (last_settle_after(words, start, end) else earlier.settles_at)
 }

@@ -122,6 +122,31 @@ proof fn all_are_left(events: [Event], keys: KeySet, count: Int, start: Int) {
   if start < count { all_are_left(events, keys, count, start + 1) }
 }
 
+proof fn a_key_never_covers_itself(keymap: Keymap, key: Key, layers: Layers) {
+  claim if keymap.binding(key, layers) is some(binding) {
+    not keymap.covered_keys(binding.layer, layers).has(key)
+  }
+}
+
+proof fn fallback_survives(contest: Contest, events: [Event], now: Time, fallback: Size) {
+  require 0 < events.size <= backlog_capacity, fallback < contest.binding.readings.size
+
+  spec reading = contest.binding.readings[fallback]
+
+  require has_only_effects(reading.words), not reading.keys.has_any(contest.covered_keys)
+  decreases events.size
+
+  claim contest.progress(reading, events).is_settled()
+  claim contest.verdict(events, now) is not :no_survivor
+
+  if events.size > 1 {
+    fallback_survives(contest, events[..events.size - 1], events[events.size - 1].at, fallback)
+  }
+
+  prove contest.progress(reading, events).is_settled()
+  prove contest.fates(events, now)[fallback].is_alive()
+}
+
 proof fn winner_awaited(contest: Contest, events: [Event], now: Time, at: Int) {
   require 0 < at < events.size <= backlog_capacity
   decreases events.size
