@@ -29,7 +29,9 @@ OutOfOrder is Shown {
 }
 
 pub fn Machine.new(take keymap: Keymap) -> Machine {
-  claim result.sent().is_empty()
+  claim result.sent().is_empty() and result.now == 0 and result.keys_down.is_empty()
+  claim identical(result.sequencer.keymap, keymap) and result.sequencer.backlog.size == 0
+  claim every layer: Layer { result.is_layer_on(layer) == (layer == 0) }
 
   Machine { sequencer: Sequencer(keymap) }
 }
@@ -37,14 +39,23 @@ pub fn Machine.new(take keymap: Keymap) -> Machine {
 // Reports that a key went down, and calls `emit` with each keystroke that's now decided. If the key
 // is down already, as with auto-repeat, it's the same as a tick.
 pub fn Machine.press(edit self, key: Key, at: Time, emit: fn(Keystroke)) fails OutOfOrder {
-  claim if succeeds { @is_after(old self, Change { key, is_press: true }, at) } else { at < @now }
+  claim if succeeds {
+    @is_after(old self, Change { key, is_press: true }, at)
+  } else {
+    @has_refused(old self, at)
+  }
 
   @advance(Change { key, is_press: true }, at, emit)
 }
 
 // Reports that a key was let go. If it wasn't down, it's the same as a tick.
 pub fn Machine.release(edit self, key: Key, at: Time, emit: fn(Keystroke)) fails OutOfOrder {
-  claim if succeeds { @is_after(old self, Change { key, is_press: false }, at) } else { at < @now }
+  claim if succeeds {
+    @is_after(old self, Change { key, is_press: false }, at)
+  } else {
+    @has_refused(old self, at)
+  }
+
   claim if succeeds { not @keys_down.has(key) }
 
   @advance(Change { key, is_press: false }, at, emit)
@@ -53,7 +64,7 @@ pub fn Machine.release(edit self, key: Key, at: Time, emit: fn(Keystroke)) fails
 // Reports that time has passed. Call it on every scan of the keys, or at `next_tick`. A late tick
 // delays keystrokes, but never changes them.
 pub fn Machine.tick(edit self, at: Time, emit: fn(Keystroke)) fails OutOfOrder {
-  claim if succeeds { @is_after(old self, none, at) } else { at < @now }
+  claim if succeeds { @is_after(old self, none, at) } else { @has_refused(old self, at) }
 
   @advance(none, at, emit)
 }
@@ -90,7 +101,11 @@ pub fn Machine.next_tick(self) -> Int? {
   due
 }
 
-pub fn Machine.is_layer_on(self, layer: Layer) -> Bool { @sequencer.layers.is_on(layer) }
+pub fn Machine.is_layer_on(self, layer: Layer) -> Bool {
+  claim result == @sequencer.state().world.layers.is_on(layer)
+
+  @sequencer.layers.is_on(layer)
+}
 
 // Every keystroke that `emit` has been given.
 pub spec fn Machine.sent(self) -> [Keystroke] { @sequencer.output.sent() }
@@ -98,16 +113,7 @@ pub spec fn Machine.sent(self) -> [Keystroke] { @sequencer.output.sent() }
 data Change { key: Key, is_press: Bool }
 
 fn Machine.advance(edit self, change: Change?, at: Time, emit: fn(Keystroke)) fails OutOfOrder {
-  claim fails == (at < old @now)
-  claim if succeeds { @is_after(old self, change, at) } else { identical(self, old self) }
-  claim every key: Key {
-    @keys_down.has(key)
-      == if succeeds and change is some(made) and made.key == key {
-        made.is_press
-      } else {
-        old @keys_down.has(key)
-      }
-  }
+  claim if succeeds { @is_after(old self, change, at) } else { @has_refused(old self, at) }
 
   if at < @now { fail OutOfOrder { at, latest: @now } }
   proof stays_ready(@sequencer, @now, at)
@@ -139,9 +145,24 @@ spec fn Machine.is_after(self, earlier: Machine, change: Change?, at: Time) -> B
     start = State { waiting: start.waiting + [Event { key, is_press, at }], world: start.world }
   }
 
-  @now == at
+  has_noted_change = every key: Key {
+    @keys_down.has(key)
+      == if change is some(made) and made.key == key {
+        made.is_press
+      } else {
+        earlier.keys_down.has(key)
+      }
+  }
+
+  earlier.now <= @now
+    and @now == at
+    and has_noted_change
     and identical(@sequencer.keymap, keymap)
     and @sequencer.state() == start.after_turns(keymap, at)
+}
+
+spec fn Machine.has_refused(self, earlier: Machine, at: Time) -> Bool {
+  at < earlier.now and identical(self, earlier)
 }
 
 spec fn Machine.is_idle_at(self, at: Time) -> Bool {
