@@ -17,6 +17,7 @@
 - A key's deadline counts from its own press, even if it was held back behind another key.
 - An event that comes exactly at a deadline or a time limit is too late.
 - The machine can hold back 32 events. When the 32nd comes, the oldest key is decided as if its deadline had come.
+- So a chord of more than 32 keys can be bound, but never completes, and its keys take their own meanings.
 - Releases wait their turn behind an undecided key too, so that a Shift which is let go early still applies to it.
 - A second press of a key that's down, or a release of one that's up, only moves the clock.
 - A call whose time is earlier than the last one's is refused, and changes nothing. The caller can repeat it with `machine.now`.
