@@ -89,10 +89,6 @@ pub fn Backlog.swallow(edit self, keys: KeySet, count: Size) -> KeySet {
     }
 
     invariant every key: Key {
-      if swallowed.has(key) or @mentions(key) { (old self).mentions(key) }
-    }
-
-    invariant every key: Key {
       if (old self).will_release(key) {
         @will_release(key) and (@last_of(key) >= at or not swallowed.has(key))
       }

@@ -127,10 +127,8 @@ fn Machine.advance(edit self, change: Change?, at: Time, emit: fn(Keystroke)) fa
   spec start = @sequencer.state()
   while @sequencer.take_turn(at, emit) {
     decreases @sequencer.backlog.size
-    invariant identical(@sequencer.keymap, old @sequencer.keymap)
     invariant @sequencer.state().after_turns(@sequencer.keymap, at)
       == start.after_turns(@sequencer.keymap, at)
-    invariant @sequencer.is_ready_for(at)
     invariant every key: Key { @keys_down.has(key) or @sequencer.is_released(key) }
   }
 }

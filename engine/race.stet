@@ -90,6 +90,7 @@ pub fn Race.run(
 
   events = backlog.events()
   loop {
+    // Each thread stands where its reading would by itself.
     invariant @follows(contest, events, now)
 
     next = events.get(@events_seen)

@@ -12,7 +12,7 @@ import ./keys { Key, KeySet }
 import ./layers { Layers }
 import ./plain/contest { Contest }
 import ./plain/effects { Codes, World }
-import ./plain/swallowing { events_left, holding_keys, keys_pressed }
+import ./plain/swallowing { events_left, holding_keys }
 import ./plain/turns { State }
 
 // Each keystroke is one that the winner asked for, or else releases a code for a key that's let go.
@@ -31,7 +31,6 @@ pub proof fn only_the_winner_is_heard(state: State, next: State, keymap: Keymap,
     }
   }
 
-  kinds_of_turn(state, next, keymap, now)
   if key_let_go(state) is some(key) { letting_go_sends(before, key, 256) }
   if winner_of(state, keymap, now) is some(reading) {
     routine_sends(state.world, reading.words, holders_of(state, keymap, now))
@@ -54,7 +53,6 @@ pub proof fn only_the_winner_changes_layers(
     key_let_go(state) is some(key) and state.world.layers.holds(key, layer)
   }
 
-  kinds_of_turn(state, next, keymap, now)
   if winner_of(state, keymap, now) is some(reading) {
     routine_keeps_layer(state.world, reading.words, holders_of(state, keymap, now), layer)
   }
@@ -119,7 +117,6 @@ pub proof fn no_event_is_lost(state: State, next: State, keymap: Keymap, now: Ti
     next.waiting == state.waiting[1..]
   }
 
-  kinds_of_turn(state, next, keymap, now)
   if winner_of(state, keymap, now) is some(reading) {
     used = events_used(state, keymap, now)
     others_are_left(state.waiting, reading.keys, used, 1)
@@ -149,7 +146,6 @@ pub proof fn a_fallback_is_never_dropped(
       and has_only_effects(reading.words) {
     winner_of(state, keymap, now) is not none
   } by {
-    unfold state.after_turn(keymap, now)
     a_key_never_covers_itself(keymap, state.waiting[0].key, state.world.layers)
     if state.contest(keymap) is some(contest) {
       fallback_survives(contest, state.waiting, now, fallback)
@@ -205,7 +201,6 @@ pub proof fn the_winner_is_heard(state: State, next: State, keymap: Keymap, now:
     next.world.codes.holds(state.waiting[0].key, code)
   }
 
-  kinds_of_turn(state, next, keymap, now)
   if winner_of(state, keymap, now) is some(reading) {
     routine_keeps(
       state.world,

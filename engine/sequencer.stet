@@ -14,7 +14,7 @@ import ./output { Output }
 import ./plain/contest { Contest }
 import ./plain/effects { World }
 import ./plain/turns { State }
-import ./race { Race, is_joined, starts, stays_undecided, waits }
+import ./race { Race, is_joined, starts, stays_undecided }
 
 pub type Sequencer {
   pub readonly keymap: Keymap,
@@ -72,6 +72,8 @@ pub fn Sequencer.take_turn(edit self, now: Time, emit: fn(Keystroke)) -> Bool {
     contest: ProofOnly<Contest> = proof_only(Contest.of(binding, @keymap, @layers))
     if is_new {
       @race.fork(first.key, binding, @keymap.covered_keys(binding.layer, @layers))
+
+      // A new race follows its contest, and `is_ready_for` says that an older one still does.
       proof starts(@race, contest, @backlog.events(), now)
     }
 
@@ -116,10 +118,12 @@ fn commit(
     invariant world_of(layers, output)
       == world_of(old layers, old output).after_routine(words[..done], keys)
 
+    // The proofs about `emit` go through this loop again, and are much quicker with this.
     invariant every key: Key, code: Code {
       if not keys.has(key) { output.holds(key, code) == (old output).holds(key, code) }
     }
 
+    // The same goes for layers.
     invariant every key: Key, layer: Layer {
       if not keys.has(key) { layers.holds(key, layer) == (old layers).holds(key, layer) }
     }
@@ -149,10 +153,6 @@ pub spec fn Sequencer.is_ready_for(self, now: Time) -> Bool {
 pub proof fn stays_ready(sequencer: Sequencer, now: Time, later: Time) {
   require sequencer.is_ready_for(now), now <= later
   claim sequencer.is_ready_for(later)
-
-  if sequencer.is_racing and sequencer.state().contest(sequencer.keymap) is some(contest) {
-    waits(sequencer.race, contest, sequencer.backlog.events(), now, later)
-  }
 }
 
 pub spec fn Sequencer.state(self) -> State {
@@ -180,9 +180,6 @@ pub proof fn stays_at_rest(sequencer: Sequencer, now: Time, later: Time) {
 
   claim state.after_turn(sequencer.keymap, later) is none
 
-  prove sequencer.race.is_up_to(later - state.waiting[0].at)
-  unfold state.after_turn(sequencer.keymap, now)
-  unfold state.after_turn(sequencer.keymap, later)
   if state.contest(sequencer.keymap) is some(contest) {
     stays_undecided(sequencer.race, contest, state.waiting, now, later)
   }

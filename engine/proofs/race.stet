@@ -58,24 +58,12 @@ pub proof fn starts(race: Race, contest: Contest, events: [Event], now: Time) {
   require 0 < events.size <= backlog_capacity and events[0].is_press
   require race.is_forked(events[0].key, contest.binding, contest.covered_keys)
   claim race.follows(contest, events, now)
-
-  prove keys_down_after(events[..1]) == KeySet.only(events[0].key) by {
-    unfold keys_down_after(events[..1]) 2
-  }
 }
 
-// A race still follows its contest later on.
-pub proof fn waits(race: Race, contest: Contest, events: [Event], now: Time, later: Time) {
-  require race.follows(contest, events, now), now <= later
-  claim race.follows(contest, events, later)
-}
-
-// It also does when another event joins the backlog.
+// It still does when another event joins the backlog.
 pub proof fn is_joined(race: Race, contest: Contest, events: [Event], event: Event) {
   require race.follows(contest, events, event.at), events.size < backlog_capacity
   claim race.follows(contest, events + [event], event.at)
-
-  prove (events + [event])[..race.events_seen] == events[..race.events_seen]
 }
 
 // An undecided race stays that way until an event comes, or one of its timers ends.
@@ -91,10 +79,7 @@ pub proof fn stays_undecided(
   require later - events[0].at < contest.delay, race.is_up_to(later - events[0].at)
   claim contest.verdict(events, later) is :undecided
 
-  waits(race, contest, events, now, later)
-  prove events[..race.events_seen] == events
   prove contest.fates(events, now) == race.threads[..race.thread_count]
-  prove contest.fates(events, later) == race.threads[..race.thread_count]
 }
 
 proof fn judged(earlier: Race, race: Race, contest: Contest, events: [Event], now: Time) {
@@ -111,7 +96,6 @@ proof fn judged(earlier: Race, race: Race, contest: Contest, events: [Event], no
   claim if contest.clock(seen, until) == until - events[0].at { race.follows(contest, events, now) }
 
   prove race.threads[..race.thread_count] == contest.fates(seen, until)
-  verdict_stands(contest, events, now, earlier.events_seen)
 }
 
 proof fn showed(earlier: Race, race: Race, contest: Contest, events: [Event], now: Time) {
@@ -125,28 +109,4 @@ proof fn showed(earlier: Race, race: Race, contest: Contest, events: [Event], no
   require race.is_after_event(earlier, contest.binding, event)
 
   claim race.follows(contest, events, now)
-
-  longer = events[..race.events_seen]
-  prove longer[..longer.size - 1] == seen and longer[longer.size - 1] == event
-  prove race.keys_down == keys_down_after(longer)
-  prove every at in 0..earlier.thread_count {
-    aged(earlier.threads[at], event.at - events[0].at) == earlier.threads[at]
-  }
-
-  prove every at, reading in contest.binding.readings {
-    race.threads[at] == contest.progress(reading, longer)
-  }
-}
-
-proof fn verdict_stands(contest: Contest, events: [Event], now: Time, count: Int) {
-  require 0 < count <= events.size <= backlog_capacity
-  decreases events.size
-
-  spec early = contest.verdict(events[..count], events.get(count)?.at else now)
-
-  claim if early is not :undecided { contest.verdict(events, now) == early }
-
-  if count < events.size {
-    verdict_stands(contest, events[..events.size - 1], events[events.size - 1].at, count)
-  }
 }

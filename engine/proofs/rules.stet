@@ -16,8 +16,6 @@ proof fn kinds_of_turn(state: State, next: State, keymap: Keymap, now: Time) {
           state.world
         }
   }
-
-  unfold state.after_turn(keymap, now)
 }
 
 // How many events this turn's winner waited through.
@@ -84,15 +82,11 @@ proof fn stays_out(contest: Contest, events: [Event], now: Time, count: Int, rea
   if count < events.size {
     earlier = events[..events.size - 1]
     last = events[events.size - 1]
-    prove earlier[..count] == events[..count] and earlier[..count - 1] == events[..count - 1]
     stays_out(contest, earlier, last.at, count, reading)
     decided_by_deadline(contest, earlier, last.at)
     if contest.verdict(earlier, last.at) is :undecided {
       prove contest.progress(contest.binding.readings[reading], events).stage is :ruled_out
-      prove contest.fates(events, now)[reading].stage is :ruled_out
     }
-  } else {
-    prove events[..count] == events
   }
 }
 
@@ -107,10 +101,7 @@ proof fn others_are_left(events: [Event], keys: KeySet, count: Int, start: Int) 
   claim of_other_keys(events_left(events, keys, count, start), keys)
     == of_other_keys(events[start..], keys)
 
-  if start < count {
-    others_are_left(events, keys, count, start + 1)
-    prove events[start..] == [events[start]] + events[start + 1..]
-  }
+  if start < count { others_are_left(events, keys, count, start + 1) }
 }
 
 proof fn all_are_left(events: [Event], keys: KeySet, count: Int, start: Int) {
@@ -142,9 +133,6 @@ proof fn fallback_survives(contest: Contest, events: [Event], now: Time, fallbac
   if events.size > 1 {
     fallback_survives(contest, events[..events.size - 1], events[events.size - 1].at, fallback)
   }
-
-  prove contest.progress(reading, events).is_settled()
-  prove contest.fates(events, now)[fallback].is_alive()
 }
 
 proof fn winner_awaited(contest: Contest, events: [Event], now: Time, at: Int) {
@@ -177,7 +165,6 @@ proof fn thread_awaited(contest: Contest, reading: Reading, events: [Event], at:
   }
 
   earlier = events[..events.size - 1]
-  prove earlier[..at] == events[..at]
   if at < earlier.size {
     thread_awaited(contest, reading, earlier, at)
   } else {
