@@ -2,6 +2,7 @@
 // cover a caller's `emit` if they were on the machine's own methods, so they're made of calls with
 // an `emit` of their own.
 
+import ./engine/rules  // This is so that its proofs ship with the package.
 import ./tryboth { Key, Keystroke, Machine, Time }
 
 pub type Call = press(Key) | release(Key) | tick

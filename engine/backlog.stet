@@ -25,7 +25,7 @@ pub fn Backlog.events(self) -> [Event] { @slots[..@size] }
 
 pub fn Backlog.is_full(self) -> Bool { @size == backlog_capacity }
 
-pub fn Backlog.push(edit self, event: Event) {
+internal fn Backlog.push(edit self, event: Event) {
   require not @is_full()
   proved require @has_nothing_after(event.at)
   claim @events() == (old self).events() + [event]

@@ -19,7 +19,7 @@ pub fn Computer.new() -> Computer {
   Computer {}
 }
 
-pub fn Computer.send(edit self, keystroke: Keystroke, emit: fn(Keystroke)) {
+internal fn Computer.send(edit self, keystroke: Keystroke, emit: fn(Keystroke)) {
   proved require is_down(@heard, code_of(keystroke)) == (keystroke is :up(_))
 
   emit(keystroke)

@@ -45,7 +45,7 @@ pub fn Race.fork(edit self, key: Key, binding: Binding, covered_keys: KeySet) {
 
 // Shows the threads whatever they haven't seen, up to the present, and stops once there's a
 // verdict.
-pub fn Race.run(
+internal fn Race.run(
   edit self,
   binding: Binding,
   backlog: Backlog,

@@ -28,7 +28,7 @@ pub type Sequencer {
 
 pub fn Sequencer.new(take keymap: Keymap) -> Sequencer { Sequencer { keymap } }
 
-pub fn Sequencer.add(edit self, event: Event) {
+internal fn Sequencer.add(edit self, event: Event) {
   require not @backlog.is_full()
   proved require @is_ready_for(event.at)
   claim @is_ready_for(event.at) and identical(@keymap, old @keymap)
@@ -47,7 +47,7 @@ pub fn Sequencer.add(edit self, event: Event) {
 }
 
 // Has the oldest event take effect. Returns false if there's none, or if it's still undecided.
-pub fn Sequencer.take_turn(edit self, now: Time, emit: fn(Keystroke)) -> Bool {
+internal fn Sequencer.take_turn(edit self, now: Time, emit: fn(Keystroke)) -> Bool {
   proved require @is_ready_for(now)
   claim @is_ready_for(now) and identical(@keymap, old @keymap)
   claim if result { @backlog.size < old @backlog.size } else { @is_at_rest(now) }
