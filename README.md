@@ -66,15 +66,28 @@ There are 128 keys, 16 layers, 16 readings for a key (counting its chords), and 
 On ten million events, bench/main.stet measured about 60 ns an event for plain keys, 100 ns when each key is a tap, a hold and a chord, and 1.2 µs with all 16 threads running and the backlog full.
 
 ## What's proved
-These hold for any keymap and any typing. The proofs are checked with the `emit` functions in this package.
+These hold for any keymap and any typing.
+- **Nothing from a rejected reading reaches the computer, or changes a layer.** Each keystroke is one that the winner's routine asks for, or the release of a code whose key was let go. A reading that's ruled out never comes back or wins.
+- **The right reading wins.** A winner has met its waits, and every reading that outranks it is ruled out. At the deadline, it's the highest priority that has met its waits. A reading is only ruled out by an `unless`, a wait that runs out, a second press that it didn't ask for, or a layer that covers part of its chord.
 - **No key sticks.** Each code's presses and releases alternate. Once a key's release has taken effect, it holds no code or layer, and when every key is up and nothing is held back, the computer has no code down.
-- **The delay is kept.** After any call, no event that's as old as the delay is still held back, and `next_tick` is never later than that.
-- **The right reading wins.** A reading that's ruled out never comes back or wins, a winner has met its waits, and every reading that outranks it is ruled out. So the deadline goes to the highest priority that's alive.
-- **A call never allocates, panics or hangs,** unless your `emit` does.
+- **A code stays down until its key is let go,** unless that key's routine releases it. If it isn't a modifier and is pressed again meanwhile, it goes up and straight back down.
+- **Keys take effect in order, and none is lost.** The exception is a further press that the winner waited for, as in a chord or a double tap, which becomes part of the first, along with any release of that key before it. A press always has a winner if its key has a reading with no conditions.
+- **The delay is kept.** After any call, no event that's as old as the delay is still held back. `next_tick` is never later than that, is always later than `machine.now`, and an earlier tick would have nothing to do.
+- **A key means what it was bound to** on the highest layer that's on and binds it. `bind_readings` keeps the order that it's given, and a larger chord outranks a smaller one.
+- **Binding never panics or hangs,** and a binding that's refused changes nothing.
+- **A machine's calls never allocate, panic or hang,** unless your `emit` does. One is refused just when its time goes backward, and then changes nothing.
+
+Each call is proved to do exactly what the plain version in engine/plain/ says, and engine/rules.stet shows that this does no harm. proved.stet shows that `emit` is given just those keystrokes.
+
+The proofs stop here:
+- They're checked with the `emit` functions in this package, and say nothing of what yours does with a keystroke, or of a machine whose `emit` has panicked.
+- They go by the times that you give. Ticking on time is up to you.
+- They start from a reading's bytecode, and rule out a hang, but not a slow call.
 
 ## What's only tested
-- Which events rule a reading out, how chords and layers choose and rank a key's readings, and that the winner's effects, and no others, are the ones carried out.
-- That keys take effect in order, that none is dropped, and that a code stays down for as long as its key does.
+- That each call on a `Routine` adds the right instruction, and that `tap_hold` and `double_tap` build the right readings.
+- When a chord is accepted, that each of its keys gains its readings and keeps its own, and which of two chords of one size ranks higher.
 - That late ticks change only the timing.
+- That a machine fits in 11 KiB.
 
-Besides worked examples, the tests type at random on random keymaps, and compare each keystroke and its time with a slow, plain version (tests/model.tests).
+Besides worked examples, the tests type at random on random keymaps, and compare each keystroke and its time with a slow model that shares no code with the machine (tests/model.tests). The numbers in `tryboth/codes` aren't checked against the USB standard.
