@@ -67,6 +67,17 @@ pub fn Keymap.new(delay: Millis) -> Keymap {
 
 // Gives a key one meaning on a layer. Where a key isn't bound, the layers below show through.
 pub fn Keymap.bind(edit self, layer: Layer, key: Key, take routine: Routine) fails KeymapError {
+  claim terminates
+  claim if fails { identical(self, old self) }
+  claim fails == (routine.outlasts(@delay) or (old self).binding_on(layer, key) is not none)
+  claim @is_same_except(old self, layer, KeySet.only(key))
+  claim if succeeds {
+    @binding_on(layer, key) is some(binding)
+      and binding.readings.size == 1
+      and binding.readings[0].keys == KeySet.only(key)
+      and binding.readings[0].words == routine.words
+  }
+
   @bind_readings(layer, key, [routine])
 }
 
@@ -117,6 +128,10 @@ pub fn Keymap.bind_chord(
   window: Millis,
   take routine: Routine,
 ) fails KeymapError {
+  claim terminates
+  claim if fails { identical(self, old self) }
+  claim @is_same_except(old self, layer, KeySet.of(keys))
+
   @bind_chord_readings(layer, keys, window, [routine])
 }
 
