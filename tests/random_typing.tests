@@ -4,45 +4,68 @@ import random { Rng }
 import tryboth { Code, Key, Keymap, Keystroke, Layer, Machine, Millis, Routine, Time, Trigger }
 import ./model { Event, Model, Rule, Step }
 
-const keys: List<Key> = [0, 63, 64, 127]
-const layers: List<Layer> = [0, 1, 15]
-const codes: List<Code> = [0, 4, 5, 0xdf, 0xe0, 0xe7, 0xe8, 255]
+// What one run draws from.
+data Board { delay: Millis, keys: List<Key>, layers: List<Layer>, codes: List<Code> }
+
+// Has the values at the edges, and a delay so short that events often tie with its time limits.
+fn edge_board(edit rng: Rng) -> Board {
+  Board {
+    delay: rng.below(13),
+    keys: [0, 63, 64, 127],
+    layers: [0, 1, 15],
+    codes: [0, 4, 5, 0xdf, 0xe0, 0xe7, 0xe8, 255],
+  }
+}
+
+// Has any delay, and as few keys, layers and codes, from anywhere in their ranges.
+fn any_board(edit rng: Rng) -> Board {
+  var keys = List.filled_by(128, key => Key(key)), layers = List.filled_by(15, at => Layer(at + 1))
+  rng.shuffle(edit keys)
+  rng.shuffle(edit layers)
+  Board {
+    delay: if rng.below(4) == 0 { 2047 } else { rng.below(2048) },
+    keys: keys[..4],
+    layers: [0, layers[0], layers[1]],
+    codes: List.filled_by(8, _ => Code(rng.below(256))),
+  }
+}
 
 fn pick<T: Copy>(edit rng: Rng, choices: [T]) -> T { choices[rng.below(choices.size)] }
 
-fn random_step(edit rng: Rng, delay: Millis) -> Step {
+fn random_step(edit rng: Rng, board: Board) -> Step {
+  delay = board.delay
   match rng.below(13) {
-    0..=3 => :press(pick(edit rng, codes))
-    4 => :release(pick(edit rng, codes))
-    5 => :hold_layer(pick(edit rng, layers))
-    6 => :toggle_layer(pick(edit rng, layers))
+    0..=3 => :press(pick(edit rng, board.codes))
+    4 => :release(pick(edit rng, board.codes))
+    5 => :hold_layer(pick(edit rng, board.layers))
+    6 => :toggle_layer(pick(edit rng, board.layers))
     7..=9 => :unless(pick(edit rng, Trigger.all))
     10 => :settle_after(rng.below(delay + 1))
     else => :wait_for(pick(edit rng, Trigger.all), delay - rng.below(delay / 2 + 1))
   }
 }
 
-fn random_rule(edit rng: Rng, delay: Millis, layer: Layer, rule_keys: [Key]) -> Rule {
+fn random_rule(edit rng: Rng, board: Board, layer: Layer, rule_keys: [Key]) -> Rule {
   var readings = List<List<Step>>()
   for _ in 0..=rng.below(3) {
     var steps = List<Step>()
-    for _ in 0..rng.below(7) { steps.push(random_step(edit rng, delay)) }
+    for _ in 0..rng.below(7) { steps.push(random_step(edit rng, board)) }
     readings.push(steps)
   }
 
-  Rule { layer, keys: rule_keys, window: rng.below(delay + 1), readings }
+  Rule { layer, keys: rule_keys, window: rng.below(board.delay + 1), readings }
 }
 
-fn random_rules(edit rng: Rng, delay: Millis) -> List<Rule> {
-  var rules = List<Rule>(), shuffled_layers = layers
+fn random_rules(edit rng: Rng, board: Board) -> List<Rule> {
+  var rules = List<Rule>(), shuffled_layers = board.layers
   rng.shuffle(edit shuffled_layers)
   for layer in shuffled_layers {
-    var bound = keys.filter(_ => layer == 0 or rng.below(2) == 0)
+    var bound = board.keys.filter(_ => layer == 0 or rng.below(2) == 0)
     rng.shuffle(edit bound)
-    for key in bound { rules.push(random_rule(edit rng, delay, layer, [key])) }
+    for key in bound { rules.push(random_rule(edit rng, board, layer, [key])) }
     for (start, end) in [(0, 2), (0, 3), (1, 3), (0, 4)] {
       if end <= bound.size and rng.below(2) == 0 {
-        rules.push(random_rule(edit rng, delay, layer, bound[start..end]))
+        rules.push(random_rule(edit rng, board, layer, bound[start..end]))
       }
     }
   }
@@ -83,20 +106,20 @@ fn keymap_of(delay: Millis, rules: [Rule]) -> Keymap {
 
 // Returns typing that ends with every key let go. Some events are repeats, and some typing has long
 // bursts in which no time passes, to fill the backlog.
-fn random_events(edit rng: Rng, delay: Millis) -> List<Event> {
+fn random_events(edit rng: Rng, board: Board) -> List<Event> {
   var events = List<Event>(), is_down = [false; 128], at: Time = 0
   pause_odds = pick(edit rng, [1, 2, 4, 60])
   for _ in 0..100 {
     if rng.below(pause_odds) == 0 {
-      at += rng.below(if rng.below(5) == 0 { delay + 3 } else { 3 })
+      at += rng.below(if rng.below(5) == 0 { board.delay + 3 } else { 3 })
     }
 
-    key = pick(edit rng, keys)
+    key = pick(edit rng, board.keys)
     if rng.below(10) > 0 { is_down[key] = not is_down[key] }
     events.push(Event { key, is_press: is_down[key], at })
   }
 
-  events + keys.map(key => Event { key, is_press: false, at })
+  events + board.keys.map(key => Event { key, is_press: false, at })
 }
 
 fn feed(edit machine: Machine, event: Event?, now: Time) -> List<Keystroke> {
@@ -140,10 +163,10 @@ test "the machine sends what the plain version does, at the same times" (seed: u
   set_time_limit(120s)
   var rng = random.new(seed)
   for _ in 0..5 {
-    delay = rng.below(13)
-    rules = random_rules(edit rng, delay)
-    var machine = Machine(keymap_of(delay, rules)), model = Model(delay, rules)
-    for event in random_events(edit rng, delay) {
+    board = edge_board(edit rng)
+    rules = random_rules(edit rng, board)
+    var machine = Machine(keymap_of(board.delay, rules)), model = Model(board.delay, rules)
+    for event in random_events(edit rng, board) {
       for now in machine.now + 1..event.at {
         if rng.below(2) == 0 {
           expect feed(edit machine, none, now) == model.feed(none, now)
@@ -151,7 +174,30 @@ test "the machine sends what the plain version does, at the same times" (seed: u
       }
 
       expect feed(edit machine, event, event.at) == model.feed(event, event.at)
-      expect layers.all(layer => machine.is_layer_on(layer) == model.is_layer_on(layer))
+      expect board.layers.all(layer => machine.is_layer_on(layer) == model.is_layer_on(layer))
+      expect (machine.next_tick() is none) == model.is_idle()
+    }
+  }
+}
+
+// The tick just before the machine's own time would show that it's late, and the next that it's
+// early.
+test "it does so for any delay, keys, layers and codes" (seed: u32) {
+  set_time_limit(120s)
+  var rng = random.new(seed)
+  for _ in 0..3 {
+    board = any_board(edit rng)
+    rules = random_rules(edit rng, board)
+    var machine = Machine(keymap_of(board.delay, rules)), model = Model(board.delay, rules)
+    for event in random_events(edit rng, board) {
+      while machine.next_tick() is some(due) and due <= event.at {
+        for now in [due - 1, due] {
+          expect feed(edit machine, none, now) == model.feed(none, now)
+        }
+      }
+
+      expect feed(edit machine, event, event.at) == model.feed(event, event.at)
+      expect board.layers.all(layer => machine.is_layer_on(layer) == model.is_layer_on(layer))
       expect (machine.next_tick() is none) == model.is_idle()
     }
   }
@@ -159,9 +205,9 @@ test "the machine sends what the plain version does, at the same times" (seed: u
 
 test "each press gets one release, by one delay after the last key is let go" (seed: u32) {
   var rng = random.new(seed), down = Set<Code>()
-  delay = rng.below(13)
-  keymap = keymap_of(delay, random_rules(edit rng, delay))
-  for (_, stroke) in run(keymap, random_events(edit rng, delay), :when_asked) {
+  board = edge_board(edit rng)
+  keymap = keymap_of(board.delay, random_rules(edit rng, board))
+  for (_, stroke) in run(keymap, random_events(edit rng, board), :when_asked) {
     match stroke {
       :down(code) => {
         expect not down.has(code)
@@ -176,9 +222,9 @@ test "each press gets one release, by one delay after the last key is let go" (s
 
 test "ticking when asked is enough, and late ticks change only the timing" (seed: u32) {
   var rng = random.new(seed)
-  delay = rng.below(13)
-  keymap = keymap_of(delay, random_rules(edit rng, delay))
-  events = random_events(edit rng, delay)
+  board = edge_board(edit rng)
+  keymap = keymap_of(board.delay, random_rules(edit rng, board))
+  events = random_events(edit rng, board)
   on_time = run(keymap, events, :every_millisecond)
   expect run(keymap, events, :when_asked) == on_time
   expect run(keymap, events, :only_at_the_end).map(sent => sent.1) == on_time.map(sent => sent.1)
@@ -187,8 +233,8 @@ test "ticking when asked is enough, and late ticks change only the timing" (seed
 // Each reading presses the code that has its key's number, so the output should echo the input.
 test "every press takes effect once, in order, and within the delay" (seed: u32) {
   var rng = random.new(seed)
-  delay = rng.below(13)
-  var rules = random_rules(edit rng, delay)
+  board = edge_board(edit rng)
+  var rules = random_rules(edit rng, board)
   rules.retain(rule => rule.layer == 0 and rule.keys.size == 1)
   for edit rule in rules {
     rule.readings.push([])
@@ -199,17 +245,17 @@ test "every press takes effect once, in order, and within the delay" (seed: u32)
     }
   }
 
-  events = random_events(edit rng, delay)
+  events = random_events(edit rng, board)
   var is_down = [false; 128], changes = List<Event>()
   for event in events {
     if replace(edit is_down[event.key], event.is_press) != event.is_press { changes.push(event) }
   }
 
-  sent = run(keymap_of(delay, rules), events, :when_asked)
+  sent = run(keymap_of(board.delay, rules), events, :when_asked)
   expect sent.size == changes.size
   for at, change in changes {
     code = Code(change.key)
     expect sent[at].1 == if change.is_press { :down(code) } else { :up(code) }
-    expect change.at <= sent[at].0 <= change.at + delay
+    expect change.at <= sent[at].0 <= change.at + board.delay
   }
 }

@@ -1,11 +1,14 @@
-import tryboth { Keymap, Routine }
+import tryboth { Keymap, Millis, Routine }
 import tryboth/codes
 import tryboth/readings { Flavor, double_tap, tap_hold }
 import ./typing { key, play }
 
+// The scripts need a moment that's after the press and before the term.
+type Term = Millis where it > 1
+
 // Key f has the readings, and key a is plain.
-fn with_f(readings: [Routine]) -> Keymap {
-  var keymap = Keymap(delay: 300)
+fn with_f(readings: [Routine], delay: Millis = 300) -> Keymap {
+  var keymap = Keymap(delay)
   keymap.bind_readings(0, key('f'), readings)
   keymap.bind(0, key('a'), Routine().press(codes.a))
   keymap
@@ -26,6 +29,20 @@ test "every flavor has a tap and a hold" {
 
   // A key that was down beforehand doesn't make it a hold.
   expect play(keymap, "+a 10 +f 20 -a 30 -f") == "+a 30 +f -a -f"
+}
+
+test "a tap becomes a hold exactly at the term, whatever that is" (term: Term, flavor: Flavor) {
+  readings = tap_hold(Routine().press(codes.f), Routine().press(codes.left_shift), term, flavor)
+  keymap = with_f(readings, delay: 2047)
+  expect play(keymap, "+f {term - 1} -f 2048") == "{term - 1} +f -f"
+  expect play(keymap, "+f 2048 -f") == "{term} +shift 2048 -shift"
+}
+
+test "another key makes it a hold right up to the term" (term: Term) {
+  flavor = each(Flavor.balanced, Flavor.hold_preferred)
+  readings = tap_hold(Routine().press(codes.f), Routine().press(codes.left_shift), term, flavor)
+  expect play(with_f(readings, delay: 2047), "+f {term - 1} +a -a -f")
+    == "{term - 1} +shift +a -a -shift"
 }
 
 test "the flavors differ on a roll" {
@@ -49,6 +66,13 @@ test "a double tap is held until its second press is let go" {
 test "a second press that's late, or follows another key, is a single tap" {
   expect play(escape_or_f(), "+f 50 -f 250 +f 260 -f 999") == "250 +f -f 500 +f -f"
   expect play(escape_or_f(), "+f 10 -f 20 +a 30 -a 40 +f 999") == "20 +f -f +a 30 -a 290 +f"
+}
+
+test "a second press counts right up to the term, whatever that is" (term: Term) {
+  readings = double_tap(Routine().press(codes.f), Routine().press(codes.escape), term)
+  keymap = with_f(readings, delay: 2047)
+  expect play(keymap, "+f -f {term - 1} +f -f") == "{term - 1} +esc -esc"
+  expect play(keymap, "+f -f {term} +f -f 4096") == "{term} +f -f {term * 2} +f -f"
 }
 
 test "a triple tap swallows both extra presses, and keeps another key's release" {
