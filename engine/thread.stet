@@ -24,10 +24,16 @@ pub type Thread {
 }
 
 // Returns a thread that isn't in use.
-pub fn Thread.new() -> Thread { Thread {} }
+pub fn Thread.new() -> Thread {
+  claim result.stage is :ruled_out
+
+  Thread {}
+}
 
 pub fn Thread.start(words: [Word]) -> Thread {
-  claim result.events_used == 1 and result.has_run(words, Thread())
+  // It reads from the first word, and an `unless` lasts to the deadline if no word says otherwise.
+  claim result.has_run(words, Thread { next_word: 0, settles_at: max_millis })
+  claim result.events_used == 1
   claim if every word in words { decode(word) is :effect(_) } { result.is_settled() }
 
   var thread = Thread {}
