@@ -10,7 +10,7 @@ import ./computer { Keystroke }
 import ./keymap { Keymap, Reading }
 import ./keys { Key, KeySet }
 import ./layers { Layers }
-import ./plain/contest { Contest }
+import ./plain/contest { Contest, aged }
 import ./plain/effects { Codes, World }
 import ./plain/swallowing { events_left, holding_keys }
 import ./plain/turns { State }
@@ -77,6 +77,43 @@ pub proof fn a_rejected_reading_never_wins(
   claim if contest.verdict(events, now) is :winner(winner) { winner.reading != reading }
 
   stays_out(contest, events, now, count, reading)
+}
+
+// A reading that wins after `count` events, ahead of its deadline, is either the last one alive, or
+// one that no typing could have gone on to rule out.
+pub proof fn an_early_winner_could_not_have_lost(
+  contest: Contest,
+  events: [Event],
+  now: Time,
+  count: Int,
+) {
+  require 0 < count < events.size <= backlog_capacity
+  require now <= events[count].at, now - events[0].at < contest.delay
+  require count == 1 or contest.verdict(events[..count - 1], events[count - 1].at) is :undecided
+
+  spec fates = contest.fates(events[..count], now)
+
+  claim if contest.verdict(events[..count], now) is :winner(winner) {
+    (every at, thread in fates { at == winner.reading or thread.stage is :ruled_out })
+      or contest.progress(contest.binding.readings[winner.reading], events).stage is :finished
+  }
+
+  if contest.verdict(events[..count], now) is :winner(winner) {
+    if fates[winner.reading].is_settled() {
+      stays_settled(contest, contest.binding.readings[winner.reading], events, now, count)
+    }
+  }
+}
+
+// Before the deadline, a wait gets all of its time, unless 32 events are held back.
+pub proof fn a_wait_is_not_cut_short(contest: Contest, events: [Event], now: Time, at: Size) {
+  require 0 < events.size < 32, at < contest.binding.readings.size
+
+  spec thread = contest.progress(contest.binding.readings[at], events)
+
+  claim if thread.timer() is some(limit) and now - events[0].at < min(limit, contest.delay) {
+    contest.fates(events, now)[at] == thread
+  }
 }
 
 // If a key is still undecided at its deadline, the highest priority that has met its waits wins.

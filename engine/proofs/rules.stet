@@ -90,6 +90,21 @@ proof fn stays_out(contest: Contest, events: [Event], now: Time, count: Int, rea
   }
 }
 
+proof fn stays_settled(contest: Contest, reading: Reading, events: [Event], now: Time, count: Int) {
+  require 0 < count < events.size <= backlog_capacity, now <= events[count].at
+  require aged(contest.progress(reading, events[..count]), now - events[0].at).is_settled()
+  decreases events.size
+  claim contest.progress(reading, events).is_settled()
+
+  earlier = events[..events.size - 1]
+  prove earlier[..count] == events[..count]
+  if count < earlier.size {
+    stays_settled(contest, reading, earlier, now, count)
+  } else {
+    prove earlier == events[..count]
+  }
+}
+
 proof fn decided_by_deadline(contest: Contest, events: [Event], now: Time) {
   require 0 < events.size <= backlog_capacity
   claim if contest.verdict(events, now) is :undecided { contest.clock(events, now) < max_millis }
