@@ -64,6 +64,31 @@ pub fn KeySet.size(self) -> Int {
   @low.count_ones() + @high.count_ones()
 }
 
+// Chords are ranked by size, so this is what puts a chord ahead of any that's part of it.
+pub proof fn a_part_is_smaller(whole: KeySet, part: KeySet) {
+  require whole.has_all(part), whole != part
+  claim part.size() < whole.size()
+
+  has_fewer_ones(whole.low, part.low)
+  has_fewer_ones(whole.high, part.high)
+}
+
+proof fn has_fewer_ones(whole: u64, part: u64) {
+  require part & ~whole == 0
+  decreases whole
+  claim part == whole or part.count_ones() < whole.count_ones()
+
+  if whole > 0 {
+    counts_lowest_bit(whole)
+    counts_lowest_bit(part)
+    has_fewer_ones(whole >> 1, part >> 1)
+  }
+}
+
+proof fn counts_lowest_bit(word: u64) {
+  claim word.count_ones() == (word >> 1).count_ones() + Int(word & 1) by bits
+}
+
 pub fn KeySet.has_all(self, other: KeySet) -> Bool {
   claim result == every key: Key { @has(key) or not other.has(key) }
 
