@@ -3,7 +3,7 @@
 
 must not panic
 
-import ./bytecode { Layer, Millis, Word, layer_count }
+import ./bytecode { Layer, Millis, Word, encode, layer_count }
 import ./keys { Key, KeySet, key_count }
 import ./layers { Layers }
 import ./routine { Routine }
@@ -130,7 +130,13 @@ pub fn Keymap.bind_chord(
 ) fails KeymapError {
   claim terminates
   claim if fails { identical(self, old self) }
+  claim succeeds == (old self).accepts_chord(layer, keys, window, [routine])
   claim @is_same_except(old self, layer, KeySet.of(keys))
+  claim if succeeds {
+    every key in keys {
+      @has_joined(old self, layer, key, KeySet.of(keys), window, [routine])
+    }
+  }
 
   @bind_chord_readings(layer, keys, window, [routine])
 }
@@ -146,17 +152,30 @@ pub fn Keymap.bind_chord_readings(
 ) fails KeymapError {
   claim terminates
   claim if fails { identical(self, old self) }
+  claim succeeds == (old self).accepts_chord(layer, keys, window, readings)
   claim @is_same_except(old self, layer, KeySet.of(keys))
+  claim if succeeds {
+    every key in keys {
+      @has_joined(old self, layer, key, KeySet.of(keys), window, readings)
+    }
+  }
 
   chord = KeySet.of(keys)
   if chord.size() < 2 { fail :chord_too_small }
 
   gather = Routine().unless(:let_go).unless(:other_pressed).wait_for(:pressed_again, window)
+  prove gather.words == gathering(window)
+  prove gather.outlasts(@delay) == (window > @delay)
   routines = readings.map(routine => gather.then(routine))
+  prove every at, routine in readings { routines[at].words == gathering(window) + routine.words }
+  prove every at, routine in readings {
+    routines[at].outlasts(@delay) == (window > @delay or routine.outlasts(@delay))
+  }
+
   if routines.any(routine => routine.outlasts(@delay)) { fail :outlasts_delay(keys[0]) }
 
   for done, key in keys {
-    invariant every earlier in keys[..done] { @has_room(layer, earlier, routines.size) }
+    invariant every earlier in keys[..done] { @can_join(layer, earlier, chord, routines.size) }
 
     binding = @binding_on(layer, key) else fail :chord_key_unbound(key)
     if binding.readings.any(reading => reading.keys == chord) { fail :chord_already_bound }
@@ -166,7 +185,15 @@ pub fn Keymap.bind_chord_readings(
   // Any of the keys may be pressed first, so each gets the readings.
   for key in 0..key_count {
     invariant every later: Key {
-      if later >= key and chord.has(later) { @has_room(layer, later, routines.size) }
+      if later >= key {
+        @binding_on(layer, later) == (old self).binding_on(layer, later)
+      }
+    }
+
+    invariant every done: Key {
+      if done < key and chord.has(done) {
+        @has_joined(old self, layer, done, chord, window, readings)
+      }
     }
 
     invariant @is_same_except(old self, layer, chord)
@@ -181,8 +208,55 @@ fn Keymap.binding_on(self, layer: Layer, key: Key) -> edit Binding? {
   @bindings[key].first_where(binding => binding.layer == layer)
 }
 
-spec fn Keymap.has_room(self, layer: Layer, key: Key, count: Int) -> Bool {
-  @binding_on(layer, key) is some(binding) and binding.readings.size + count <= max_readings
+spec fn Keymap.accepts_chord(
+  self,
+  layer: Layer,
+  keys: [Key],
+  window: Millis,
+  routines: [Routine],
+) -> Bool {
+  chord = KeySet.of(keys)
+  chord.size() >= 2
+    and (every routine in routines { window <= @delay and not routine.outlasts(@delay) })
+    and every key in keys { @can_join(layer, key, chord, routines.size) }
+}
+
+// Whether a key is bound, isn't in the chord yet, and has room for this many more readings.
+spec fn Keymap.can_join(self, layer: Layer, key: Key, chord: KeySet, count: Int) -> Bool {
+  @binding_on(layer, key) is some(binding)
+    and binding.readings.size + count <= max_readings
+    and every reading in binding.readings { reading.keys != chord }
+}
+
+// Whether a key has kept all of its readings, and gained a chord's behind those of any chord that's
+// as large. Each of those begins by waiting for the rest of the chord.
+spec fn Keymap.has_joined(
+  self,
+  earlier: Keymap,
+  layer: Layer,
+  key: Key,
+  chord: KeySet,
+  window: Millis,
+  routines: [Routine],
+) -> Bool {
+  before = earlier.binding_on(layer, key) else return false
+  after = @binding_on(layer, key) else return false
+  start = before.readings.count(reading => reading.keys.size() >= chord.size())
+  after.readings.size == before.readings.size + routines.size
+    and after.readings[..start] == before.readings[..start]
+    and after.readings[start + routines.size..] == before.readings[start..]
+    and every at, routine in routines {
+      after.readings[start + at].keys == chord
+        and after.readings[start + at].words == gathering(window) + routine.words
+    }
+}
+
+spec fn gathering(window: Millis) -> [Word] {
+  [
+    encode(:unless(:let_go)),
+    encode(:unless(:other_pressed)),
+    encode(:wait_for(:pressed_again, window)),
+  ]
 }
 
 // Whether a change has touched only these keys on one layer.

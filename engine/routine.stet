@@ -50,6 +50,8 @@ pub fn Routine.settle_after(take self, millis: Millis) -> Routine {
 
 // Carries on with all of another routine.
 pub fn Routine.then(take self, next: Routine) -> Routine {
+  claim result.words == old @words + next.words
+
   @words.extend(next.words)
   self
 }
