@@ -12,7 +12,7 @@ import ./keys { Key, KeySet }
 import ./layers { Layers }
 import ./plain/contest { Contest, aged }
 import ./plain/effects { Codes, World }
-import ./plain/swallowing { events_left, holding_keys }
+import ./plain/swallowing { events_left, holding_keys, keys_pressed }
 import ./plain/turns { State }
 
 // Each keystroke is one that the winner asked for, or else releases a code for a key that's let go.
@@ -143,6 +143,31 @@ pub proof fn the_deadline_goes_to_the_highest_priority(
   }
 }
 
+// Leaving out a tick changes nothing by the end of the next call, whether that brings an event or
+// not. So a late tick changes when keystrokes are sent, but not which, or their order.
+pub proof fn a_missed_tick_is_made_up(
+  state: State,
+  keymap: Keymap,
+  missed: Time,
+  now: Time,
+  coming: [Event],
+) {
+  require missed <= now, coming.size <= 1, every event in coming { event.at == now }
+  require state.waiting.size + coming.size <= backlog_capacity
+  decreases state.waiting.size
+
+  spec ticked = state.after_turns(keymap, missed)
+
+  claim ticked.waiting.size <= state.waiting.size
+  claim joined(ticked, coming).after_turns(keymap, now)
+    == joined(state, coming).after_turns(keymap, now)
+
+  if state.after_turn(keymap, missed) is some(next) {
+    turn_stands(state, next, keymap, missed, now, coming)
+    a_missed_tick_is_made_up(next, keymap, missed, now, coming)
+  }
+}
+
 // A turn uses up the oldest event, and the rest keep their order. Only a winner that waits for a
 // further press, as a chord or a double tap does, uses up more, and those are of its own keys.
 pub proof fn no_event_is_lost(state: State, next: State, keymap: Keymap, now: Time) {
@@ -255,6 +280,12 @@ spec fn winner_of(state: State, keymap: Keymap, now: Time) -> Reading? {
   contest = try state.contest(keymap)
   :winner(winner) = contest.verdict(state.waiting, now) else return none
   contest.binding.readings[winner.reading]
+}
+
+spec fn joined(state: State, coming: [Event]) -> State {
+  require state.waiting.size + coming.size <= backlog_capacity
+
+  State { waiting: state.waiting + coming, world: state.world }
 }
 
 // The key whose release takes effect this turn, if the oldest event is one.

@@ -110,6 +110,61 @@ proof fn decided_by_deadline(contest: Contest, events: [Event], now: Time) {
   claim if contest.verdict(events, now) is :undecided { contest.clock(events, now) < max_millis }
 }
 
+// A turn that could be taken at one time is the same at a later one, with another event behind it.
+proof fn turn_stands(
+  state: State,
+  next: State,
+  keymap: Keymap,
+  now: Time,
+  later: Time,
+  coming: [Event],
+) {
+  require now <= later, coming.size <= 1, every event in coming { event.at == later }
+  require state.waiting.size + coming.size <= backlog_capacity
+  require state.after_turn(keymap, now) == next
+  claim joined(state, coming).after_turn(keymap, later) == joined(next, coming)
+
+  events = state.waiting
+  if events[0].is_press and state.contest(keymap) is some(contest) {
+    verdict_stands(contest, events, now, later)
+    prove (events + coming)[..events.size] == events
+    prove contest.verdict(events + coming, later) == contest.verdict(events, now)
+    if contest.verdict(events, now) is :winner(winner) {
+      keys = contest.binding.readings[winner.reading].keys
+      later_events_are_left(events, coming, keys, winner.events_used, 1)
+    }
+  }
+}
+
+proof fn verdict_stands(contest: Contest, events: [Event], now: Time, later: Time) {
+  require 0 < events.size <= backlog_capacity, now <= later
+  require contest.verdict(events, now) is not :undecided
+  claim contest.verdict(events, later) == contest.verdict(events, now)
+
+  before = contest.fates(events, now)
+  after = contest.fates(events, later)
+  prove every at, thread in before { after[at] == aged(thread, contest.clock(events, later)) }
+}
+
+proof fn later_events_are_left(
+  events: [Event],
+  coming: [Event],
+  keys: KeySet,
+  count: Int,
+  start: Int,
+) {
+  require 0 <= start <= events.size, count <= events.size
+  decreases events.size - start
+  claim keys_pressed(events + coming, keys, count, start)
+    == keys_pressed(events, keys, count, start)
+  claim events_left(events + coming, keys, count, start)
+    == events_left(events, keys, count, start) + coming
+
+  if start < count {
+    later_events_are_left(events, coming, keys, count, start + 1)
+  }
+}
+
 proof fn others_are_left(events: [Event], keys: KeySet, count: Int, start: Int) {
   require 0 <= start <= events.size, count <= events.size
   decreases events.size - start
