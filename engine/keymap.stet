@@ -165,7 +165,6 @@ pub fn Keymap.bind_chord_readings(
 
   gather = Routine().unless(:let_go).unless(:other_pressed).wait_for(:pressed_again, window)
   prove gather.words == gathering(window)
-  prove gather.outlasts(@delay) == (window > @delay)
   routines = readings.map(routine => gather.then(routine))
   prove every at, routine in readings { routines[at].words == gathering(window) + routine.words }
   prove every at, routine in readings {
@@ -184,12 +183,6 @@ pub fn Keymap.bind_chord_readings(
 
   // Any of the keys may be pressed first, so each gets the readings.
   for key in 0..key_count {
-    invariant every later: Key {
-      if later >= key {
-        @binding_on(layer, later) == (old self).binding_on(layer, later)
-      }
-    }
-
     invariant every done: Key {
       if done < key and chord.has(done) {
         @has_joined(old self, layer, done, chord, window, readings)

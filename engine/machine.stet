@@ -129,6 +129,8 @@ fn Machine.advance(edit self, change: Change?, at: Time, emit: fn(Keystroke)) fa
     decreases @sequencer.backlog.size
     invariant @sequencer.state().after_turns(@sequencer.keymap, at)
       == start.after_turns(@sequencer.keymap, at)
+
+    // No key sticks, because each turn keeps this true.
     invariant every key: Key { @keys_down.has(key) or @sequencer.is_released(key) }
   }
 }

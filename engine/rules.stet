@@ -208,7 +208,6 @@ pub proof fn a_fallback_is_never_dropped(
       and has_only_effects(reading.words) {
     winner_of(state, keymap, now) is not none
   } by {
-    a_key_never_covers_itself(keymap, state.waiting[0].key, state.world.layers)
     if state.contest(keymap) is some(contest) {
       fallback_survives(contest, state.waiting, now, fallback)
     }

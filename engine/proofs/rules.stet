@@ -97,7 +97,6 @@ proof fn stays_settled(contest: Contest, reading: Reading, events: [Event], now:
   claim contest.progress(reading, events).is_settled()
 
   earlier = events[..events.size - 1]
-  prove earlier[..count] == events[..count]
   if count < earlier.size {
     stays_settled(contest, reading, earlier, now, count)
   } else {
@@ -127,7 +126,6 @@ proof fn turn_stands(
   events = state.waiting
   if events[0].is_press and state.contest(keymap) is some(contest) {
     verdict_stands(contest, events, now, later)
-    prove (events + coming)[..events.size] == events
     prove contest.verdict(events + coming, later) == contest.verdict(events, now)
     if contest.verdict(events, now) is :winner(winner) {
       keys = contest.binding.readings[winner.reading].keys
@@ -181,12 +179,6 @@ proof fn all_are_left(events: [Event], keys: KeySet, count: Int, start: Int) {
   claim events_left(events, keys, count, start) == events[start..]
 
   if start < count { all_are_left(events, keys, count, start + 1) }
-}
-
-proof fn a_key_never_covers_itself(keymap: Keymap, key: Key, layers: Layers) {
-  claim if keymap.binding(key, layers) is some(binding) {
-    not keymap.covered_keys(binding.layer, layers).has(key)
-  }
 }
 
 proof fn fallback_survives(contest: Contest, events: [Event], now: Time, fallback: Size) {
