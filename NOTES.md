@@ -3,7 +3,9 @@
 ## Open questions
 - **Is a reading that's still waiting for something "alive" at the deadline?** Taken as no. Every wait has a time limit that ends by the deadline, so a chord can't win when its other key never came. For the same reason, a lone survivor isn't committed until its waits are met.
 - **What if every reading is ruled out?** The key does nothing, since rejected output may never be sent. A last reading with no conditions prevents that.
-- **Which is "its key" when several keys hold one code?** A computer has one state for each code, so the code goes up when the last of those keys is let go. That covers a chord's keys too. If an ordinary code is pressed while it's down, it's released and pressed again, so that no letter is lost. A modifier just stays down.
+- **Which is "its key" when several keys hold one code?** A computer has one state for each code, so the code goes up when the last of those keys is let go. That covers a chord's keys too. If an ordinary code is pressed while it's down, it's released and pressed again, so that no letter is lost. A modifier just stays down. So if I hold one key for a and tap another, the second press's release waits for the first key. The alternative is that an ordinary code goes up with the key that pressed it last.
+- **Does a double tap or a chord carry on after its layer's key is let go?** It does, since that release waits its turn. If F is x, or y when it's tapped twice, on a layer that L holds, then L down, F, L up and a quick F types y. The alternative is that the layer going off rules out what's still waiting for a press, which would type x and then f.
+- **Should a chord that can never complete be refused?** It's accepted, and its keys take their own meanings. That's one with a window of 0, or with more than 32 keys. The alternative is a new `KeymapError`.
 
 ## Rules that must always hold
 1. Nothing from a reading that was ruled out reaches my computer, and it changes none of my layers.
@@ -16,8 +18,8 @@
 ## Other rules
 - A key's deadline counts from its own press, even if it was held back behind another key.
 - An event that comes exactly at a deadline or a time limit is too late.
-- The machine can hold back 32 events. When the 32nd comes, the oldest key is decided as if its deadline had come.
-- So a chord of more than 32 keys can be bound, but never completes, and its keys take their own meanings.
+- The machine can hold back 32 events. When the 32nd comes, the oldest key is decided as if its deadline had come. That rules out any reading that's still waiting, so rule 5 needs each key to have one with no conditions.
+- A reading that's the only one left doesn't wait out its last `unless`. So a key that should only act when it's held needs an empty reading below that one.
 - Releases wait their turn behind an undecided key too, so that a Shift which is let go early still applies to it.
 - A second press of a key that's down, or a release of one that's up, only moves the clock.
 - A call whose time is earlier than the last one's is refused, and changes nothing. The caller can repeat it with `machine.now`.
@@ -27,5 +29,5 @@
 - A chord's keys have to be bound on its layer first. A chord is off while a higher layer covers any of them.
 - A chord is ruled out if one of its keys is let go, or another key is pressed, before it's complete.
 - A larger chord outranks a smaller one, and both outrank a key's own readings. Among chords of one size, the first to be bound ranks higher.
-- A key or a chord can be bound only once on each layer.
+- A key or a chord can be bound only once on each layer. A chord that's given no readings doesn't count as bound.
 - A second press that a winner waited for belongs to that winner, whose output is held until that press is let go. A second press rules out a reading that's waiting for anything else.
