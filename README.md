@@ -58,7 +58,7 @@ keymap.bind_readings(0, 2, [
 ])
 ```
 
-The best reading that's alive wins as soon as it has met its waits, and it's either alone or can no longer be ruled out. At the deadline, it wins regardless. Keys that were pressed in the meantime then take effect, on the layers that it left. NOTES.md has the fine points.
+The best reading that's alive wins as soon as it has met its waits, and it's either alone or can no longer be ruled out. At the deadline, any that's still waiting is ruled out, and the best of the rest wins. Keys that were pressed in the meantime then take effect, on the layers that it left. NOTES.md has the fine points.
 
 ## Size and speed
 There are 128 keys, 16 layers, 16 readings for a key (counting its chords), and a delay of up to 2,047 ms. A routine can be any length. A machine takes about 10 KiB, plus its bindings.
@@ -68,12 +68,13 @@ On ten million events, bench/main.stet measured about 60 ns an event for plain k
 ## What's proved
 These hold for any keymap and any typing.
 - **Nothing from a rejected reading reaches the computer, or changes a layer.** Each keystroke is one that the winner's routine asks for, or the release of a code whose key was let go. A reading that's ruled out never comes back or wins.
-- **The right reading wins.** A winner has met its waits, and every reading that outranks it is ruled out. At the deadline, it's the highest priority that has met its waits. A reading is only ruled out by an `unless`, a wait that runs out, a second press that it didn't ask for, or a layer that covers part of its chord.
+- **The right reading wins.** A winner has met its waits, and every reading that outranks it is ruled out. At the deadline, it's the highest priority that has met its waits. Before then, it's the last one alive, or no typing could have ruled it out. The deadline only comes early if 32 events are held back. A reading is only ruled out by an `unless`, a wait that its limit or the deadline ends, a second press that it didn't ask for, or part of its chord being let go too soon or covered by a layer.
 - **No key sticks.** Each code's presses and releases alternate. Once a key's release has taken effect, it holds no code or layer, and when every key is up and nothing is held back, the computer has no code down.
 - **A code stays down until its key is let go,** unless that key's routine releases it. If it isn't a modifier and is pressed again meanwhile, it goes up and straight back down.
 - **Keys take effect in order, and none is lost.** The exception is a further press that the winner waited for, as in a chord or a double tap, which becomes part of the first, along with any release of that key before it. A press always has a winner if its key has a reading with no conditions.
-- **The delay is kept.** After any call, no event that's as old as the delay is still held back. `next_tick` is never later than that, is always later than `machine.now`, and an earlier tick would have nothing to do.
-- **A key means what it was bound to** on the highest layer that's on and binds it. `bind_readings` keeps the order that it's given, and a larger chord outranks a smaller one.
+- **The delay is kept.** After any call, no event that's as old as the delay is still held back. `next_tick` is never later than that, is always later than `machine.now`, and an earlier tick would have nothing to do. A late tick changes when keystrokes are sent, but not which, or their order.
+- **A key means what it was bound to** on the highest layer that's on and binds it. `bind_readings` keeps the order that it's given, and a chord outranks any smaller chord or key that's part of it.
+- **A chord is accepted** just when it has two keys or more, each is bound on its layer and has room, it's new there, and its readings name no time past the delay. Each key keeps its readings and gains the chord's, behind any earlier chord of that size.
 - **Binding never panics or hangs,** and a binding that's refused changes nothing.
 - **A machine's calls never allocate, panic or hang,** unless your `emit` does. One is refused just when its time goes backward, and then changes nothing.
 
@@ -81,13 +82,12 @@ Each call is proved to do exactly what the plain version in engine/plain/ says, 
 
 The proofs stop here:
 - They're checked with the `emit` functions in this package, and say nothing of what yours does with a keystroke, or of a machine whose `emit` has panicked.
+- A program that says `must not panic` can't call a machine yet, since `stet prove` reports guards in this package. `claim never panics` on the function that makes the calls does work, and covers your `emit` too.
 - They go by the times that you give. Ticking on time is up to you.
 - They start from a reading's bytecode, and rule out a hang, but not a slow call.
 
 ## What's only tested
 - That each call on a `Routine` adds the right instruction, and that `tap_hold` and `double_tap` build the right readings.
-- When a chord is accepted, that each of its keys gains its readings and keeps its own, and which of two chords of one size ranks higher.
-- That late ticks change only the timing.
 - That a machine fits in 11 KiB.
 
-Besides worked examples, the tests type at random on random keymaps, and compare each keystroke and its time with a slow model that shares no code with the machine (tests/model.tests). The numbers in `tryboth/codes` aren't checked against the USB standard.
+Besides worked examples, the tests type at random on random keymaps, with any delay, and compare each keystroke and its time with a slow model that shares no code with the machine (tests/model.tests). The numbers in `tryboth/codes` aren't checked against the USB standard.
