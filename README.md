@@ -73,7 +73,7 @@ These hold for any keymap and any typing.
 - **A code stays down until its key is let go,** unless that key's routine releases it. If it isn't a modifier and is pressed again meanwhile, it goes up and straight back down.
 - **Keys take effect in order, and none is lost.** The exception is a further press that the winner waited for, as in a chord or a double tap, which becomes part of the first, along with any release of that key before it. A press always has a winner if its key has a reading with no conditions.
 - **The delay is kept.** After any call, no event that's as old as the delay is still held back. `next_tick` is never later than that, is always later than `machine.now`, and an earlier tick would have nothing to do. A late tick changes when keystrokes are sent, but not which, or their order.
-- **A key means what it was bound to** on the highest layer that's on and binds it. `bind_readings` keeps the order that it's given, and a chord outranks any smaller chord or key that's part of it.
+- **A key means what it was bound to** on the highest layer that's on and binds it. `bind_readings` keeps the order that it's given, and a larger chord outranks a smaller one.
 - **A chord is accepted** just when it has two keys or more, each is bound on its layer and has room, it's new there, and its readings name no time past the delay. Each key keeps its readings and gains the chord's, behind any earlier chord of that size.
 - **Binding never panics or hangs,** and a binding that's refused changes nothing.
 - **A machine's calls never allocate, panic or hang,** unless your `emit` does. One is refused just when its time goes backward, and then changes nothing.
@@ -88,6 +88,7 @@ The proofs stop here:
 
 ## What's only tested
 - That each call on a `Routine` adds the right instruction, and that `tap_hold` and `double_tap` build the right readings.
+- Finding the times that a routine names, when it's checked against the delay.
 - That a machine fits in 11 KiB.
 
 Besides worked examples, the tests type at random on random keymaps, with any delay, and compare each keystroke and its time with a slow model that shares no code with the machine (tests/model.tests). The numbers in `tryboth/codes` aren't checked against the USB standard.

@@ -64,25 +64,31 @@ pub fn KeySet.size(self) -> Int {
   @low.count_ones() + @high.count_ones()
 }
 
-// Chords are ranked by size, so this is what puts a chord ahead of any that's part of it.
-pub proof fn a_part_is_smaller(whole: KeySet, part: KeySet) {
-  require whole.has_all(part), whole != part
-  claim part.size() < whole.size()
+// The claims on which chords are accepted, and on how they rank, all rest on this.
+pub proof fn size_counts_keys(set: KeySet) {
+  claim set.size() == count_from(set, 0)
 
-  has_fewer_ones(whole.low, part.low)
-  has_fewer_ones(whole.high, part.high)
+  counts_ones_from(set, 0)
 }
 
-proof fn has_fewer_ones(whole: u64, part: u64) {
-  require part & ~whole == 0
-  decreases whole
-  claim part == whole or part.count_ones() < whole.count_ones()
+spec fn count_from(set: KeySet, start: Int) -> Int {
+  require 0 <= start <= key_count
+  decreases key_count - start
 
-  if whole > 0 {
-    counts_lowest_bit(whole)
-    counts_lowest_bit(part)
-    has_fewer_ones(whole >> 1, part >> 1)
-  }
+  if start == key_count { 0 } else { Int(set.has(start)) + count_from(set, start + 1) }
+}
+
+proof fn counts_ones_from(set: KeySet, start: Key) {
+  decreases key_count - start
+  claim count_from(set, start)
+    == if start < 64 {
+      (set.low >> start).count_ones() + set.high.count_ones()
+    } else {
+      (set.high >> (start - 64)).count_ones()
+    }
+
+  counts_lowest_bit(if start < 64 { set.low >> start } else { set.high >> (start - 64) })
+  if start + 1 < key_count { counts_ones_from(set, start + 1) }
 }
 
 proof fn counts_lowest_bit(word: u64) {
