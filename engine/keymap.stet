@@ -164,7 +164,6 @@ pub fn Keymap.bind_chord_readings(
   if chord.size() < 2 { fail :chord_too_small }
 
   gather = Routine().unless(:let_go).unless(:other_pressed).wait_for(:pressed_again, window)
-  prove gather.words == gathering(window)
   routines = readings.map(routine => gather.then(routine))
   prove every at, routine in readings { routines[at].words == gathering(window) + routine.words }
   prove every at, routine in readings {
@@ -188,8 +187,6 @@ pub fn Keymap.bind_chord_readings(
         @has_joined(old self, layer, done, chord, window, readings)
       }
     }
-
-    invariant @is_same_except(old self, layer, chord)
 
     if not chord.has(key) { continue }
     edit binding = @binding_on(layer, key) else never

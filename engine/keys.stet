@@ -87,12 +87,7 @@ proof fn counts_ones_from(set: KeySet, start: Key) {
       (set.high >> (start - 64)).count_ones()
     }
 
-  counts_lowest_bit(if start < 64 { set.low >> start } else { set.high >> (start - 64) })
   if start + 1 < key_count { counts_ones_from(set, start + 1) }
-}
-
-proof fn counts_lowest_bit(word: u64) {
-  claim word.count_ones() == (word >> 1).count_ones() + Int(word & 1) by bits
 }
 
 pub fn KeySet.has_all(self, other: KeySet) -> Bool {
