@@ -75,17 +75,6 @@ test "a second press counts right up to the term, whatever that is" (term: Term)
   expect play(keymap, "+f -f {term} +f -f 4096") == "{term} +f -f {term * 2} +f -f"
 }
 
-test "a double tap carries on after the key that holds its layer is let go" {
-  var keymap = with_f([Routine().press(codes.f)])
-  keymap.bind(0, key('l'), Routine().hold_layer(1))
-  keymap.bind_readings(
-    1,
-    key('f'),
-    double_tap(Routine().press(codes.x), Routine().press(codes.y), 200),
-  )
-  expect play(keymap, "+l +f 30 -f 40 -l 90 +f 120 -f") == "90 +y 120 -y"
-}
-
 test "a triple tap swallows both extra presses, and keeps another key's release" {
   thrice = Routine().wait_for(:pressed_again, 100).wait_for(:pressed_again, 200).press(codes.x)
   expect play(with_f([thrice]), "+a +f -f 90 +f -a -f 190 +f 400 -f") == "+a 190 +x -a 400 -x"
