@@ -7,7 +7,7 @@ import ./keys { Key, KeySet }
 
 pub type Layers {
   holders: [KeySet; layer_count] = [KeySet(); layer_count],
-  is_locked: [Bool; layer_count] = [false; layer_count],
+  pub readonly is_locked: [Bool; layer_count] = [false; layer_count],
 }
 
 pub fn Layers.new() -> Layers {

@@ -10,9 +10,9 @@ import ./computer { Keystroke }
 import ./keymap { Keymap, Reading }
 import ./keys { Key, KeySet }
 import ./layers { Layers }
-import ./plain/contest { Contest, aged }
+import ./plain/contest { Contest, aged, keys_down_after, shown }
 import ./plain/effects { Codes, World }
-import ./plain/swallowing { events_left, holding_keys, keys_pressed }
+import ./plain/swallowing { events_left, holding_keys, is_swallowed, keys_pressed }
 import ./plain/turns { State }
 
 // Each keystroke is one that the winner asked for, or else releases a code for a key that's let go.
@@ -230,6 +230,38 @@ pub proof fn a_swallowed_press_was_awaited(state: State, keymap: Keymap, now: Ti
   }
 }
 
+// A press that comes after a layer is left never becomes part of one of that layer's readings.
+pub proof fn a_left_layer_takes_no_press(state: State, keymap: Keymap, now: Time, at: Int) {
+  require 0 < at < state.waiting.size, state.waiting[at].is_press
+  require is_layer_left(state, keymap, at)
+  claim if winner_of(state, keymap, now) is some(reading) {
+    not is_swallowed(state.waiting, reading.keys, events_used(state, keymap, now), at)
+  }
+}
+
+// From the event that leaves its layer on, a reading is ruled out as soon as it's waiting for a
+// press. Otherwise it goes by its own instructions, whichever layers' keys have been let go.
+pub proof fn leaving_ends_just_the_waits_for_a_press(
+  state: State,
+  keymap: Keymap,
+  contest: Contest,
+  reading: Reading,
+  at: Int,
+) {
+  require state.contest(keymap) == contest, 0 < at < state.waiting.size
+
+  spec events = state.waiting
+  spec before = aged(contest.progress(reading, events[..at]), events[at].at - events[0].at)
+  spec by_itself = shown(before, reading, events[at], keys_down_after(events[..at]), at + 1)
+  spec after = contest.progress(reading, events[..at + 1])
+
+  claim if is_layer_left(state, keymap, at + 1) and by_itself.stage is :waiting(:pressed_again) {
+    after.stage is :ruled_out
+  } else {
+    after == by_itself
+  }
+}
+
 // A key keeps a code down until it's let go, unless a routine of that same key releases it.
 pub proof fn a_code_stays_down(
   state: State,
@@ -279,6 +311,20 @@ spec fn winner_of(state: State, keymap: Keymap, now: Time) -> Reading? {
   contest = try state.contest(keymap)
   :winner(winner) = contest.verdict(state.waiting, now) else return none
   contest.binding.readings[winner.reading]
+}
+
+// Whether the first `count` events let go of every key that holds the layer which the oldest event's
+// readings come from. Layer 0 and a locked layer are never left.
+spec fn is_layer_left(state: State, keymap: Keymap, count: Int) -> Bool {
+  require 0 < count <= state.waiting.size
+
+  layers = state.world.layers
+  layer = keymap.binding(state.waiting[0].key, layers)?.layer else return false
+  layer != 0 and not layers.is_locked[layer] and every key: Key {
+    if layers.holds(key, layer) {
+      any event in state.waiting[..count] { event.key == key and not event.is_press }
+    }
+  }
 }
 
 spec fn joined(state: State, coming: [Event]) -> State {

@@ -66,13 +66,15 @@ pub fn Model.feed(edit self, event: Event?, now: Time) -> List<Keystroke> {
 fn Model.try_to_decide(edit self, now: Time, edit sent: List<Keystroke>) -> Bool {
   events = @pending
   candidates = @candidates(events[0].key)
+  left_at = @find_leaving(events)
   for count in 1..=events.size {
     until = if count < events.size { events[count].at } else { now }
     for time in [events[count - 1].at, until] {
       elapsed = time - events[0].at
       is_over = elapsed >= @delay or count == 32
+      clock = if is_over { 9999 } else { elapsed }
       alive = candidates
-        .map(each => (each, fate(each, events[..count], if is_over { 9999 } else { elapsed })))
+        .map(each => (each, fate(each, events[..count], clock, left_at)))
         .filter(pair => pair.1 is not :out)
 
       (best, best_fate) = alive.first() else {
@@ -97,6 +99,18 @@ fn Model.layer_of(self, key: Key) -> Layer? {
     .max()
 }
 
+// Returns the position of the event that leaves the layer which the first one's readings come from.
+fn Model.find_leaving(self, events: [Event]) -> Int? {
+  layer = try @layer_of(events[0].key)
+  if layer == 0 or @locked.has(layer) { return none }
+  var latest = 0
+  for (key, _) in @layer_holds.filter(hold => hold.1 == layer) {
+    latest = max(latest, try events.find_where(event => event.key == key and not event.is_press))
+  }
+
+  latest
+}
+
 fn Model.candidates(self, key: Key) -> List<Candidate> {
   @rules
     .filter(rule => rule.keys.has(key) and rule.keys.all(each => @layer_of(each) == rule.layer))
@@ -108,7 +122,7 @@ fn Model.candidates(self, key: Key) -> List<Candidate> {
     }))
 }
 
-fn fate(candidate: Candidate, events: [Event], elapsed: Int) -> Fate {
+fn fate(candidate: Candidate, events: [Event], elapsed: Int, left_at: Int?) -> Fate {
   keys = candidate.keys
   chord: List<Step> = [
     :unless(:let_go),
@@ -121,6 +135,7 @@ fn fate(candidate: Candidate, events: [Event], elapsed: Int) -> Fate {
     if step is :settle_after(millis) { settles_at = millis }
     :wait_for(awaited, limit) = step else continue
     loop {
+      if awaited is :pressed_again and left_at is some(at) and at < used { return :out }
       if used == events.size {
         return if elapsed >= limit { :out } else { :waiting }
       }
