@@ -58,7 +58,9 @@ keymap.bind_readings(0, 2, [
 ])
 ```
 
-The best reading that's alive wins as soon as it has met its waits, and it's either alone or can no longer be ruled out. At the deadline, any that's still waiting is ruled out, and the best of the rest wins. Keys that were pressed in the meantime then take effect, on the layers that it left. NOTES.md has the fine points.
+The best reading that's alive wins as soon as it has met its waits, and it's either alone or can no longer be ruled out. At the deadline, any that's still waiting is ruled out, and the best of the rest wins. Keys that were pressed in the meantime then take effect, on the layers that it left.
+
+If you let go of the keys that hold a layer while one of its keys is undecided, you've left that layer, unless it's locked or is layer 0. That key's readings can then no longer wait for `:pressed_again` or for the rest of a chord, so your next press is a new one. The others, such as a tap-hold's, carry on. NOTES.md has the fine points.
 
 ## Size and speed
 There are 128 keys, 16 layers, 16 readings for a key (counting its chords), and a delay of up to 2,047 ms. A routine can be any length. A machine takes about 10 KiB, plus its bindings.
@@ -68,7 +70,8 @@ On ten million events, bench/main.stet measured about 60 ns an event for plain k
 ## What's proved
 These hold for any keymap and any typing.
 - **Nothing from a rejected reading reaches the computer, or changes a layer.** Each keystroke is one that the winner's routine asks for, or the release of a code whose key was let go. A reading that's ruled out never comes back or wins.
-- **The right reading wins.** A winner has met its waits, and every reading that outranks it is ruled out. At the deadline, it's the highest priority that has met its waits. Before then, it's the last one alive, or no typing could have ruled it out. The deadline only comes early if 32 events are held back. A reading is only ruled out by an `unless`, a wait that its limit or the deadline ends, a second press that it didn't ask for, or part of its chord being let go too soon or covered by a layer.
+- **The right reading wins.** A winner has met its waits, and every reading that outranks it is ruled out. At the deadline, it's the highest priority that has met its waits. Before then, it's the last one alive, or no typing could have ruled it out. The deadline only comes early if 32 events are held back. A reading is only ruled out by an `unless`, a wait that its limit or the deadline ends, a second press that it didn't ask for, part of its chord being let go too soon or covered by a layer, or a wait for a press of its own keys once its layer is left.
+- **A layer that you've left takes no more presses.** A press that comes after that never becomes part of the undecided key's winner. A reading that waits for such a press is ruled out at once, or as soon as it comes to that wait. Leaving changes no other reading, and leaving another layer changes none.
 - **No key sticks.** Each code's presses and releases alternate. Once a key's release has taken effect, it holds no code or layer, and when every key is up and nothing is held back, the computer has no code down.
 - **A code stays down until its key is let go,** unless that key's routine releases it. If it isn't a modifier and is pressed again meanwhile, it goes up and straight back down.
 - **Keys take effect in order, and none is lost.** The exception is a further press that the winner waited for, as in a chord or a double tap, which becomes part of the first, along with any release of that key before it. A press always has a winner if its key has a reading with no conditions.

@@ -51,3 +51,19 @@ pub fn Layers.let_go(edit self, key: Key) {
 
   for layer in 0..layer_count { @holders[layer].remove(key) }
 }
+
+// What keeps one layer on. A race follows a copy of this, since the layers themselves can't change
+// until it's over.
+pub type Anchor = fixed | held_by(KeySet)
+
+pub fn Layers.anchor(self, layer: Layer) -> Anchor {
+  if layer == 0 or @is_locked[layer] { :fixed } else { :held_by(@holders[layer]) }
+}
+
+pub fn Anchor.without(self, key: Key) -> Anchor {
+  :held_by(keys) = self else return self
+  :held_by(keys.difference(KeySet.only(key)))
+}
+
+// Whether every key that held the layer has been let go.
+pub fn Anchor.is_left(self) -> Bool { self is :held_by(keys) and keys.is_empty() }

@@ -6,7 +6,8 @@ import ./backlog { Backlog, Event, Time, backlog_capacity }
 import ./bytecode { Millis, max_millis }
 import ./keymap { Binding, max_readings }
 import ./keys { Key, KeySet }
-import ./plain/contest { Contest, aged, forked, keys_down_after, shown }
+import ./layers { Anchor }
+import ./plain/contest { Contest, aged, anchored, forked, keys_down_after, shown, stranded }
 import ./thread { Thread }
 
 pub type Verdict = undecided | winner(Winner) | no_survivor
@@ -20,6 +21,7 @@ pub type Race {
   pub readonly thread_count: Size = 0,
   pub readonly events_seen: Size = 0,
   keys_down: KeySet = KeySet(),  // This has only keys that were pressed during the race.
+  anchor: Anchor = :fixed,       // This is for the readings' layer, less the keys that were let go.
 } where thread_count <= max_readings
   claim every at in 0..@thread_count { @threads[at].events_used <= @events_seen }
 
@@ -27,8 +29,8 @@ pub fn Race.new() -> Race { Race {} }
 
 // Starts a thread for each reading of the key that's at the front of the backlog. A chord is out
 // from the start if a higher layer has given one of its keys another meaning.
-pub fn Race.fork(edit self, key: Key, binding: Binding, covered_keys: KeySet) {
-  claim @is_forked(key, binding, covered_keys)
+pub fn Race.fork(edit self, key: Key, binding: Binding, covered_keys: KeySet, anchor: Anchor) {
+  claim @is_forked(key, binding, covered_keys, anchor)
 
   for at, reading in binding.readings {
     @threads[at] = if reading.keys.has_any(covered_keys) {
@@ -41,6 +43,7 @@ pub fn Race.fork(edit self, key: Key, binding: Binding, covered_keys: KeySet) {
   @thread_count = binding.readings.size
   @events_seen = 1
   @keys_down = KeySet.only(key)
+  @anchor = anchor
 }
 
 // Shows the threads whatever they haven't seen, up to the present, and stops once there's a
@@ -156,13 +159,30 @@ fn Race.pass_time(edit self, elapsed: Int) {
 
 fn Race.show(edit self, binding: Binding, event: Event) {
   claim @is_after_event(old self, binding, event)
+  claim every at in 0..max_readings {
+    if @threads[at].is_alive() { old @threads[at].is_alive() }
+  }
 
   @events_seen += 1
   for at, reading in binding.readings {
     @threads[at].observe(reading, event, @keys_down, @events_seen)
   }
 
-  if event.is_press { @keys_down.add(event.key) } else { @keys_down.remove(event.key) }
+  if event.is_press {
+    @keys_down.add(event.key)
+  } else {
+    @keys_down.remove(event.key)
+    @anchor = @anchor.without(event.key)
+  }
+
+  // Once isn't enough, since a later event may bring a thread to a wait for a press.
+  if @anchor.is_left() { leave_layer(edit @threads[..binding.readings.size]) }
+}
+
+fn leave_layer(edit threads: [Thread]) {
+  claim every at in 0..threads.size { threads[at] == stranded((old threads)[at]) }
+
+  for edit thread in threads { thread.leave_layer() }
 }
 
 // The best thread that's alive wins once it has finished and is alone. It also wins once it's

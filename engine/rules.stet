@@ -237,6 +237,14 @@ pub proof fn a_left_layer_takes_no_press(state: State, keymap: Keymap, now: Time
   claim if winner_of(state, keymap, now) is some(reading) {
     not is_swallowed(state.waiting, reading.keys, events_used(state, keymap, now), at)
   }
+
+  if state.contest(keymap) is some(contest) and winner_of(state, keymap, now) is some(reading) {
+    used = events_used(state, keymap, now)
+    prove every later in at..used { not is_press_of(state.waiting[later], reading.keys) } by {
+      a_swallowed_press_was_awaited(state, keymap, now, later)
+      no_press_is_awaited(state, keymap, contest, reading, later)
+    }
+  }
 }
 
 // From the event that leaves its layer on, a reading is ruled out as soon as it's waiting for a
@@ -260,6 +268,8 @@ pub proof fn leaving_ends_just_the_waits_for_a_press(
   } else {
     after == by_itself
   }
+
+  leaving_is_noticed(state, keymap, contest, at + 1)
 }
 
 // A key keeps a code down until it's let go, unless a routine of that same key releases it.
@@ -313,18 +323,20 @@ spec fn winner_of(state: State, keymap: Keymap, now: Time) -> Reading? {
   contest.binding.readings[winner.reading]
 }
 
-// Whether the first `count` events let go of every key that holds the layer which the oldest event's
-// readings come from. Layer 0 and a locked layer are never left.
+// Whether the first `count` events let go of every key that holds the layer which the oldest
+// event's readings come from. Layer 0 and a locked layer are never left.
 spec fn is_layer_left(state: State, keymap: Keymap, count: Int) -> Bool {
   require 0 < count <= state.waiting.size
 
   layers = state.world.layers
   layer = keymap.binding(state.waiting[0].key, layers)?.layer else return false
   layer != 0 and not layers.is_locked[layer] and every key: Key {
-    if layers.holds(key, layer) {
-      any event in state.waiting[..count] { event.key == key and not event.is_press }
-    }
+    if layers.holds(key, layer) { lets_go_of(state.waiting[..count], key) }
   }
+}
+
+spec fn lets_go_of(events: [Event], key: Key) -> Bool {
+  any event in events { event.key == key and not event.is_press }
 }
 
 spec fn joined(state: State, coming: [Event]) -> State {

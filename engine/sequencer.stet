@@ -71,7 +71,8 @@ internal fn Sequencer.take_turn(edit self, now: Time, emit: fn(Keystroke)) -> Bo
     // The layers can't change during a race, so this is the binding that it began with.
     contest: ProofOnly<Contest> = proof_only(Contest.of(binding, @keymap, @layers))
     if is_new {
-      @race.fork(first.key, binding, @keymap.covered_keys(binding.layer, @layers))
+      covered_keys = @keymap.covered_keys(binding.layer, @layers)
+      @race.fork(first.key, binding, covered_keys, @layers.anchor(binding.layer))
 
       // A new race follows its contest, and `is_ready_for` says that an older one still does.
       proof starts(@race, contest, @backlog.events(), now)

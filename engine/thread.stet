@@ -110,6 +110,11 @@ pub fn Thread.observe(
   }
 }
 
+// Tells the thread that its layer has been left, so that no later press can belong to it.
+pub fn Thread.leave_layer(edit self) {
+  if @stage is :waiting(:pressed_again) { @stage = :ruled_out }
+}
+
 // Letting go of another key that was down before the race began is just a roll, and means nothing.
 fn trigger_of(event: Event, own_keys: KeySet, was_down: KeySet) -> Trigger? {
   if own_keys.has(event.key) {

@@ -7,14 +7,19 @@ import ../backlog { Event, Time, backlog_capacity }
 import ../bytecode { Millis, max_millis }
 import ../keymap { Binding, Keymap, Reading }
 import ../keys { KeySet }
-import ../layers { Layers }
+import ../layers { Anchor, Layers }
 import ../race { Verdict, judge }
 import ../thread { Thread }
 
-pub spec data Contest { binding: Binding, covered_keys: KeySet, delay: Millis }
+pub spec data Contest { binding: Binding, covered_keys: KeySet, anchor: Anchor, delay: Millis }
 
 pub spec fn Contest.of(binding: Binding, keymap: Keymap, layers: Layers) -> Contest {
-  Contest { binding, covered_keys: keymap.covered_keys(binding.layer, layers), delay: keymap.delay }
+  Contest {
+    binding,
+    covered_keys: keymap.covered_keys(binding.layer, layers),
+    anchor: layers.anchor(binding.layer),
+    delay: keymap.delay,
+  }
 }
 
 // The first verdict stands, whatever comes after it.
@@ -60,7 +65,18 @@ pub spec fn Contest.progress(self, reading: Reading, events: [Event]) -> Thread 
   earlier = events[..events.size - 1]
   last = events[events.size - 1]
   thread = aged(@progress(reading, earlier), last.at - events[0].at)
-  shown(thread, reading, last, keys_down_after(earlier), events.size)
+  anchored(
+    shown(thread, reading, last, keys_down_after(earlier), events.size),
+    @anchor_after(events),
+  )
+}
+
+// What still keeps the readings' layer on. A key that was let go doesn't count, even if it's down
+// again.
+pub spec fn Contest.anchor_after(self, events: [Event]) -> Anchor {
+  last = events.last() else return @anchor
+  earlier = @anchor_after(events[..events.size - 1])
+  if last.is_press { earlier } else { earlier.without(last.key) }
 }
 
 // A chord is out from the start if a higher layer covers any of its keys.
@@ -84,6 +100,16 @@ pub spec fn aged(thread: Thread, elapsed: Int) -> Thread {
   var older = thread
   older.pass_time(elapsed)
   older
+}
+
+pub spec fn anchored(thread: Thread, anchor: Anchor) -> Thread {
+  if anchor.is_left() { stranded(thread) } else { thread }
+}
+
+pub spec fn stranded(thread: Thread) -> Thread {
+  var next = thread
+  next.leave_layer()
+  next
 }
 
 // The keys whose latest event is a press.

@@ -13,6 +13,7 @@ pub spec fn Race.follows(self, contest: Contest, events: [Event], now: Time) -> 
   elapsed = @until(events, now) - events[0].at
   @thread_count == readings.size
     and @keys_down == keys_down_after(seen)
+    and @anchor == contest.anchor_after(seen)
     and was_undecided(contest, seen)
     and every at, reading in readings {
       aged(@threads[at], elapsed) == aged(contest.progress(reading, seen), elapsed)
@@ -30,10 +31,17 @@ spec fn was_undecided(contest: Contest, seen: [Event]) -> Bool {
   seen.size == 1 or contest.verdict(seen[..seen.size - 1], seen[seen.size - 1].at) is :undecided
 }
 
-pub spec fn Race.is_forked(self, key: Key, binding: Binding, covered_keys: KeySet) -> Bool {
+pub spec fn Race.is_forked(
+  self,
+  key: Key,
+  binding: Binding,
+  covered_keys: KeySet,
+  anchor: Anchor,
+) -> Bool {
   @thread_count == binding.readings.size
     and @events_seen == 1
     and @keys_down == KeySet.only(key)
+    and @anchor == anchor
     and every at, reading in binding.readings { @threads[at] == forked(reading, covered_keys) }
 }
 
@@ -48,15 +56,17 @@ spec fn Race.is_after_event(self, earlier: Race, binding: Binding, event: Event)
   @events_seen == earlier.events_seen + 1
     and @thread_count == earlier.thread_count
     and @keys_down == (if event.is_press { was_down.union(key) } else { was_down.difference(key) })
+    and @anchor == (if event.is_press { earlier.anchor } else { earlier.anchor.without(event.key) })
     and every at, reading in binding.readings {
-      @threads[at] == shown(earlier.threads[at], reading, event, was_down, @events_seen)
+      @threads[at]
+        == anchored(shown(earlier.threads[at], reading, event, was_down, @events_seen), @anchor)
     }
 }
 
 // A new race follows its contest.
 pub proof fn starts(race: Race, contest: Contest, events: [Event], now: Time) {
   require 0 < events.size <= backlog_capacity and events[0].is_press
-  require race.is_forked(events[0].key, contest.binding, contest.covered_keys)
+  require race.is_forked(events[0].key, contest.binding, contest.covered_keys, contest.anchor)
   claim race.follows(contest, events, now)
 }
 

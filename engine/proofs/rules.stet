@@ -253,6 +253,42 @@ proof fn waits_are_written(contest: Contest, reading: Reading, events: [Event]) 
   }
 }
 
+proof fn leaving_is_noticed(state: State, keymap: Keymap, contest: Contest, count: Int) {
+  require state.contest(keymap) == contest, 0 < count <= state.waiting.size
+  claim contest.anchor_after(state.waiting[..count]).is_left()
+    == is_layer_left(state, keymap, count)
+
+  anchor_loses_keys_let_go(contest, state.waiting[..count])
+}
+
+proof fn anchor_loses_keys_let_go(contest: Contest, events: [Event]) {
+  decreases events.size
+  claim match contest.anchor {
+    :fixed => contest.anchor_after(events) is :fixed
+    :held_by(keys) => contest.anchor_after(events) is :held_by(rest) and every key: Key {
+      rest.has(key) == (keys.has(key) and not lets_go_of(events, key))
+    }
+  }
+
+  if events.size > 0 { anchor_loses_keys_let_go(contest, events[..events.size - 1]) }
+}
+
+proof fn no_press_is_awaited(
+  state: State,
+  keymap: Keymap,
+  contest: Contest,
+  reading: Reading,
+  count: Int,
+) {
+  require state.contest(keymap) == contest, 0 < count <= state.waiting.size
+  require state.waiting[0].is_press, is_layer_left(state, keymap, count)
+  claim contest.progress(reading, state.waiting[..count]).stage is not :waiting(:pressed_again)
+
+  prove count > 1
+
+  leaving_is_noticed(state, keymap, contest, count)
+}
+
 proof fn letting_go_keeps(codes: Codes, other: Key, end: Int, key: Key, code: Code) {
   require 0 <= end <= 256
   decreases end
