@@ -74,10 +74,11 @@ test "a chord is off while a higher layer covers one of its keys" {
   expect play(with_jk(), "+n +k 10 +j 20 -j -k") == "+y 20 +j -j -y"
 }
 
-test "a chord with no readings isn't bound, and one with a window of 0 never completes" {
+test "a chord with no readings isn't bound" {
   var keymap = with_jk([])
-  keymap.bind_chord(0, [key('j'), key('k')], 0, Routine().press(codes.escape))
   expect play(keymap, "+j +k -j -k") == "+j +k -j -k"
+  keymap.bind_chord(0, [key('j'), key('k')], 50, Routine().press(codes.escape))
+  expect play(keymap, "+j +k -j -k") == "+esc -esc"
 }
 
 test "a chord that's refused changes nothing" {

@@ -54,16 +54,3 @@ test "a refusal says what was wrong" {
   expect "{KeymapError.too_many_readings(7)}" == "key 7 would have more than 16 readings"
   expect "{OutOfOrder { at: 5, latest: 9 }}" == "the time 5 ms was given after 9 ms"
 }
-
-test "a chord can have as many keys as the backlog holds, and a larger one loses no press" {
-  size = each(32, 33)
-  keys = List.filled_by(size, key => Key(key))
-  var keymap = Keymap(delay: 200), sent = List<Keystroke>()
-  for key in keys { keymap.bind(0, key, Routine().press(Code(key))) }
-  keymap.bind_chord(0, keys, 50, Routine().press(255))
-
-  var machine = Machine(keymap)
-  for key in keys { machine.press(key, 0, stroke => sent.push(stroke)) }
-  machine.tick(200, stroke => sent.push(stroke))
-  expect sent == if size == 32 { [:down(255)] } else { keys.map(key => Keystroke.down(Code(key))) }
-}

@@ -1,0 +1,51 @@
+// Which sizes and windows a chord can have.
+
+import tryboth { Code, Key, Keymap, Keystroke, Machine, Millis, Routine, Time }
+import tryboth/codes
+
+fn first_keys(count: Size) -> List<Key> { List.filled_by(count, key => Key(key)) }
+
+// Each key presses a code of its own, which isn't Escape.
+fn keymap_of(keys: [Key], delay: Millis = 200) -> Keymap {
+  var keymap = Keymap(delay)
+  for key in keys { keymap.bind(0, key, Routine().press(code_of(key))) }
+  keymap
+}
+
+fn code_of(key: Key) -> Code { Code(key + 64) }
+
+fn escape() -> Routine { Routine().press(codes.escape) }
+
+// Presses the keys `gap` milliseconds apart, and returns each keystroke with its time.
+fn sent_by(keymap: Keymap, keys: [Key], gap: Millis) -> List<(Time, Keystroke)> {
+  var machine = Machine(keymap), sent = List<(Time, Keystroke)>()
+  for at, key in keys {
+    machine.press(key, at * gap, stroke => sent.push((at * gap, stroke)))
+  }
+
+  end = machine.now + keymap.delay
+  machine.tick(end, stroke => sent.push((end, stroke)))
+  sent
+}
+
+test "a window of 0 is refused, and one of 1 means the same scan" {
+  var keymap = keymap_of(first_keys(33))
+  expect keymap.bind_chord(0, [0, 1], 0, escape()) fails _
+  keymap.bind_chord(0, [0, 1], 1, escape())
+  expect sent_by(keymap, [0, 1], gap: 0) == [(0, :down(codes.escape))]
+  expect sent_by(keymap, [0, 1], gap: 1) == [(1, :down(code_of(0))), (201, :down(code_of(1)))]
+}
+
+test "a chord of 33 keys is refused, and they lose no press" {
+  keys = first_keys(33)
+  var keymap = keymap_of(keys)
+  expect keymap.bind_chord(0, keys, 50, escape()) fails _
+  expect sent_by(keymap, keys, gap: 1) == keys.map(key => (Time(key), Keystroke.down(code_of(key))))
+}
+
+test "a chord can have 32 keys, and one that's listed twice counts once" {
+  var keymap = keymap_of(first_keys(33))
+  keymap.bind_chord(0, first_keys(32) + [0], 50, escape())
+  gap = each(0, 1)
+  expect sent_by(keymap, first_keys(32), gap) == [(31 * gap, :down(codes.escape))]
+}
