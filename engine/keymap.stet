@@ -206,7 +206,8 @@ spec fn Keymap.accepts_chord(
   routines: [Routine],
 ) -> Bool {
   chord = KeySet.of(keys)
-  chord.size() >= 2
+  2 <= chord.size() <= 32
+    and window >= 1
     and (every routine in routines { window <= @delay and not routine.outlasts(@delay) })
     and every key in keys { @can_join(layer, key, chord, routines.size) }
 }

@@ -49,3 +49,18 @@ test "a chord can have 32 keys, and one that's listed twice counts once" {
   gap = each(0, 1)
   expect sent_by(keymap, first_keys(32), gap) == [(31 * gap, :down(codes.escape))]
 }
+
+// This names no limit, so it also fails if the machine's limits come apart from the keymap's.
+test "a chord of any size either fires, or is refused and changes nothing" {
+  set_time_limit(120s)
+  keys = first_keys(each(1..=128))
+  window: Millis = each(0, 1, 2, 50, 2047)
+  before = keymap_of(keys, delay: each(window, 2047))
+  var keymap = copy before
+  keymap.bind_chord(0, keys, window, escape()) catch _ {
+    expect keymap == before
+    return
+  }
+
+  expect sent_by(keymap, keys, gap: 0) == [(0, :down(codes.escape))]
+}
