@@ -1,11 +1,5 @@
 # Notes
 
-## Open questions
-- **Is a reading that's still waiting for something "alive" at the deadline?** Taken as no. Every wait has a time limit that ends by the deadline, so a chord can't win when its other key never came. For the same reason, a lone survivor isn't committed until its waits are met.
-- **What if every reading is ruled out?** The key does nothing, since rejected output may never be sent. A last reading with no conditions prevents that.
-- **Which is "its key" when several keys hold one code?** A computer has one state for each code, so the code goes up when the last of those keys is let go. That covers a chord's keys too. If an ordinary code is pressed while it's down, it's released and pressed again, so that no letter is lost. A modifier just stays down. So if I hold one key for a and tap another, the second press's release waits for the first key. The alternative is that an ordinary code goes up with the key that pressed it last.
-- **Should a chord that can never complete be refused?** It's accepted, and its keys take their own meanings. That's one with a window of 0, or with more than 32 keys. The alternative is a new `KeymapError`.
-
 ## Rules that must always hold
 1. Nothing from a reading that was ruled out reaches my computer, and it changes none of my layers.
 2. If several readings are alive at the deadline, the one with the highest priority wins.
@@ -14,22 +8,28 @@
 5. However fast I type, my keys take effect in the order that I pressed them, and none is dropped.
 6. The machine runs in a fixed amount of memory, and no typing can crash it or hang it.
 7. A press that I make after leaving a layer never becomes part of one of that layer's double taps or chords.
+8. A chord whose window or size means that it can never complete is refused, and my keymap stays as it was.
 
 ## Other rules
 - A key's deadline counts from its own press, even if it was held back behind another key.
 - Events with the same time count in the order of their calls.
 - An event that comes exactly at a deadline or a time limit is too late.
+- A reading that's still waiting isn't alive at the deadline, and can't win before it, even if it's the only one left.
+- A key whose readings are all ruled out does nothing. A last reading with no conditions prevents that.
 - The machine can hold back 32 events. When the 32nd comes, the oldest key is decided as if its deadline had come. That rules out any reading that's still waiting, so rule 5 needs each key to have one with no conditions.
 - A reading that's the only one left doesn't wait out its last `unless`. So a key that should only act when it's held needs an empty reading below that one.
 - Releases wait their turn behind an undecided key too, so that a Shift which is let go early still applies to it.
 - A second press of a key that's down, or a release of one that's up, only moves the clock.
 - A call whose time is earlier than the last one's is refused, and changes nothing. The caller can repeat it with `machine.now`.
+- A code that several keys hold, as a chord's do, goes up with the last of them.
+- A code other than a modifier that's pressed while it's down goes up and straight back down. A modifier just stays down.
 - A key that's let go releases its codes from the lowest to the highest, so letters go up before modifiers.
 - Layer 0 is always on. A key that isn't bound on a layer takes its meaning from the next one down, and does nothing if it has none.
 - A layer is on while it's locked or any key holds it.
 - An undecided key's readings come from one layer, which is *left* once every key that held it, when the undecided key's turn came, has been let go. No later press undoes that. Layer 0 and a locked layer are never left.
 - Leaving that layer at once rules out each reading that's waiting for a further press of its own key, or for the rest of its chord, and later any that comes to such a wait. The others carry on, and leaving any other layer rules nothing out.
 - The release that leaves a layer still waits its turn before it releases a code or turns the layer off.
+- A chord is refused if it has fewer than 2 or more than 32 different keys, or a window of 0, even when it's given no readings. Its size is reported first, then its window, and then any other error. A time of 0 is accepted anywhere else.
 - A chord's keys have to be bound on its layer first. A chord is off while a higher layer covers any of them.
 - A chord is ruled out if one of its keys is let go, or another key is pressed, before it's complete.
 - A larger chord outranks a smaller one, and both outrank a key's own readings. Among chords of one size, the first to be bound ranks higher.

@@ -63,7 +63,7 @@ The best reading that's alive wins as soon as it has met its waits, and it's eit
 If you let go of the keys that hold a layer while one of its keys is undecided, you've left that layer, unless it's locked or is layer 0. That key's readings can then no longer wait for `:pressed_again` or for the rest of a chord, so your next press is a new one. The others, such as a tap-hold's, carry on. NOTES.md has the fine points.
 
 ## Size and speed
-There are 128 keys, 16 layers, 16 readings for a key (counting its chords), and a delay of up to 2,047 ms. A routine can be any length. A machine takes about 10 KiB, plus its bindings.
+There are 128 keys, 16 layers, 16 readings for a key (counting its chords), and a delay of up to 2,047 ms. A chord has 2 to 32 different keys and a window of at least 1 ms, which takes presses that have the same time. A routine can be any length. A machine takes about 10 KiB, plus its bindings.
 
 On ten million events, bench/main.stet measured about 60 ns an event for plain keys, 100 ns when each key is a tap, a hold and a chord, and 1.2 µs with all 16 threads running and the backlog full.
 
@@ -77,7 +77,7 @@ These hold for any keymap and any typing.
 - **Keys take effect in order, and none is lost.** The exception is a further press that the winner waited for, as in a chord or a double tap, which becomes part of the first, along with any release of that key before it. A press always has a winner if its key has a reading with no conditions.
 - **The delay is kept.** After any call, no event that's as old as the delay is still held back. `next_tick` is never later than that, is always later than `machine.now`, and an earlier tick would have nothing to do. A late tick changes when keystrokes are sent, but not which, or their order.
 - **A key means what it was bound to** on the highest layer that's on and binds it. `bind_readings` keeps the order that it's given, and a larger chord outranks a smaller one.
-- **A chord is accepted** just when it has two keys or more, each is bound on its layer and has room, it's new there, and its readings name no time past the delay. Each key keeps its readings and gains the chord's, behind any earlier chord of that size.
+- **A chord is accepted** just when it has 2 to 32 different keys and a window of at least 1 ms, each key is bound on its layer and has room, it's new there, and none of its readings names a time past the delay, counting the window. Each key keeps its readings and gains the chord's, behind any earlier chord of that size.
 - **Binding never panics or hangs,** and a binding that's refused changes nothing.
 - **A machine's calls never allocate, panic or hang,** unless your `emit` does. One is refused just when its time goes backward, and then changes nothing.
 
@@ -92,6 +92,7 @@ The proofs stop here:
 ## What's only tested
 - That each call on a `Routine` adds the right instruction, and that `tap_hold` and `double_tap` build the right readings.
 - Finding the times that a routine names, when it's checked against the delay.
+- That a chord that's accepted, of any size, fires when its keys are pressed together.
 - That a machine fits in 11 KiB.
 
 Besides worked examples, the tests type at random on random keymaps, with any delay, and compare each keystroke and its time with a slow model that shares no code with the machine (tests/model.tests). The numbers in `tryboth/codes` aren't checked against the USB standard.

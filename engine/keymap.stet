@@ -3,6 +3,7 @@
 
 must not panic
 
+import ./backlog { backlog_capacity }
 import ./bytecode { Layer, Millis, Word, encode, layer_count }
 import ./keys { Key, KeySet, key_count }
 import ./layers { Layers }
@@ -10,6 +11,12 @@ import ./routine { Routine }
 
 // The machine has this many threads.
 pub const max_readings = 16
+
+// All of a chord's presses have to be held back together.
+const max_chord_size = backlog_capacity
+
+// A press that comes exactly at a limit is too late, so none would be in time for a window of 0.
+const min_chord_window = 1
 
 pub type Keymap {
   pub readonly delay: Millis,
@@ -43,6 +50,8 @@ pub type KeymapError =
   | chord_too_small
   | chord_key_unbound(Key)
   | chord_already_bound
+  | chord_too_large
+  | chord_window_too_short
 
 KeymapError is Shown {
   fn text(self) -> Text {
@@ -53,6 +62,8 @@ KeymapError is Shown {
       :chord_too_small => "a chord needs at least two different keys"
       :chord_key_unbound(key) => "key {key} has to be bound on that layer before it joins a chord"
       :chord_already_bound => "that chord is already bound on that layer"
+      :chord_too_large => "a chord can have at most {max_chord_size} different keys"
+      :chord_window_too_short => "a chord needs a window of at least {min_chord_window} ms"
     }
   }
 }
@@ -121,6 +132,8 @@ pub fn Keymap.bind_readings(edit self, layer: Layer, key: Key, readings: [Routin
 // Gives a meaning to some keys that are pressed together: in any order, within `window`
 // milliseconds of the first, and with no other key pressed in between. Each key has to be bound on
 // the layer already, since that's what it means when it's pressed alone.
+//
+// A chord has 2 to 32 different keys. The shortest window is 1, which means "at the same time".
 pub fn Keymap.bind_chord(
   edit self,
   layer: Layer,
@@ -162,6 +175,8 @@ pub fn Keymap.bind_chord_readings(
 
   chord = KeySet.of(keys)
   if chord.size() < 2 { fail :chord_too_small }
+  if chord.size() > max_chord_size { fail :chord_too_large }
+  if window < min_chord_window { fail :chord_window_too_short }
 
   gather = Routine().unless(:let_go).unless(:other_pressed).wait_for(:pressed_again, window)
   routines = readings.map(routine => gather.then(routine))

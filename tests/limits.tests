@@ -52,5 +52,7 @@ test "the deadline comes on time, however long the clock has run" {
 
 test "a refusal says what was wrong" {
   expect "{KeymapError.too_many_readings(7)}" == "key 7 would have more than 16 readings"
+  expect "{KeymapError.chord_too_large}" == "a chord can have at most 32 different keys"
+  expect "{KeymapError.chord_window_too_short}" == "a chord needs a window of at least 1 ms"
   expect "{OutOfOrder { at: 5, latest: 9 }}" == "the time 5 ms was given after 9 ms"
 }

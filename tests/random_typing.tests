@@ -96,6 +96,14 @@ fn keymap_of(delay: Millis, rules: [Rule]) -> Keymap {
     routines = rule.readings.map(routine_of)
     if rule.keys is [key] {
       keymap.bind_readings(rule.layer, key, routines)
+    } else if rule.window == 0 {
+      // The model keeps this chord, and so shows that refusing it loses nothing.
+      expect keymap.bind_chord_readings(
+        rule.layer,
+        rule.keys,
+        0,
+        routines,
+      ) fails :chord_window_too_short
     } else {
       keymap.bind_chord_readings(rule.layer, rule.keys, rule.window, routines)
     }
