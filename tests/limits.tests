@@ -56,3 +56,21 @@ test "a refusal says what was wrong" {
   expect "{KeymapError.chord_window_too_short}" == "a chord needs a window of at least 1 ms"
   expect "{OutOfOrder { at: 5, latest: 9 }}" == "the time 5 ms was given after 9 ms"
 }
+
+test "the highest layer is left by as many keys as fit, with the most readings waiting" {
+  var keymap = Keymap(delay: 2047), sent = List<Keystroke>()
+  for key in 98..128 { keymap.bind(0, key, Routine().hold_layer(15)) }
+  twice = Routine().wait_for(:pressed_again, 2047).press(codes.y)
+  keymap.bind_readings(15, 0, List.filled(15, twice) + [Routine().press(codes.x)])
+
+  // Key 0 and 30 releases are one short of a full backlog, which would decide the key anyway.
+  var machine = Machine(keymap)
+  for key in 98..128 { machine.press(key, 0, stroke => sent.push(stroke)) }
+  machine.press(0, 0, stroke => sent.push(stroke))
+  for key in 98..128 {
+    expect sent.is_empty()
+    machine.release(key, 0, stroke => sent.push(stroke))
+  }
+
+  expect sent == [:down(codes.x)] and not machine.is_layer_on(15)
+}
