@@ -9,6 +9,8 @@
 6. The machine runs in a fixed amount of memory, and no typing can crash it or hang it.
 7. A press that I make after leaving a layer never becomes part of one of that layer's double taps or chords.
 8. A chord whose window or size means that it can never complete is refused, and my keymap stays as it was.
+9. A reading that a streak or a repeat rules out never wins, and never holds a key back. So a home-row key in a streak is never its modifier.
+10. Only what I really typed counts as typing. A rejected reading never does, and a late tick changes no streak.
 
 ## Other rules
 - A key's deadline counts from its own press, even if it was held back behind another key.
@@ -35,3 +37,11 @@
 - A larger chord outranks a smaller one, and both outrank a key's own readings. Among chords of one size, the first to be bound ranks higher.
 - A key or a chord can be bound only once on each layer. A chord that's given no readings doesn't count as bound.
 - A second press that a winner waited for belongs to that winner, whose output is held until that press is let go. A second press rules out a reading that's waiting for anything else.
+- A key is on the left hand, the right hand or, by default, neither. That goes for all layers, and the latest setting counts, whether it came before or after binding.
+- A chord is on a hand only if all of its keys are. A key or chord on neither hand shares a hand with nothing.
+- Another key's press or tap on the same hand also counts as `:other_pressed` or `:other_tapped`. An event that both ends a reading's wait and rules it out, rules it out.
+- A key or chord *types* if its winning reading presses any code but the eight modifiers, even if it then releases it. That's dated at its first press, however late it's sent. Other keys neither start nor end a streak, and a new machine has typed nothing.
+- `not_in_streak` rules a reading out if the last key or chord that typed was pressed less than that long before this press. `not_on_repeat` does so only if that had just the same keys as this reading, on any layer. So a chord doesn't repeat one of its keys, nor a key its chord.
+- Both are judged when the key's turn comes, and rule the reading out from the start, wherever they stand in its routine, even if it's the only reading. If there are several, each applies. A time of 0 rules nothing out, and a time may be longer than the delay.
+- A home-row key is its tap at once in a streak or on a repeat. Otherwise the first of these decides it: it's the tap if it's let go or a key on its hand is tapped, and the hold if any other key is tapped or the term is up. A mere press decides nothing.
+- A home-row chord still waits for the rest of its keys in a streak, since its tap isn't ruled out.
