@@ -6,12 +6,14 @@ pub module
 import ./engine/backlog
 import ./engine/bytecode
 import ./engine/computer
+import ./engine/hands
 import ./engine/keymap
 import ./engine/keys
 import ./engine/machine
 import ./engine/routine
 
 pub type Code = bytecode.Code
+pub type Hand = hands.Hand
 pub type Key = keys.Key
 pub type Keymap = keymap.Keymap
 pub type KeymapError = keymap.KeymapError

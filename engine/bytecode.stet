@@ -22,10 +22,12 @@ pub type Word = u16
 // Something that can happen after a key is pressed, and so tell its readings apart. In a chord's
 // reading, "the key" is any of the chord's keys.
 pub type Trigger =
-  | let_go         // The key is let go.
-  | pressed_again  // The key is pressed once more.
-  | other_pressed  // Another key is pressed.
-  | other_tapped   // Another key is let go, which was pressed after this one.
+  | let_go             // The key is let go.
+  | pressed_again      // The key is pressed once more.
+  | other_pressed      // Another key is pressed.
+  | other_tapped       // Another key is let go, which was pressed after this one.
+  | same_hand_pressed  // The same as `other_pressed`, for a key on this one's hand.
+  | same_hand_tapped   // The same as `other_tapped`, for a key on this one's hand.
 
 // An instruction that the user would notice.
 pub type Effect = press(Code) | release(Code) | hold_layer(Layer) | toggle_layer(Layer)
@@ -46,6 +48,9 @@ pub fn encode(instruction: Instruction) -> Word {
     :effect(:toggle_layer(layer)) => word_of(3, layer)
     :unless(trigger) => word_of(4, Int(trigger))
     :settle_after(millis) => word_of(5, millis)
+    // Beside a time, an operand only has room for four triggers.
+    :wait_for(:same_hand_pressed, millis) => word_of(7, millis * 4)
+    :wait_for(:same_hand_tapped, millis) => word_of(7, millis * 4 + 1)
     :wait_for(trigger, millis) => word_of(6, millis * 4 + Int(trigger))
   }
 }
@@ -57,9 +62,10 @@ pub fn decode(word: Word) -> Instruction {
     1 => :effect(:release(Code(operand % 256)))
     2 => :effect(:hold_layer(operand % layer_count))
     3 => :effect(:toggle_layer(operand % layer_count))
-    4 => :unless(trigger_in(operand))
+    4 => :unless(trigger_at(operand % 8))
     5 => :settle_after(operand % (max_millis + 1))
-    else => :wait_for(trigger_in(operand), operand / 4)
+    6 => :wait_for(trigger_at(operand % 4), operand / 4)
+    else => :wait_for(trigger_at(4 + operand % 4), operand / 4)
   }
 }
 
@@ -71,11 +77,13 @@ fn word_of(opcode: Int, operand: Int) -> Word {
   u16(opcode * operand_span + operand)
 }
 
-fn trigger_in(operand: Int) -> Trigger {
-  match operand % 4 {
+fn trigger_at(position: Int) -> Trigger {
+  match position {
     0 => :let_go
     1 => :pressed_again
     2 => :other_pressed
-    else => :other_tapped
+    3 => :other_tapped
+    4 => :same_hand_pressed
+    else => :same_hand_tapped
   }
 }

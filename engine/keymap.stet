@@ -5,6 +5,7 @@ must not panic
 
 import ./backlog { backlog_capacity }
 import ./bytecode { Layer, Millis, Word, encode, layer_count }
+import ./hands { Hand, Hands }
 import ./keys { Key, KeySet, key_count }
 import ./layers { Layers }
 import ./routine { Routine }
@@ -20,6 +21,7 @@ const min_chord_window = 1
 
 pub type Keymap {
   pub readonly delay: Millis,
+  internal readonly hands: Hands = Hands(),
   bindings: [List<Binding>; key_count],
   bound_keys: [KeySet; layer_count] = [KeySet(); layer_count],
 }
@@ -72,8 +74,21 @@ KeymapError is Shown {
 pub fn Keymap.new(delay: Millis) -> Keymap {
   claim result.delay == delay
   claim every layer: Layer, key: Key { result.binding_on(layer, key) is none }
+  claim every key: Key { result.hands.hand_of(key) is :neither }
 
   Keymap { delay, bindings: [List<Binding>(); key_count] }
+}
+
+// Puts some keys on a hand, for all layers, whether they're bound yet or not. The latest setting
+// counts, and a key starts on neither hand, which suits a thumb.
+pub fn Keymap.set_hand(edit self, keys: [Key], hand: Hand) {
+  claim terminates
+  claim identical(self, Keymap { ..old self, hands: @hands })
+  claim every key: Key {
+    @hands.hand_of(key) == if keys.has(key) { hand } else { (old @hands).hand_of(key) }
+  }
+
+  @hands.set(KeySet.of(keys), hand)
 }
 
 // Gives a key one meaning on a layer. Where a key isn't bound, the layers below show through.
@@ -267,7 +282,7 @@ spec fn gathering(window: Millis) -> [Word] {
 
 // Whether a change has touched only these keys on one layer.
 spec fn Keymap.is_same_except(self, earlier: Keymap, layer: Layer, keys: KeySet) -> Bool {
-  @delay == earlier.delay and every other: Layer, key: Key {
+  @delay == earlier.delay and @hands == earlier.hands and every other: Layer, key: Key {
     (other == layer and keys.has(key)) or @binding_on(other, key) == earlier.binding_on(other, key)
   }
 }

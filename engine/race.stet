@@ -4,6 +4,7 @@ part proofs/race
 
 import ./backlog { Backlog, Event, Time, backlog_capacity }
 import ./bytecode { Millis, max_millis }
+import ./hands { Hands }
 import ./keymap { Binding, max_readings }
 import ./keys { Key, KeySet }
 import ./layers { Anchor }
@@ -51,13 +52,14 @@ pub fn Race.fork(edit self, key: Key, binding: Binding, covered_keys: KeySet, an
 internal fn Race.run(
   edit self,
   binding: Binding,
+  hands: Hands,
   backlog: Backlog,
   delay: Millis,
   now: Time,
   contest: ProofOnly<Contest>,
 ) -> Verdict {
   require backlog.size > 0, @events_seen <= backlog.size, @thread_count == binding.readings.size
-  proved require contest.binding == binding and contest.delay == delay
+  proved require contest.binding == binding and contest.hands == hands and contest.delay == delay
   proved require backlog.has_nothing_after(now) and @follows(contest, backlog.events(), now)
 
   // However the calls were spread out, the verdict is the one that the events themselves give.
@@ -110,7 +112,7 @@ internal fn Race.run(
     if verdict is not :undecided { return verdict }
     event = next else return :undecided
     spec unshown = self
-    @show(binding, event)
+    @show(binding, hands, event)
     proof showed(unshown, self, contest, events, now)
   }
 }
@@ -157,15 +159,16 @@ fn Race.pass_time(edit self, elapsed: Int) {
   for at in 0..@thread_count { @threads[at].pass_time(elapsed) }
 }
 
-fn Race.show(edit self, binding: Binding, event: Event) {
-  claim @is_after_event(old self, binding, event)
+fn Race.show(edit self, binding: Binding, hands: Hands, event: Event) {
+  claim @is_after_event(old self, binding, hands, event)
   claim every at in 0..max_readings {
     if @threads[at].is_alive() { old @threads[at].is_alive() }
   }
 
   @events_seen += 1
+  same_hand = hands.keys_beside(event.key)
   for at, reading in binding.readings {
-    @threads[at].observe(reading, event, @keys_down, @events_seen)
+    @threads[at].observe(reading, event, @keys_down, same_hand, @events_seen)
   }
 
   if event.is_press {

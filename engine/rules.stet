@@ -260,7 +260,9 @@ pub proof fn leaving_ends_just_the_waits_for_a_press(
 
   spec events = state.waiting
   spec before = aged(contest.progress(reading, events[..at]), events[at].at - events[0].at)
-  spec by_itself = shown(before, reading, events[at], keys_down_after(events[..at]), at + 1)
+  spec same_hand = keymap.hands.keys_beside(events[at].key)
+  spec by_itself =
+    shown(before, reading, events[at], keys_down_after(events[..at]), same_hand, at + 1)
   spec after = contest.progress(reading, events[..at + 1])
 
   claim if is_layer_left(state, keymap, at + 1) and by_itself.stage is :waiting(:pressed_again) {

@@ -78,7 +78,7 @@ internal fn Sequencer.take_turn(edit self, now: Time, emit: fn(Keystroke)) -> Bo
       proof starts(@race, contest, @backlog.events(), now)
     }
 
-    match @race.run(binding, @backlog, @keymap.delay, now, contest) {
+    match @race.run(binding, @keymap.hands, @backlog, @keymap.delay, now, contest) {
       :undecided => {
         @is_racing = true
         return false

@@ -69,25 +69,36 @@ pub fn Thread.pass_time(edit self, elapsed: Int) {
 }
 
 // Shows the thread the latest of `events_seen` events. Of the keys that were pressed during the
-// race, `was_down` has those that were still down just before it.
+// race, `was_down` has those that were still down just before it. `same_hand` has all the keys on
+// the hand that the event's key is on.
 pub fn Thread.observe(
   edit self,
   reading: Reading,
   event: Event,
   was_down: KeySet,
+  same_hand: KeySet,
   events_seen: Size,
 ) {
   spec was = old self
 
-  claim @is_alive() == (was.is_alive() and not was.is_ruled_out_by(event, reading.keys, was_down))
-  claim if @is_alive() and was.has_wait_ended_by(event, reading.keys, was_down) {
+  claim @is_alive()
+    == (was.is_alive() and not was.is_ruled_out_by(event, reading.keys, was_down, same_hand))
+  claim if @is_alive() and was.has_wait_ended_by(event, reading.keys, was_down, same_hand) {
     @events_used == events_seen and @has_run(reading.words, was)
   } else {
-    @has_stayed(was, is_trigger(event, :pressed_again, reading.keys, was_down))
+    @has_stayed(was, is_trigger(event, :pressed_again, reading.keys, was_down, same_hand))
   }
 
   trigger = trigger_of(event, reading.keys, was_down) else return
-  if @vetoes & bit(trigger) != 0 { @stage = :ruled_out }
+  var triggers = bit(trigger)
+
+  // Most keymaps have no hands, and testing for that first is quicker.
+  if not same_hand.is_empty() and same_hand.has_all(reading.keys) {
+    if trigger is :other_pressed { triggers |= bit(:same_hand_pressed) }
+    if trigger is :other_tapped { triggers |= bit(:same_hand_tapped) }
+  }
+
+  if @vetoes & triggers != 0 { @stage = :ruled_out }
   :waiting(awaited) = @stage else return
 
   if trigger is :pressed_again {
@@ -104,7 +115,7 @@ pub fn Thread.observe(
     }
   }
 
-  if trigger == awaited {
+  if triggers & bit(awaited) != 0 {
     @events_used = events_seen
     @resume(reading.words)
   }
@@ -125,8 +136,9 @@ fn trigger_of(event: Event, own_keys: KeySet, was_down: KeySet) -> Trigger? {
   if was_down.has(event.key) { :other_tapped } else { none }
 }
 
-// Runs up to the next wait, or to the end.
-fn Thread.resume(edit self, words: [Word]) {
+// Runs up to the next wait, or to the end. Every press is about a fifth slower if this isn't
+// inlined.
+inline fn Thread.resume(edit self, words: [Word]) {
   claim terminates
   claim @has_run(words, old self) and @events_used == old @events_used
 
@@ -155,19 +167,32 @@ fn bit(trigger: Trigger) -> u8 { u8(1) << Int(trigger) }
 spec fn Thread.vetoes_on(self, trigger: Trigger) -> Bool { @vetoes & bit(trigger) != 0 }
 
 // An event only rules a reading out by an `unless`, or as a second press that it didn't ask for.
-spec fn Thread.is_ruled_out_by(self, event: Event, keys: KeySet, was_down: KeySet) -> Bool {
-  is_own_press = is_trigger(event, :pressed_again, keys, was_down)
+spec fn Thread.is_ruled_out_by(
+  self,
+  event: Event,
+  keys: KeySet,
+  was_down: KeySet,
+  same_hand: KeySet,
+) -> Bool {
+  is_own_press = is_trigger(event, :pressed_again, keys, was_down, same_hand)
   if is_own_press and @stage is :waiting(awaited) and awaited is not :pressed_again { return true }
   any trigger: Trigger {
-    @vetoes_on(trigger) and is_trigger(event, trigger, keys, was_down)
+    @vetoes_on(trigger) and is_trigger(event, trigger, keys, was_down, same_hand)
   }
 }
 
 // A wait ends when its trigger comes, but a wait for a press needs all of a chord's keys down.
-spec fn Thread.has_wait_ended_by(self, event: Event, keys: KeySet, was_down: KeySet) -> Bool {
+spec fn Thread.has_wait_ended_by(
+  self,
+  event: Event,
+  keys: KeySet,
+  was_down: KeySet,
+  same_hand: KeySet,
+) -> Bool {
   :waiting(awaited) = @stage else return false
   are_all_down = every key: Key { not keys.has(key) or key == event.key or was_down.has(key) }
-  is_trigger(event, awaited, keys, was_down) and (awaited is not :pressed_again or are_all_down)
+  is_trigger(event, awaited, keys, was_down, same_hand)
+    and (awaited is not :pressed_again or are_all_down)
 }
 
 // Whether the thread hasn't moved on. A press of part of its chord adds an `unless(:let_go)`.
@@ -199,7 +224,7 @@ spec fn Thread.has_read(self, words: [Word], earlier: Thread) -> Bool {
 
   stops_at_wait
     and has_vetoes
-    and @vetoes < 16
+    and @vetoes < 64
     and (@stage is :finished or (start < end and decode(words[end - 1]) is :wait_for(_, _)))
     and @settles_at == (last_settle_after(words, start, end) else earlier.settles_at)
 }
@@ -215,11 +240,21 @@ spec fn last_settle_after(words: [Word], start: Int, end: Int) -> Millis? {
 }
 
 // What each trigger means, for the reading of `keys`.
-spec fn is_trigger(event: Event, trigger: Trigger, keys: KeySet, was_down: KeySet) -> Bool {
+spec fn is_trigger(
+  event: Event,
+  trigger: Trigger,
+  keys: KeySet,
+  was_down: KeySet,
+  same_hand: KeySet,
+) -> Bool {
+  is_other_press = not keys.has(event.key) and event.is_press
+  is_other_tap = not keys.has(event.key) and not event.is_press and was_down.has(event.key)
   match trigger {
     :let_go => keys.has(event.key) and not event.is_press
     :pressed_again => keys.has(event.key) and event.is_press
-    :other_pressed => not keys.has(event.key) and event.is_press
-    :other_tapped => not keys.has(event.key) and not event.is_press and was_down.has(event.key)
+    :other_pressed => is_other_press
+    :other_tapped => is_other_tap
+    :same_hand_pressed => is_other_press and same_hand.has_all(keys)
+    :same_hand_tapped => is_other_tap and same_hand.has_all(keys)
   }
 }

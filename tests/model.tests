@@ -1,7 +1,7 @@
 // A slow, plain version of the machine, which shares none of its code. It has no bytecode and keeps
 // no threads: on each call, it works out every reading's fate from the start.
 
-import tryboth { Code, Key, Keystroke, Layer, Millis, Time, Trigger }
+import tryboth { Code, Hand, Key, Keystroke, Layer, Millis, Time, Trigger }
 
 pub type Step =
   | press(Code)
@@ -17,7 +17,10 @@ pub data Rule { layer: Layer, keys: List<Key>, window: Millis, readings: List<Li
 
 pub data Event { key: Key, is_press: Bool, at: Time }
 
-type Candidate { keys: List<Key>, window: Millis, steps: List<Step> }
+// Puts a key on a hand, unless a later setting moves it.
+pub data Setting { key: Key, hand: Hand }
+
+type Candidate { keys: List<Key>, same_hand: List<Key>, window: Millis, steps: List<Step> }
 
 // A reading that's ready has met its waits, by using this many events, and `true` says that nothing
 // can rule it out now.
@@ -26,6 +29,7 @@ type Fate = out | waiting | ready(Int, Bool)
 pub type Model {
   delay: Millis,
   rules: List<Rule>,
+  settings: List<Setting>,
   fingers: Set<Key> = Set(),
   pending: List<Event> = [],
   code_holds: List<(Key, Code)> = [],
@@ -33,7 +37,9 @@ pub type Model {
   locked: Set<Layer> = Set(),
 }
 
-pub fn Model.new(delay: Millis, rules: [Rule]) -> Model { Model { delay, rules } }
+pub fn Model.new(delay: Millis, rules: [Rule], settings: [Setting]) -> Model {
+  Model { delay, rules, settings }
+}
 
 pub fn Model.is_layer_on(self, layer: Layer) -> Bool {
   layer == 0 or @locked.has(layer) or @layer_holds.any(hold => hold.1 == layer)
@@ -117,9 +123,21 @@ fn Model.candidates(self, key: Key) -> List<Candidate> {
     .sorted_by(rule => -rule.keys.size)
     .flat_map(rule => rule.readings.map(steps => Candidate {
       keys: rule.keys,
+      same_hand: @on_hand_of(rule.keys),
       window: rule.window,
       steps,
     }))
+}
+
+// Returns all the keys on the hand that a key or a chord is on.
+fn Model.on_hand_of(self, keys: [Key]) -> List<Key> {
+  hand = @hand_of(keys[0])
+  if hand is :neither or keys.any(key => @hand_of(key) != hand) { return [] }
+  @settings.map(setting => setting.key).filter(key => @hand_of(key) == hand)
+}
+
+fn Model.hand_of(self, key: Key) -> Hand {
+  @settings.last_where(setting => setting.key == key)?.hand else :neither
 }
 
 fn fate(candidate: Candidate, events: [Event], elapsed: Int, left_at: Int?) -> Fate {
@@ -142,15 +160,15 @@ fn fate(candidate: Candidate, events: [Event], elapsed: Int, left_at: Int?) -> F
 
       if events[used].at - events[0].at >= limit { return :out }
       used += 1
-      if vetoes.any(veto => ends_with(events[..used], veto, keys)) { return :out }
-      if ends_with(events[..used], :pressed_again, keys) {
+      if vetoes.any(veto => ends_with(events[..used], veto, candidate)) { return :out }
+      if ends_with(events[..used], :pressed_again, candidate) {
         if awaited is not :pressed_again { return :out }
         if keys.all(key => events[..used].last_where(event => event.key == key)?.is_press == true) {
           break
         }
 
         vetoes.push(:let_go)
-      } else if ends_with(events[..used], awaited, keys) {
+      } else if ends_with(events[..used], awaited, candidate) {
         break
       }
     }
@@ -160,15 +178,18 @@ fn fate(candidate: Candidate, events: [Event], elapsed: Int, left_at: Int?) -> F
 
   for at in used..events.size {
     is_in_time = events[at].at - events[0].at < settles_at
-    if is_in_time and vetoes.any(veto => ends_with(events[..at + 1], veto, keys)) { return :out }
+    if is_in_time and vetoes.any(veto => ends_with(events[..at + 1], veto, candidate)) {
+      return :out
+    }
   }
 
   :ready(used, vetoes.is_empty() or elapsed >= settles_at)
 }
 
-fn ends_with(events: [Event], trigger: Trigger, keys: [Key]) -> Bool {
+fn ends_with(events: [Event], trigger: Trigger, candidate: Candidate) -> Bool {
   last = events[events.size - 1]
-  is_own = keys.has(last.key)
+  is_own = candidate.keys.has(last.key)
+  is_same_hand = candidate.same_hand.has(last.key)
   match trigger {
     :let_go => is_own and not last.is_press
     :pressed_again => is_own and last.is_press
@@ -176,6 +197,8 @@ fn ends_with(events: [Event], trigger: Trigger, keys: [Key]) -> Bool {
     :other_tapped => not is_own
       and not last.is_press
       and events.any(event => event.key == last.key and event.is_press)
+    :same_hand_pressed => is_same_hand and ends_with(events, :other_pressed, candidate)
+    :same_hand_tapped => is_same_hand and ends_with(events, :other_tapped, candidate)
   }
 }
 

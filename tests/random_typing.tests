@@ -1,8 +1,10 @@
 // Types at random on random keymaps. There are few keys, codes and times, so that they collide.
 
 import random { Rng }
-import tryboth { Code, Key, Keymap, Keystroke, Layer, Machine, Millis, Routine, Time, Trigger }
-import ./model { Event, Model, Rule, Step }
+import tryboth {
+  Code, Hand, Key, Keymap, Keystroke, Layer, Machine, Millis, Routine, Time, Trigger,
+}
+import ./model { Event, Model, Rule, Setting, Step }
 
 // What one run draws from.
 data Board { delay: Millis, keys: List<Key>, layers: List<Layer>, codes: List<Code> }
@@ -73,6 +75,18 @@ fn random_rules(edit rng: Rng, board: Board) -> List<Rule> {
   rules
 }
 
+// Most keys end up on one hand, so that chords often do. Some are set twice, and some never.
+fn random_settings(edit rng: Rng, board: Board) -> List<Setting> {
+  usual = pick(edit rng, [Hand.left, Hand.right])
+  var settings = List<Setting>()
+  for _ in 0..rng.below(13) {
+    hand = if rng.below(2) == 0 { usual } else { pick(edit rng, Hand.all) }
+    settings.push(Setting { key: pick(edit rng, board.keys), hand })
+  }
+
+  settings
+}
+
 fn routine_of(steps: [Step]) -> Routine {
   var routine = Routine()
   for step in steps {
@@ -90,8 +104,9 @@ fn routine_of(steps: [Step]) -> Routine {
   routine
 }
 
-fn keymap_of(delay: Millis, rules: [Rule]) -> Keymap {
+fn keymap_of(delay: Millis, rules: [Rule], settings: [Setting]) -> Keymap {
   var keymap = Keymap(delay)
+  for setting in settings[..settings.size / 2] { keymap.set_hand([setting.key], setting.hand) }
   for rule in rules {
     routines = rule.readings.map(routine_of)
     if rule.keys is [key] {
@@ -109,6 +124,7 @@ fn keymap_of(delay: Millis, rules: [Rule]) -> Keymap {
     }
   }
 
+  for setting in settings[settings.size / 2..] { keymap.set_hand([setting.key], setting.hand) }
   keymap
 }
 
@@ -173,7 +189,9 @@ test "the machine sends what the plain version does, at the same times" (seed: u
   for _ in 0..5 {
     board = edge_board(edit rng)
     rules = random_rules(edit rng, board)
-    var machine = Machine(keymap_of(board.delay, rules)), model = Model(board.delay, rules)
+    settings = random_settings(edit rng, board)
+    var machine = Machine(keymap_of(board.delay, rules, settings))
+    var model = Model(board.delay, rules, settings)
     for event in random_events(edit rng, board) {
       for now in machine.now + 1..event.at {
         if rng.below(2) == 0 {
@@ -196,7 +214,9 @@ test "it does so for any delay, keys, layers and codes" (seed: u32) {
   for _ in 0..3 {
     board = any_board(edit rng)
     rules = random_rules(edit rng, board)
-    var machine = Machine(keymap_of(board.delay, rules)), model = Model(board.delay, rules)
+    settings = random_settings(edit rng, board)
+    var machine = Machine(keymap_of(board.delay, rules, settings))
+    var model = Model(board.delay, rules, settings)
     for event in random_events(edit rng, board) {
       while machine.next_tick() is some(due) and due <= event.at {
         for now in [due - 1, due] {
@@ -214,7 +234,7 @@ test "it does so for any delay, keys, layers and codes" (seed: u32) {
 test "each press gets one release, by one delay after the last key is let go" (seed: u32) {
   var rng = random.new(seed), down = Set<Code>()
   board = edge_board(edit rng)
-  keymap = keymap_of(board.delay, random_rules(edit rng, board))
+  keymap = keymap_of(board.delay, random_rules(edit rng, board), random_settings(edit rng, board))
   for (_, stroke) in run(keymap, random_events(edit rng, board), :when_asked) {
     match stroke {
       :down(code) => {
@@ -231,7 +251,7 @@ test "each press gets one release, by one delay after the last key is let go" (s
 test "ticking when asked is enough, and late ticks change only the timing" (seed: u32) {
   var rng = random.new(seed)
   board = edge_board(edit rng)
-  keymap = keymap_of(board.delay, random_rules(edit rng, board))
+  keymap = keymap_of(board.delay, random_rules(edit rng, board), random_settings(edit rng, board))
   events = random_events(edit rng, board)
   on_time = run(keymap, events, :every_millisecond)
   expect run(keymap, events, :when_asked) == on_time
@@ -259,7 +279,8 @@ test "every press takes effect once, in order, and within the delay" (seed: u32)
     if replace(edit is_down[event.key], event.is_press) != event.is_press { changes.push(event) }
   }
 
-  sent = run(keymap_of(board.delay, rules), events, :when_asked)
+  keymap = keymap_of(board.delay, rules, random_settings(edit rng, board))
+  sent = run(keymap, events, :when_asked)
   expect sent.size == changes.size
   for at, change in changes {
     code = Code(change.key)

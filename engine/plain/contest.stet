@@ -5,19 +5,27 @@
 
 import ../backlog { Event, Time, backlog_capacity }
 import ../bytecode { Millis, max_millis }
+import ../hands { Hands }
 import ../keymap { Binding, Keymap, Reading }
 import ../keys { KeySet }
 import ../layers { Anchor, Layers }
 import ../race { Verdict, judge }
 import ../thread { Thread }
 
-pub spec data Contest { binding: Binding, covered_keys: KeySet, anchor: Anchor, delay: Millis }
+pub spec data Contest {
+  binding: Binding,
+  covered_keys: KeySet,
+  anchor: Anchor,
+  hands: Hands,
+  delay: Millis,
+}
 
 pub spec fn Contest.of(binding: Binding, keymap: Keymap, layers: Layers) -> Contest {
   Contest {
     binding,
     covered_keys: keymap.covered_keys(binding.layer, layers),
     anchor: layers.anchor(binding.layer),
+    hands: keymap.hands,
     delay: keymap.delay,
   }
 }
@@ -65,8 +73,9 @@ pub spec fn Contest.progress(self, reading: Reading, events: [Event]) -> Thread 
   earlier = events[..events.size - 1]
   last = events[events.size - 1]
   thread = aged(@progress(reading, earlier), last.at - events[0].at)
+  same_hand = @hands.keys_beside(last.key)
   anchored(
-    shown(thread, reading, last, keys_down_after(earlier), events.size),
+    shown(thread, reading, last, keys_down_after(earlier), same_hand, events.size),
     @anchor_after(events),
   )
 }
@@ -89,10 +98,11 @@ pub spec fn shown(
   reading: Reading,
   event: Event,
   was_down: KeySet,
+  same_hand: KeySet,
   count: Size,
 ) -> Thread {
   var next = thread
-  next.observe(reading, event, was_down, count)
+  next.observe(reading, event, was_down, same_hand, count)
   next
 }
 

@@ -50,16 +50,25 @@ spec fn Race.is_after_time(self, earlier: Race, elapsed: Int) -> Bool {
     and every at in 0..@thread_count { @threads[at] == aged(earlier.threads[at], elapsed) }
 }
 
-spec fn Race.is_after_event(self, earlier: Race, binding: Binding, event: Event) -> Bool {
+spec fn Race.is_after_event(
+  self,
+  earlier: Race,
+  binding: Binding,
+  hands: Hands,
+  event: Event,
+) -> Bool {
   key = KeySet.only(event.key)
   was_down = earlier.keys_down
+  same_hand = hands.keys_beside(event.key)
   @events_seen == earlier.events_seen + 1
     and @thread_count == earlier.thread_count
     and @keys_down == (if event.is_press { was_down.union(key) } else { was_down.difference(key) })
     and @anchor == (if event.is_press { earlier.anchor } else { earlier.anchor.without(event.key) })
     and every at, reading in binding.readings {
-      @threads[at]
-        == anchored(shown(earlier.threads[at], reading, event, was_down, @events_seen), @anchor)
+      @threads[at] == anchored(
+        shown(earlier.threads[at], reading, event, was_down, same_hand, @events_seen),
+        @anchor,
+      )
     }
 }
 
@@ -116,7 +125,7 @@ proof fn showed(earlier: Race, race: Race, contest: Contest, events: [Event], no
 
   require earlier.is_up_to(event.at - events[0].at)
   require contest.verdict(seen, event.at) is :undecided
-  require race.is_after_event(earlier, contest.binding, event)
+  require race.is_after_event(earlier, contest.binding, contest.hands, event)
 
   claim race.follows(contest, events, now)
 }
