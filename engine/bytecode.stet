@@ -11,10 +11,12 @@ pub const max_millis = 2047
 // What the computer is told about: a usage on the USB HID keyboard page.
 pub type Code = distinct u8
 
+pub fn is_modifier(code: Code) -> Bool { 0xe0 <= code <= 0xe7 }
+
 // A higher layer covers a lower one, and layer 0 is always on.
 pub type Layer = Int where 0 <= it < layer_count
 
-// A length of time. In a routine, it's counted from the press of the key.
+// A length of time. In a routine, it's counted from the press of the key, or back from it.
 pub type Millis = Int where 0 <= it <= max_millis
 
 pub type Word = u16
@@ -37,6 +39,8 @@ pub type Instruction =
   | unless(Trigger)
   | settle_after(Millis)
   | wait_for(Trigger, Millis)
+  | not_in_streak(Millis)
+  | not_on_repeat(Millis)
 
 pub fn encode(instruction: Instruction) -> Word {
   claim decode(result) == instruction
@@ -52,6 +56,8 @@ pub fn encode(instruction: Instruction) -> Word {
     :wait_for(:same_hand_pressed, millis) => word_of(7, millis * 4)
     :wait_for(:same_hand_tapped, millis) => word_of(7, millis * 4 + 1)
     :wait_for(trigger, millis) => word_of(6, millis * 4 + Int(trigger))
+    :not_in_streak(millis) => word_of(7, millis * 4 + 2)
+    :not_on_repeat(millis) => word_of(7, millis * 4 + 3)
   }
 }
 
@@ -65,7 +71,12 @@ pub fn decode(word: Word) -> Instruction {
     4 => :unless(trigger_at(operand % 8))
     5 => :settle_after(operand % (max_millis + 1))
     6 => :wait_for(trigger_at(operand % 4), operand / 4)
-    else => :wait_for(trigger_at(4 + operand % 4), operand / 4)
+    else => match operand % 4 {
+      0 => :wait_for(:same_hand_pressed, operand / 4)
+      1 => :wait_for(:same_hand_tapped, operand / 4)
+      2 => :not_in_streak(operand / 4)
+      else => :not_on_repeat(operand / 4)
+    }
   }
 }
 

@@ -9,6 +9,7 @@ import ./hands { Hand, Hands }
 import ./keys { Key, KeySet, key_count }
 import ./layers { Layers }
 import ./routine { Routine }
+import ./streaks { Summary }
 
 // The machine has this many threads.
 pub const max_readings = 16
@@ -42,7 +43,16 @@ internal type Binding { internal readonly layer: Layer, internal readonly readin
   }
 
 // A routine's bytecode, and the key or the chord that it belongs to.
-internal data Reading { keys: KeySet, words: List<Word> }
+internal type Reading {
+  internal readonly keys: KeySet,
+  internal readonly words: List<Word>,
+  internal readonly summary: Summary,
+}
+  claim @summary.describes(@words)
+
+fn Reading.new(keys: KeySet, routine: Routine) -> Reading {
+  Reading { keys, words: routine.words, summary: Summary.of(routine.words) }
+}
 
 // Why a keymap refused a change, which then left it as it was.
 pub type KeymapError =
@@ -134,10 +144,7 @@ pub fn Keymap.bind_readings(edit self, layer: Layer, key: Key, readings: [Routin
 
   if @bound_keys[layer].has(key) { fail :already_bound(key) }
 
-  binding = Binding {
-    layer,
-    readings: readings.map(routine => Reading { keys: KeySet.only(key), words: routine.words }),
-  }
+  binding = Binding { layer, readings: readings.map(routine => Reading(KeySet.only(key), routine)) }
 
   edit bindings = @bindings[key]
   bindings.insert(bindings.count(other => other.layer > layer), binding)
@@ -297,7 +304,7 @@ fn Binding.with_chord(self, chord: KeySet, routines: [Routine]) -> Binding {
   require @readings.size + routines.size <= max_readings
 
   at = @readings.count(reading => reading.keys.size() >= chord.size())
-  added = routines.map(routine => Reading { keys: chord, words: routine.words })
+  added = routines.map(routine => Reading(chord, routine))
   Binding { layer: @layer, readings: @readings[..at] + added + @readings[at..] }
 }
 

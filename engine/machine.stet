@@ -31,6 +31,7 @@ OutOfOrder is Shown {
 pub fn Machine.new(take keymap: Keymap) -> Machine {
   claim result.sent().is_empty() and result.now == 0 and result.keys_down.is_empty()
   claim identical(result.sequencer.keymap, keymap) and result.sequencer.backlog.size == 0
+  claim result.sequencer.last_typed is none
   claim every layer: Layer { result.is_layer_on(layer) == (layer == 0) }
 
   Machine { sequencer: Sequencer(keymap) }
@@ -142,7 +143,7 @@ spec fn Machine.is_after(self, earlier: Machine, change: Change?, at: Time) -> B
   keymap = earlier.sequencer.keymap
   var start = earlier.sequencer.state()
   if change is some(Change { key, is_press }) and is_press != earlier.keys_down.has(key) {
-    start = State { waiting: start.waiting + [Event { key, is_press, at }], world: start.world }
+    start = State { ..start, waiting: start.waiting + [Event { key, is_press, at }] }
   }
 
   has_noted_change = every key: Key {

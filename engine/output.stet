@@ -5,7 +5,7 @@
 // `must not panic` would also apply to the caller's `emit`.
 must only panic explicitly
 
-import ./bytecode { Code }
+import ./bytecode { Code, is_modifier }
 import ./computer { Computer, Keystroke, is_down }
 import ./keys { Key, KeySet, key_count }
 import ./plain/effects { Codes }
@@ -133,5 +133,3 @@ fn widen(edit spans: [Span; key_count], keys: KeySet, code: Code) {
     remaining.remove(key)
   }
 }
-
-fn is_modifier(code: Code) -> Bool { 0xe0 <= code <= 0xe7 }

@@ -6,9 +6,10 @@ import ./backlog { Backlog, Event, Time, backlog_capacity }
 import ./bytecode { Millis, max_millis }
 import ./hands { Hands }
 import ./keymap { Binding, max_readings }
-import ./keys { Key, KeySet }
+import ./keys { KeySet }
 import ./layers { Anchor }
 import ./plain/contest { Contest, aged, anchored, forked, keys_down_after, shown, stranded }
+import ./streaks { Typed }
 import ./thread { Thread }
 
 pub type Verdict = undecided | winner(Winner) | no_survivor
@@ -29,12 +30,21 @@ pub type Race {
 pub fn Race.new() -> Race { Race {} }
 
 // Starts a thread for each reading of the key that's at the front of the backlog. A chord is out
-// from the start if a higher layer has given one of its keys another meaning.
-pub fn Race.fork(edit self, key: Key, binding: Binding, covered_keys: KeySet, anchor: Anchor) {
-  claim @is_forked(key, binding, covered_keys, anchor)
+// from the start if a higher layer has given one of its keys another meaning, and so is any
+// reading that comes too soon after typing.
+pub fn Race.fork(
+  edit self,
+  press: Event,
+  binding: Binding,
+  covered_keys: KeySet,
+  anchor: Anchor,
+  last_typed: Typed?,
+) {
+  claim @is_forked(press, binding, covered_keys, anchor, last_typed)
 
   for at, reading in binding.readings {
-    @threads[at] = if reading.keys.has_any(covered_keys) {
+    is_too_soon = reading.summary.rules_out(reading.keys, press.at, last_typed)
+    @threads[at] = if is_too_soon or reading.keys.has_any(covered_keys) {
       Thread()
     } else {
       Thread.start(reading.words)
@@ -43,7 +53,7 @@ pub fn Race.fork(edit self, key: Key, binding: Binding, covered_keys: KeySet, an
 
   @thread_count = binding.readings.size
   @events_seen = 1
-  @keys_down = KeySet.only(key)
+  @keys_down = KeySet.only(press.key)
   @anchor = anchor
 }
 

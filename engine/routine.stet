@@ -48,6 +48,17 @@ pub fn Routine.settle_after(take self, millis: Millis) -> Routine {
   @followed_by(:settle_after(millis))
 }
 
+// Rules this reading out from the start, wherever this stands in it, if the last key or chord that
+// typed was pressed less than this long before. To type is to press any code but a modifier.
+pub fn Routine.not_in_streak(take self, millis: Millis) -> Routine {
+  @followed_by(:not_in_streak(millis))
+}
+
+// Does the same, but only if what typed last was this same key or chord, on any layer.
+pub fn Routine.not_on_repeat(take self, millis: Millis) -> Routine {
+  @followed_by(:not_on_repeat(millis))
+}
+
 // Carries on with all of another routine.
 pub fn Routine.then(take self, next: Routine) -> Routine {
   claim result.words == old @words + next.words
@@ -56,11 +67,12 @@ pub fn Routine.then(take self, next: Routine) -> Routine {
   self
 }
 
-// Whether the routine names a time that's later than this.
+// Whether the routine names a time that's later than this. Looking back holds nothing back, so
+// those times don't count.
 internal fn Routine.outlasts(self, delay: Millis) -> Bool {
   @words.any(word => match decode(word) {
     :settle_after(millis) | :wait_for(_, millis) => millis > delay
-    :effect(_) | :unless(_) => false
+    :effect(_) | :unless(_) | :not_in_streak(_) | :not_on_repeat(_) => false
   })
 }
 

@@ -10,6 +10,10 @@ test "the bytecode of each trigger, worked by hand" {
     == [0xdffc, 0xdffd, 0xdffe, 0xdfff, 0xfffc, 0xfffd]
 }
 
+test "the bytecode for looking back, worked by hand" {
+  expect Routine().not_in_streak(1).not_on_repeat(2047).words == [0xe006, 0xffff]
+}
+
 test "then joins two routines in order" {
   expect Routine().tap(4).then(Routine().press(5)).words == Routine().tap(4).press(5).words
 }

@@ -344,7 +344,7 @@ spec fn lets_go_of(events: [Event], key: Key) -> Bool {
 spec fn joined(state: State, coming: [Event]) -> State {
   require state.waiting.size + coming.size <= backlog_capacity
 
-  State { waiting: state.waiting + coming, world: state.world }
+  State { ..state, waiting: state.waiting + coming }
 }
 
 // The key whose release takes effect this turn, if the oldest event is one.

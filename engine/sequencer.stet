@@ -15,6 +15,7 @@ import ./plain/contest { Contest }
 import ./plain/effects { World }
 import ./plain/turns { State }
 import ./race { Race, is_joined, starts, stays_undecided }
+import ./streaks { Typed }
 
 pub type Sequencer {
   pub readonly keymap: Keymap,
@@ -23,6 +24,7 @@ pub type Sequencer {
   pub readonly is_racing: Bool = false,  // Whether the race belongs to the front of the backlog.
   pub readonly layers: Layers = Layers(),
   pub readonly output: Output = Output(),
+  pub readonly last_typed: Typed? = none,
 }
   claim if @is_racing { is_race_for_front(@race, @backlog, @keymap, @layers) }
 
@@ -33,7 +35,7 @@ internal fn Sequencer.add(edit self, event: Event) {
   proved require @is_ready_for(event.at)
   claim @is_ready_for(event.at) and identical(@keymap, old @keymap)
   claim @state().waiting == (old self).state().waiting + [event]
-  claim @state().world == (old self).state().world
+  claim @state().world == (old self).state().world and @last_typed == old @last_typed
   claim every key: Key {
     @is_released(key)
       == if key == event.key { not event.is_press } else { (old self).is_released(key) }
@@ -69,10 +71,10 @@ internal fn Sequencer.take_turn(edit self, now: Time, emit: fn(Keystroke)) -> Bo
     @output.let_go(first.key, emit)
   } else if @keymap.binding(first.key, @layers) is some(binding) {
     // The layers can't change during a race, so this is the binding that it began with.
-    contest: ProofOnly<Contest> = proof_only(Contest.of(binding, @keymap, @layers))
+    contest: ProofOnly<Contest> = proof_only(Contest.of(binding, @keymap, @layers, @last_typed))
     if is_new {
       covered_keys = @keymap.covered_keys(binding.layer, @layers)
-      @race.fork(first.key, binding, covered_keys, @layers.anchor(binding.layer))
+      @race.fork(first, binding, covered_keys, @layers.anchor(binding.layer), @last_typed)
 
       // A new race follows its contest, and `is_ready_for` says that an older one still does.
       proof starts(@race, contest, @backlog.events(), now)
@@ -85,6 +87,7 @@ internal fn Sequencer.take_turn(edit self, now: Time, emit: fn(Keystroke)) -> Bo
       }
       :winner(winner) => {
         reading = binding.readings[winner.reading]
+        if reading.summary.is_typing { @last_typed = Typed { keys: reading.keys, at: first.at } }
         keys = @backlog.swallow(reading.keys, winner.events_used)
         commit(reading.words, keys, edit @layers, edit @output, emit)
         return true
@@ -157,7 +160,7 @@ pub proof fn stays_ready(sequencer: Sequencer, now: Time, later: Time) {
 }
 
 pub spec fn Sequencer.state(self) -> State {
-  State { waiting: @backlog.events(), world: world_of(@layers, @output) }
+  State { waiting: @backlog.events(), world: world_of(@layers, @output), last_typed: @last_typed }
 }
 
 // Whether there's room for another event, and any that are held back are waiting for a later time.

@@ -149,6 +149,7 @@ inline fn Thread.resume(edit self, words: [Word]) {
 
     match decode(words[@next_word]) {
       :effect(_) => {}
+      :not_in_streak(_) | :not_on_repeat(_) => {}  // These were judged before the thread began.
       :unless(trigger) => @vetoes |= bit(trigger)
       :settle_after(millis) => @settles_at = millis
       :wait_for(trigger, millis) => {
@@ -247,6 +248,7 @@ spec fn is_trigger(
   was_down: KeySet,
   same_hand: KeySet,
 ) -> Bool {
+  is_same_hand = not same_hand.is_empty() and same_hand.has_all(keys)
   is_other_press = not keys.has(event.key) and event.is_press
   is_other_tap = not keys.has(event.key) and not event.is_press and was_down.has(event.key)
   match trigger {
@@ -254,7 +256,7 @@ spec fn is_trigger(
     :pressed_again => keys.has(event.key) and event.is_press
     :other_pressed => is_other_press
     :other_tapped => is_other_tap
-    :same_hand_pressed => is_other_press and same_hand.has_all(keys)
-    :same_hand_tapped => is_other_tap and same_hand.has_all(keys)
+    :same_hand_pressed => is_other_press and is_same_hand
+    :same_hand_tapped => is_other_tap and is_same_hand
   }
 }

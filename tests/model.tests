@@ -11,6 +11,8 @@ pub type Step =
   | unless(Trigger)
   | settle_after(Millis)
   | wait_for(Trigger, Millis)
+  | not_in_streak(Millis)
+  | not_on_repeat(Millis)
 
 // What one key means on a layer, or with several keys, what a chord means.
 pub data Rule { layer: Layer, keys: List<Key>, window: Millis, readings: List<List<Step>> }
@@ -35,6 +37,7 @@ pub type Model {
   code_holds: List<(Key, Code)> = [],
   layer_holds: List<(Key, Layer)> = [],
   locked: Set<Layer> = Set(),
+  typed: List<(List<Key>, Time)> = [],  // Each key or chord that has typed, and when it began.
 }
 
 pub fn Model.new(delay: Millis, rules: [Rule], settings: [Setting]) -> Model {
@@ -71,7 +74,7 @@ pub fn Model.feed(edit self, event: Event?, now: Time) -> List<Keystroke> {
 // Goes through the events one at a time, and asks after each, and just before the next, who's left.
 fn Model.try_to_decide(edit self, now: Time, edit sent: List<Keystroke>) -> Bool {
   events = @pending
-  candidates = @candidates(events[0].key)
+  candidates = @candidates(events[0].key).filter(each => not @is_too_soon(each, events[0].at))
   left_at = @find_leaving(events)
   for count in 1..=events.size {
     until = if count < events.size { events[count].at } else { now }
@@ -127,6 +130,15 @@ fn Model.candidates(self, key: Key) -> List<Candidate> {
       window: rule.window,
       steps,
     }))
+}
+
+fn Model.is_too_soon(self, candidate: Candidate, at: Time) -> Bool {
+  (keys, typed_at) = @typed.last() else return false
+  candidate.steps.any(step => match step {
+    :not_in_streak(millis) => at < typed_at + millis
+    :not_on_repeat(millis) => at < typed_at + millis and keys.sorted() == candidate.keys.sorted()
+    else => false
+  })
 }
 
 // Returns all the keys on the hand that a key or a chord is on.
@@ -203,6 +215,10 @@ fn ends_with(events: [Event], trigger: Trigger, candidate: Candidate) -> Bool {
 }
 
 fn Model.commit(edit self, winner: Candidate, used: Int, edit sent: List<Keystroke>) {
+  if winner.steps.any(step => step is :press(code) and (code < 224 or code > 231)) {
+    @typed.push((winner.keys, @pending[0].at))
+  }
+
   // Of each key's events that the winner waited through, only a final release is still to come.
   var kept = List<Event>()
   for at, event in @pending {
@@ -231,7 +247,7 @@ fn Model.commit(edit self, winner: Candidate, used: Int, edit sent: List<Keystro
       } else {
         @locked.add(layer)
       }
-      :unless(_) | :settle_after(_) | :wait_for(_, _) => {}
+      :unless(_) | :settle_after(_) | :wait_for(_, _) | :not_in_streak(_) | :not_on_repeat(_) => {}
     }
   }
 }

@@ -34,15 +34,22 @@ fn any_board(edit rng: Rng) -> Board {
 
 fn pick<T: Copy>(edit rng: Rng, choices: [T]) -> T { choices[rng.below(choices.size)] }
 
+// Most gaps between events are tiny, so many of these are too. The rest may be past the delay.
+fn random_look_back(edit rng: Rng, board: Board) -> Millis {
+  rng.below(if rng.below(2) == 0 { 4 } else { min(2 * board.delay + 2, 2048) })
+}
+
 fn random_step(edit rng: Rng, board: Board) -> Step {
   delay = board.delay
-  match rng.below(13) {
+  match rng.below(16) {
     0..=3 => :press(pick(edit rng, board.codes))
     4 => :release(pick(edit rng, board.codes))
     5 => :hold_layer(pick(edit rng, board.layers))
     6 => :toggle_layer(pick(edit rng, board.layers))
     7..=9 => :unless(pick(edit rng, Trigger.all))
     10 => :settle_after(rng.below(delay + 1))
+    11 => :not_in_streak(random_look_back(edit rng, board))
+    12 => :not_on_repeat(random_look_back(edit rng, board))
     else => :wait_for(pick(edit rng, Trigger.all), delay - rng.below(delay / 2 + 1))
   }
 }
@@ -79,7 +86,7 @@ fn random_rules(edit rng: Rng, board: Board) -> List<Rule> {
 fn random_settings(edit rng: Rng, board: Board) -> List<Setting> {
   usual = pick(edit rng, [Hand.left, Hand.right])
   var settings = List<Setting>()
-  for _ in 0..rng.below(13) {
+  for _ in 0..rng.below(16) {
     hand = if rng.below(2) == 0 { usual } else { pick(edit rng, Hand.all) }
     settings.push(Setting { key: pick(edit rng, board.keys), hand })
   }
@@ -98,6 +105,8 @@ fn routine_of(steps: [Step]) -> Routine {
       :unless(trigger) => routine.unless(trigger)
       :settle_after(millis) => routine.settle_after(millis)
       :wait_for(trigger, millis) => routine.wait_for(trigger, millis)
+      :not_in_streak(millis) => routine.not_in_streak(millis)
+      :not_on_repeat(millis) => routine.not_on_repeat(millis)
     }
   }
 
@@ -267,7 +276,7 @@ test "every press takes effect once, in order, and within the delay" (seed: u32)
   for edit rule in rules {
     rule.readings.push([])
     for edit steps in rule.readings {
-      steps.retain(step => step is :unless(_) | :settle_after(_) | :wait_for(_, _))
+      steps.retain(step => step is not :press(_) | :release(_) | :hold_layer(_) | :toggle_layer(_))
       steps.retain(step => step is not :wait_for(:pressed_again, _))
       steps.push(:press(Code(rule.keys[0])))
     }

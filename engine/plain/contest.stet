@@ -10,22 +10,31 @@ import ../keymap { Binding, Keymap, Reading }
 import ../keys { KeySet }
 import ../layers { Anchor, Layers }
 import ../race { Verdict, judge }
+import ../streaks { Typed }
 import ../thread { Thread }
+import ./typing { is_too_soon }
 
 pub spec data Contest {
   binding: Binding,
   covered_keys: KeySet,
   anchor: Anchor,
   hands: Hands,
+  last_typed: Typed?,
   delay: Millis,
 }
 
-pub spec fn Contest.of(binding: Binding, keymap: Keymap, layers: Layers) -> Contest {
+pub spec fn Contest.of(
+  binding: Binding,
+  keymap: Keymap,
+  layers: Layers,
+  last_typed: Typed?,
+) -> Contest {
   Contest {
     binding,
     covered_keys: keymap.covered_keys(binding.layer, layers),
     anchor: layers.anchor(binding.layer),
     hands: keymap.hands,
+    last_typed,
     delay: keymap.delay,
   }
 }
@@ -69,7 +78,10 @@ pub spec fn Contest.progress(self, reading: Reading, events: [Event]) -> Thread 
   decreases events.size
   claim result.events_used <= events.size
 
-  if events.size == 1 { return forked(reading, @covered_keys) }
+  if events.size == 1 {
+    return forked(reading, @covered_keys, events[0].at, @last_typed)
+  }
+
   earlier = events[..events.size - 1]
   last = events[events.size - 1]
   thread = aged(@progress(reading, earlier), last.at - events[0].at)
@@ -88,8 +100,10 @@ pub spec fn Contest.anchor_after(self, events: [Event]) -> Anchor {
   if last.is_press { earlier } else { earlier.without(last.key) }
 }
 
-// A chord is out from the start if a higher layer covers any of its keys.
-pub spec fn forked(reading: Reading, covered_keys: KeySet) -> Thread {
+// A chord is out from the start if a higher layer covers any of its keys, and so is a reading that
+// a streak or a repeat rules out.
+pub spec fn forked(reading: Reading, covered_keys: KeySet, at: Time, last_typed: Typed?) -> Thread {
+  if is_too_soon(reading, at, last_typed) { return Thread() }
   if reading.keys.has_any(covered_keys) { Thread() } else { Thread.start(reading.words) }
 }
 

@@ -2,12 +2,15 @@
 
 import ../backlog { Event, Time, backlog_capacity }
 import ../keymap { Keymap, Reading }
+import ../streaks { Typed }
 import ./contest { Contest }
 import ./effects { World }
 import ./swallowing { events_left, holding_keys }
+import ./typing { types }
 
 // The events that haven't taken effect, with the oldest first, and all that the others have done.
-pub spec data State { waiting: List<Event>, world: World } where waiting.size <= backlog_capacity
+pub spec data State { waiting: List<Event>, world: World, last_typed: Typed? }
+  where waiting.size <= backlog_capacity
 
 // Takes turns until there's no event left, or the oldest is undecided.
 pub spec fn State.after_turns(self, keymap: Keymap, now: Time) -> State {
@@ -28,13 +31,13 @@ pub spec fn State.after_turn(self, keymap: Keymap, now: Time) -> State? {
   first = try @waiting.first()
   rest = @waiting[1..]
   if not first.is_press {
-    return State { waiting: rest, world: @world.after_letting_go(first.key) }
+    return State { ..self, waiting: rest, world: @world.after_letting_go(first.key) }
   }
 
-  contest = @contest(keymap) else return State { waiting: rest, world: @world }
+  contest = @contest(keymap) else return State { ..self, waiting: rest }
   match contest.verdict(@waiting, now) {
     :undecided => none
-    :no_survivor => State { waiting: rest, world: @world }
+    :no_survivor => State { ..self, waiting: rest }
     :winner(winner) => @after_win(contest.binding.readings[winner.reading], winner.events_used)
   }
 }
@@ -42,7 +45,7 @@ pub spec fn State.after_turn(self, keymap: Keymap, now: Time) -> State? {
 // The contest among the readings of the oldest event's key, or none if it isn't bound.
 pub spec fn State.contest(self, keymap: Keymap) -> Contest? {
   first = try @waiting.first()
-  Contest.of(try keymap.binding(first.key, @world.layers), keymap, @world.layers)
+  Contest.of(try keymap.binding(first.key, @world.layers), keymap, @world.layers, @last_typed)
 }
 
 pub spec fn State.after_win(self, reading: Reading, events_used: Int) -> State {
@@ -51,5 +54,10 @@ pub spec fn State.after_win(self, reading: Reading, events_used: Int) -> State {
   State {
     waiting: events_left(@waiting, reading.keys, events_used, 1),
     world: @world.after_routine(reading.words, holding_keys(@waiting, reading.keys, events_used)),
+    last_typed: if types(reading.words) {
+      Typed { keys: reading.keys, at: @waiting[0].at }
+    } else {
+      @last_typed
+    },
   }
 }

@@ -33,16 +33,19 @@ spec fn was_undecided(contest: Contest, seen: [Event]) -> Bool {
 
 pub spec fn Race.is_forked(
   self,
-  key: Key,
+  press: Event,
   binding: Binding,
   covered_keys: KeySet,
   anchor: Anchor,
+  last_typed: Typed?,
 ) -> Bool {
   @thread_count == binding.readings.size
     and @events_seen == 1
-    and @keys_down == KeySet.only(key)
+    and @keys_down == KeySet.only(press.key)
     and @anchor == anchor
-    and every at, reading in binding.readings { @threads[at] == forked(reading, covered_keys) }
+    and every at, reading in binding.readings {
+      @threads[at] == forked(reading, covered_keys, press.at, last_typed)
+    }
 }
 
 spec fn Race.is_after_time(self, earlier: Race, elapsed: Int) -> Bool {
@@ -75,7 +78,13 @@ spec fn Race.is_after_event(
 // A new race follows its contest.
 pub proof fn starts(race: Race, contest: Contest, events: [Event], now: Time) {
   require 0 < events.size <= backlog_capacity and events[0].is_press
-  require race.is_forked(events[0].key, contest.binding, contest.covered_keys, contest.anchor)
+  require race.is_forked(
+    events[0],
+    contest.binding,
+    contest.covered_keys,
+    contest.anchor,
+    contest.last_typed,
+  )
   claim race.follows(contest, events, now)
 }
 

@@ -1,0 +1,48 @@
+// Looks back at what was typed just before a press.
+
+must not panic
+
+import ./backlog { Time }
+import ./bytecode { Millis, Word, decode, is_modifier }
+import ./keys { KeySet }
+import ./plain/typing { has_streak_over, has_repeat_over, types }
+
+// A key or a chord that typed, and the time of its first press.
+pub data Typed { keys: KeySet, at: Time }
+
+// What a routine has to do with streaks: the longest time that it gives for each condition, and
+// whether it types. It's worked out when it's bound, so that no press has to search a long routine.
+pub data Summary { streak_time: Millis = 0, repeat_time: Millis = 0, is_typing: Bool = false }
+
+pub fn Summary.of(words: [Word]) -> Summary {
+  claim terminates
+  claim result.describes(words)
+
+  var summary = Summary {}
+  for done, word in words {
+    invariant summary.describes(words[..done])
+
+    match decode(word) {
+      :not_in_streak(millis) => summary.streak_time = max(summary.streak_time, millis)
+      :not_on_repeat(millis) => summary.repeat_time = max(summary.repeat_time, millis)
+      :effect(:press(code)) => if not is_modifier(code) { summary.is_typing = true }
+      :effect(_) | :unless(_) | :settle_after(_) | :wait_for(_, _) => {}
+    }
+  }
+
+  summary
+}
+
+// Whether the routine is ruled out from the start, for these keys and a press at this time.
+pub fn Summary.rules_out(self, keys: KeySet, at: Time, last_typed: Typed?) -> Bool {
+  typed = last_typed else return false
+  gap = at - typed.at
+  0 <= gap < @streak_time or (0 <= gap < @repeat_time and typed.keys == keys)
+}
+
+pub spec fn Summary.describes(self, words: [Word]) -> Bool {
+  @is_typing == types(words) and every gap: Millis {
+    (gap < @streak_time) == has_streak_over(words, gap)
+      and (gap < @repeat_time) == has_repeat_over(words, gap)
+  }
+}
