@@ -35,8 +35,43 @@ fn main() {
 
 Times are in milliseconds, and codes are USB HID keyboard usages. The machine has no clock, so **call `tick`** on every scan of the keys, or set a timer for `next_tick()`. To see five timelines, build the demo with `stet build demo/main.stet -o tmp/demo`, and run `tmp/demo`.
 
+## Home-row modifiers
+`home_row` is a tap-hold that you can type prose on, for a key or a chord. Tell the keymap which hand presses each key, before or after you bind it, and leave your thumbs on neither.
+
+```stet
+import keyboard/tryboth { Code, Key, Keymap, Routine }
+import keyboard/tryboth/codes
+import keyboard/tryboth/readings { home_row }
+
+// The letters are switches 0 to 29, in three rows of ten.
+const home_keys: List<(Key, Code, Code)> = [
+  (10, codes.a, codes.left_gui),
+  (11, codes.s, codes.left_alt),
+  (12, codes.d, codes.left_control),
+  (13, codes.f, codes.left_shift),
+  (16, codes.j, codes.right_shift),
+  (17, codes.k, codes.right_control),
+  (18, codes.l, codes.left_alt),
+  (19, codes.semicolon, codes.right_gui),
+]
+
+fn add_home_row(edit keymap: Keymap) {
+  for key in 0..30 { keymap.set_hand([key], if key % 10 < 5 { :left } else { :right }) }
+  for (key, letter, modifier) in home_keys {
+    (tap, hold) = (Routine().press(letter), Routine().press(modifier))
+    keymap.bind_readings(0, key, home_row(tap, hold, term: 200, streak: 150, repeat: 250))
+  }
+}
+```
+
+- If you press F within 150 ms of the last key that typed, it's f at once. The same goes within 250 ms if that key was F, so tapping and then holding it repeats the letter.
+- Otherwise it's f if you let it go or tap a key on the same hand, and Shift if you tap any other key or 200 ms pass, whichever comes first.
+- A mere press decides nothing, so you can hold D and F together for Ctrl and Shift.
+
+**The cost is that a modifier needs a short pause after typing:** here 150 ms from the last press that typed, or 250 ms after its own letter. Any sooner, and you get the letter, however long you hold it. Space, Backspace and the arrows type too, as does any code but a modifier. A shortcut on one hand also needs its modifier held for the whole term.
+
 ## Writing a reading
-`tryboth/readings` has `tap_hold`, in three flavors, and `double_tap`. For anything else, chain calls on `Routine()`. They build bytecode, with 16 bits for each instruction.
+`tryboth/readings` has `tap_hold`, in three flavors, `home_row` and `double_tap`. For anything else, chain calls on `Routine()`. They build bytecode, with 16 bits for each instruction.
 
 | Call | What it does |
 |-|-|
@@ -46,9 +81,11 @@ Times are in milliseconds, and codes are USB HID keyboard usages. The machine ha
 | `wait_for(trigger, within)` | Waits, and rules the reading out if the trigger hasn't come that long after the key's press |
 | `unless(trigger)` | Rules the reading out if the trigger comes before its next wait is over, or with no more waits, before the key is decided |
 | `settle_after(ms)` | Makes that last kind of `unless` lapse before the deadline |
+| `not_in_streak(ms)` | Rules the reading out from the start, wherever it stands, if the last key or chord that typed was pressed less than that long before this one |
+| `not_on_repeat(ms)` | Does the same, but only if that was this same key or chord |
 | `then(routine)` | Carries on with another routine |
 
-The triggers are `:let_go`, `:pressed_again`, `:other_pressed` and `:other_tapped`. List a key's readings with the highest priority first. This key is Escape if it's pressed twice, layer 1 if it's held, and otherwise a:
+The triggers are `:let_go`, `:pressed_again`, `:other_pressed`, `:other_tapped`, `:same_hand_pressed` and `:same_hand_tapped`. A key on the same hand is also another key. List a key's readings with the highest priority first. This key is Escape if it's pressed twice, layer 1 if it's held, and otherwise a:
 
 ```stet
 keymap.bind_readings(0, 2, [
@@ -63,7 +100,7 @@ The best reading that's alive wins as soon as it has met its waits, and it's eit
 If you let go of the keys that hold a layer while one of its keys is undecided, you've left that layer, unless it's locked or is layer 0. That key's readings can then no longer wait for `:pressed_again` or for the rest of a chord, so your next press is a new one. The others, such as a tap-hold's, carry on. NOTES.md has the fine points.
 
 ## Size and speed
-There are 128 keys, 16 layers, 16 readings for a key (counting its chords), and a delay of up to 2,047 ms. A chord has 2 to 32 different keys and a window of at least 1 ms, which takes presses that have the same time. A routine can be any length. A machine takes about 10 KiB, plus its bindings.
+There are 128 keys, 16 layers, 16 readings for a key (counting its chords), and a delay of up to 2,047 ms. A chord has 2 to 32 different keys and a window of at least 1 ms, which takes presses that have the same time. A streak or a repeat can last up to 2,047 ms, whatever the delay. A routine can be any length. A machine takes about 10 KiB, plus its bindings.
 
 On ten million events, bench/main.stet measured about 60 ns an event for plain keys, 100 ns when each key is a tap, a hold and a chord, and 1.2 µs with all 16 threads running and the backlog full.
 

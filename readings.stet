@@ -32,3 +32,25 @@ pub fn tap_hold(
 pub fn double_tap(once: Routine, twice: Routine, term: Millis) -> List<Routine> {
   [Routine().unless(:other_pressed).wait_for(:pressed_again, term).then(twice), once]
 }
+
+// A tap-hold for a key or a chord that you also type prose on. It's `tap` at once if anything was
+// typed in the last `streak` milliseconds, or if it typed last itself, in the last `repeat`.
+//
+// Otherwise it's `tap` if it's let go or a key on its own hand is tapped, and `hold` if any other
+// key is tapped or `term` is up, whichever comes first. A mere press decides nothing, so that one
+// hand can hold several. See `Keymap.set_hand`.
+pub fn home_row(
+  tap: Routine,
+  hold: Routine,
+  term: Millis,
+  streak: Millis,
+  repeat: Millis,
+) -> List<Routine> {
+  after_pause = Routine().not_in_streak(streak).not_on_repeat(repeat)
+  while_down = after_pause.unless(:let_go).unless(:same_hand_tapped)
+  [
+    while_down.wait_for(:other_tapped, term).then(hold),
+    while_down.settle_after(term).then(hold),
+    tap,
+  ]
+}

@@ -42,6 +42,9 @@ fn shown(stroke: Keystroke) -> Text {
 
 fn name(code: Code) -> Text {
   if code == codes.left_shift { return "shift" }
+  if code == codes.left_control { return "ctrl" }
+  if code == codes.left_alt { return "alt" }
+  if code == codes.tab { return "tab" }
   if code == codes.escape { return "esc" }
   if code == codes.space { return "space" }
   if codes.digit_1 <= code <= codes.digit_9 { return "{Int(code - codes.digit_1) + 1}" }

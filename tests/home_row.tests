@@ -1,0 +1,124 @@
+import random
+import tryboth { Code, Keymap, Millis, Routine }
+import tryboth/codes
+import tryboth/readings { home_row }
+import ./typing { key, play }
+
+// The scripts need a moment that's after the press and before the term.
+type Term = Millis where it > 1
+
+fn press(code: Code) -> Routine { Routine().press(code) }
+
+fn home(tap: Code, hold: Code, term: Millis = 200) -> List<Routine> {
+  home_row(press(tap), press(hold), term, streak: 150, repeat: 250)
+}
+
+// Keys c, d, e, f and v are on the left hand, j, k and u are on the right, and l and s, which is
+// Space, are on neither. Keys d and f, and the chord of c and v, are home-row keys.
+fn board(term: Millis = 200, delay: Millis = 200) -> Keymap {
+  var keymap = Keymap(delay)
+  keymap.set_hand("cdefv".bytes.map(key), :left)
+  keymap.set_hand("jku".bytes.map(key), :right)
+  for letter in "cejkuv".bytes {
+    keymap.bind(0, key(letter), press(codes.a + Code(key(letter))))
+  }
+
+  keymap.bind(0, key('s'), press(codes.space))
+  keymap.bind(0, key('l'), Routine().hold_layer(1))
+  keymap.bind_readings(0, key('d'), home(codes.d, codes.left_control, term))
+  keymap.bind_readings(0, key('f'), home(codes.f, codes.left_shift, term))
+  keymap.bind_chord(0, [key('j'), key('k')], 50, press(codes.escape).not_in_streak(150))
+  keymap.bind_chord_readings(0, [key('c'), key('v')], 50, home(codes.tab, codes.left_alt, term))
+  keymap
+}
+
+test "in a streak, a home-row key is its letter at once" {
+  expect play(board(), "+u 40 -u 149 +f 170 +u 200 -u 220 -f")
+    == "+u 40 -u 149 +f 170 +u 200 -u 220 -f"
+  expect play(board(), "+u 40 -u 150 +f 170 +u 200 -u 220 -f")
+    == "+u 40 -u 200 +shift +u -u 220 -shift"
+}
+
+test "a tap on its own hand makes it the letter, and any other tap the modifier" {
+  expect play(board(), "+f 40 +e 90 -e 120 -f") == "90 +f +e -e 120 -f"
+  expect play(board(), "+f 40 +u 90 -u 120 -f") == "90 +shift +u -u 120 -shift"
+  expect play(board(), "+f 40 +s 90 -s 120 -f") == "90 +shift +space -space 120 -shift"
+  expect play(board(), "+f 40 +e 200 -e 220 -f") == "200 +shift +e -e 220 -shift"
+}
+
+test "two modifiers stack on one hand" {
+  expect play(board(), "+d 30 +f 80 +u 130 -u 160 -f 170 -d")
+    == "130 +ctrl +shift +u -u 160 -shift 170 -ctrl"
+}
+
+test "tapping and then holding repeats the letter" {
+  expect play(board(), "+f 60 -f 249 +f 900 -f") == "60 +f -f 249 +f 900 -f"
+  expect play(board(), "+f 60 -f 250 +f 900 -f") == "60 +f -f 450 +shift 900 -shift"
+  expect play(board(), "+f 60 -f 70 +u 80 -u 249 +f 900 -f")
+    == "60 +f -f 70 +u 80 -u 449 +shift 900 -shift"
+}
+
+test "a streak counts from the press, however late its letter is sent" {
+  expect play(board(), "+f 140 -f 160 +d 400 -d") == "140 +f -f 360 +ctrl 400 -ctrl"
+  expect play(board(), "+f 100 +d 180 -f 400 -d") == "180 +f +d -f 400 -d"
+}
+
+test "a layer key neither starts nor ends a streak" {
+  expect play(board(), "40 +l 100 +f 400 -f") == "300 +shift 400 -shift"
+  expect play(board(), "+u 20 -u 40 +l 100 +f 400 -f") == "+u 20 -u 100 +f 400 -f"
+}
+
+test "a chord that a streak rules out holds nothing back" {
+  expect play(board(), "+j 20 +k 60 -j 70 -k") == "20 +esc 70 -esc"
+  expect play(board(), "+u 30 -u 100 +j 120 +k 160 -j 170 -k")
+    == "+u 30 -u 100 +j 120 +k 160 -j 170 -k"
+}
+
+test "a home-row chord goes by the hand that all of its keys are on" {
+  var keymap = board()
+  script = "+c 10 +v 40 +e 80 -e 100 -c 110 -v"
+  expect play(keymap, script) == "80 +tab +e -e 110 -tab"
+  keymap.set_hand([key('v')], :right)
+  expect play(keymap, script) == "80 +alt +e -e 110 -alt"
+}
+
+test "in a streak or on a repeat, a home-row chord is its tap as soon as it's complete" {
+  expect play(board(), "+u 149 +c 160 +v 999") == "+u 160 +tab"
+  expect play(board(), "+c +v 60 -c -v 249 +v 260 +c 999") == "60 +tab -tab 260 +tab"
+  expect play(board(), "+c +v 60 -c -v 250 +v 260 +c 999") == "60 +tab -tab 450 +alt"
+}
+
+test "whichever comes first decides it, right up to the term" (term: Term) {
+  keymap = board(term, delay: 2047)
+  expect play(keymap, "+f +e +u {term - 1} -f -u") == "{term - 1} +f +e +u -f -u"
+  expect play(keymap, "+f +e +u {term - 1} -e -u") == "{term - 1} +f +e +u -e -u"
+  expect play(keymap, "+f +e +u {term - 1} -u -e") == "{term - 1} +shift +e +u -u -e"
+  expect play(keymap, "+f +e +u {term} -e") == "{term} +shift +e +u -e"
+}
+
+test "its term is checked against the delay, and its other times aren't" {
+  var keymap = board()
+  too_long = home(codes.a, codes.left_gui, 201)
+  expect keymap.bind_readings(0, key('a'), too_long) fails :outlasts_delay(0)
+  expect keymap.bind_chord_readings(0, [key('d'), key('f')], 50, too_long) fails :outlasts_delay(3)
+  keymap.bind_readings(0, key('a'), home_row(press(codes.a), Routine(), 200, 2047, 2047))
+  expect play(keymap, "+u 2046 +a") == "+u 2046 +a"
+}
+
+// Each press comes within the streak time of the last, and keys overlap in any way.
+test "unbroken prose comes out just as it's typed, with no modifier and no delay" (seed: u32) {
+  var rng = random.new(seed), is_down = [false; 26], script = "+u -u", at = 0, pressed_at = 0
+  for _ in 0..200 {
+    letter = "defjku"[rng.below(6)]
+    if at + 1 < pressed_at + 150 and rng.below(2) == 0 {
+      at += 1 + rng.below(pressed_at + 149 - at)
+      script.add(" {at}")
+    }
+
+    was_down = replace(edit is_down[key(letter)], not is_down[key(letter)])
+    if not was_down { pressed_at = at }
+    script.add(" {if was_down { "-" } else { "+" }}{Char(letter)}")
+  }
+
+  expect play(board(), script) == script
+}
