@@ -35,7 +35,8 @@ pub fn KeySet.of(keys: [Key]) -> KeySet {
 }
 
 pub fn KeySet.has(self, key: Key) -> Bool {
-  if key < 64 { (@low >> key) & 1 == 1 } else { (@high >> (key - 64)) & 1 == 1 }
+  word = if key < 64 { @low } else { @high }
+  (word >> (key & 63)) & 1 == 1
 }
 
 pub fn KeySet.is_empty(self) -> Bool {

@@ -89,6 +89,9 @@ pub fn Thread.observe(
     @has_stayed(was, is_trigger(event, :pressed_again, reading.keys, was_down, same_hand))
   }
 
+  // This is only a shortcut, for a thread that the event can't matter to, whichever key it's of.
+  if @stage is not :waiting(_) and @vetoes & possible_triggers(event) == 0 { return }
+
   trigger = trigger_of(event, reading.keys, was_down) else return
   var triggers = bit(trigger)
 
@@ -134,6 +137,14 @@ fn trigger_of(event: Event, own_keys: KeySet, was_down: KeySet) -> Trigger? {
 
   if event.is_press { return :other_pressed }
   if was_down.has(event.key) { :other_tapped } else { none }
+}
+
+fn possible_triggers(event: Event) -> u8 {
+  if event.is_press {
+    bit(:pressed_again) | bit(:other_pressed) | bit(:same_hand_pressed)
+  } else {
+    bit(:let_go) | bit(:other_tapped) | bit(:same_hand_tapped)
+  }
 }
 
 // Runs up to the next wait, or to the end. Every press is about a fifth slower if this isn't
