@@ -42,6 +42,8 @@ pub fn KeySet.has(self, key: Key) -> Bool {
 pub fn KeySet.is_empty(self) -> Bool {
   claim result == every key: Key { not @has(key) }
 
+  prove @low == 0 or @has(@low.trailing_zeros())
+  prove @high == 0 or @has(64 + @high.trailing_zeros())
   @low == 0 and @high == 0
 }
 
@@ -100,6 +102,8 @@ pub fn KeySet.has_all(self, other: KeySet) -> Bool {
 pub fn KeySet.has_any(self, other: KeySet) -> Bool {
   claim result == any key: Key { @has(key) and other.has(key) }
 
+  spec both = KeySet { low: @low & other.low, high: @high & other.high }
+  prove if both.first() is some(key) { @has(key) and other.has(key) }
   (@low & other.low) | (@high & other.high) != 0
 }
 
