@@ -5,15 +5,19 @@
 part proofs/rules
 
 import ./backlog { Event, Time, backlog_capacity }
-import ./bytecode { Code, Effect, Layer, Word, decode, max_millis }
+import ./bytecode { Code, Effect, Layer, Millis, Word, decode, max_millis }
 import ./computer { Keystroke }
-import ./keymap { Keymap, Reading }
+import ./keymap { Binding, Keymap, Reading, max_readings }
 import ./keys { Key, KeySet }
 import ./layers { Layers }
 import ./plain/contest { Contest, aged, keys_down_after, shown }
 import ./plain/effects { Codes, World }
 import ./plain/swallowing { events_left, holding_keys, is_swallowed, keys_pressed }
 import ./plain/turns { State }
+import ./plain/typing { is_too_soon, types }
+import ./race { Verdict, Winner, judge }
+import ./streaks { Typed }
+import ./thread { Thread }
 
 // Each keystroke is one that the winner asked for, or else releases a code for a key that's let go.
 pub proof fn only_the_winner_is_heard(state: State, next: State, keymap: Keymap, now: Time) {
@@ -314,6 +318,103 @@ pub proof fn the_winner_is_heard(state: State, next: State, keymap: Keymap, now:
       state.waiting[0].key,
       code,
     )
+  }
+}
+
+// Only what's really typed counts. A turn is remembered just when it sends the computer a press of
+// something other than a modifier, and then as the winner's keys, at the time of its first press.
+pub proof fn only_what_is_sent_counts_as_typing(
+  state: State,
+  next: State,
+  keymap: Keymap,
+  now: Time,
+) {
+  require state.after_turn(keymap, now) == next
+  claim if has_typed_since(state.world.codes, next.world.codes) {
+    winner_of(state, keymap, now) is some(reading)
+      and next.last_typed == Typed { keys: reading.keys, at: state.waiting[0].at }
+  } else {
+    next.last_typed == state.last_typed
+  }
+
+  kinds_of_turn(state, next, keymap, now)
+  only_the_winner_is_heard(state, next, keymap, now)
+  if winner_of(state, keymap, now) is some(reading) {
+    routine_types(state.world, reading.words, holders_of(state, keymap, now))
+  }
+}
+
+// A reading that a streak or a repeat rules out never wins.
+pub proof fn a_reading_that_is_too_soon_never_wins(state: State, keymap: Keymap, now: Time) {
+  claim if winner_of(state, keymap, now) is some(reading) { not breaks_a_condition(state, reading) }
+
+  if winner_of(state, keymap, now) is some(reading) and state.contest(keymap) is some(contest) {
+    winner_began_alive(contest, state.waiting, now)
+  }
+}
+
+// It holds nothing back, either. At every moment, the verdict is the one that its key would get
+// from a binding without it.
+pub proof fn a_reading_that_is_too_soon_holds_nothing_back(
+  state: State,
+  keymap: Keymap,
+  now: Time,
+  contest: Contest,
+  at: Size,
+  without: Binding,
+) {
+  require state.contest(keymap) == contest, at < contest.binding.readings.size
+  require breaks_a_condition(state, contest.binding.readings[at])
+  require without.readings == contest.binding.readings.without(at)
+  claim contest.verdict(state.waiting, now)
+    == renumbered(Contest { ..contest, binding: without }.verdict(state.waiting, now), at)
+
+  is_as_if_unbound(contest, state.waiting, now, at, without)
+}
+
+// Nothing else rules a reading out from the start, apart from a layer that covers its chord.
+pub proof fn any_other_reading_starts(
+  state: State,
+  keymap: Keymap,
+  contest: Contest,
+  reading: Reading,
+) {
+  require state.contest(keymap) == contest
+  claim contest.progress(reading, state.waiting[..1]).is_alive()
+    == not (breaks_a_condition(state, reading) or reading.keys.has_any(contest.covered_keys))
+}
+
+// Whether any word of a reading objects to the oldest event, for coming so soon after typing.
+spec fn breaks_a_condition(state: State, reading: Reading) -> Bool {
+  any word in reading.words {
+    match decode(word) {
+      :not_in_streak(millis) => has_just_typed(state, millis)
+      :not_on_repeat(millis) =>
+        has_just_typed(state, millis) and state.last_typed?.keys == reading.keys
+      else => false
+    }
+  }
+}
+
+// Whether the last key or chord that typed was pressed less than this long before the oldest event.
+spec fn has_just_typed(state: State, millis: Millis) -> Bool {
+  state.last_typed is some(typed)
+    and state.waiting.first() is some(press)
+    and typed.at <= press.at < typed.at + millis
+}
+
+spec fn has_typed_since(before: Codes, after: Codes) -> Bool {
+  any at in before.sent.size..after.sent.size {
+    after.sent[at] is :down(code) and not (0xe0 <= code <= 0xe7)
+  }
+}
+
+// The same verdict, once another reading has been put in at a position.
+spec fn renumbered(verdict: Verdict, at: Size) -> Verdict {
+  match verdict {
+    :winner(winner) if at <= winner.reading < max_readings =>
+      :winner(Winner { ..winner, reading: winner.reading + 1 })
+    else => verdict
   }
 }
 

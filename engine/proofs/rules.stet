@@ -312,3 +312,106 @@ proof fn routine_keeps(world: World, words: [Word], keys: KeySet, key: Key, code
     routine_keeps(world, words[..words.size - 1], keys, key, code)
   }
 }
+
+proof fn routine_types(world: World, words: [Word], keys: KeySet) {
+  decreases words.size
+  claim has_typed_since(world.codes, world.after_routine(words, keys).codes) == types(words)
+
+  if words.size > 0 {
+    earlier = words[..words.size - 1]
+    routine_types(world, earlier, keys)
+    routine_sends(world, earlier, keys)
+    routine_sends(world, words, keys)
+    before = world.after_routine(earlier, keys).codes
+    after = world.after_routine(words, keys).codes
+    prove before.sent.is_prefix_of(after.sent)
+    if decode(words[words.size - 1]) is :effect(:press(code)) and (code < 0xe0 or code > 0xe7) {
+      prove after.sent.size > before.sent.size and after.sent[after.sent.size - 1] == :down(code)
+    }
+  }
+}
+
+proof fn never_starts(contest: Contest, reading: Reading, events: [Event]) {
+  require 0 < events.size <= backlog_capacity
+  decreases events.size
+  claim if is_too_soon(reading, events[0].at, contest.last_typed) {
+    contest.progress(reading, events).stage is :ruled_out
+  }
+
+  if events.size > 1 { never_starts(contest, reading, events[..events.size - 1]) }
+}
+
+proof fn winner_began_alive(contest: Contest, events: [Event], now: Time) {
+  require 0 < events.size <= backlog_capacity
+  decreases events.size
+  claim if contest.verdict(events, now) is :winner(winner) {
+    not is_too_soon(contest.binding.readings[winner.reading], events[0].at, contest.last_typed)
+  }
+
+  if events.size > 1 {
+    winner_began_alive(contest, events[..events.size - 1], events[events.size - 1].at)
+  }
+
+  if contest.verdict(events, now) is :winner(winner) {
+    never_starts(contest, contest.binding.readings[winner.reading], events)
+  }
+}
+
+proof fn is_as_if_unbound(
+  contest: Contest,
+  events: [Event],
+  now: Time,
+  at: Size,
+  without: Binding,
+) {
+  require 0 < events.size <= backlog_capacity, at < contest.binding.readings.size
+  require is_too_soon(contest.binding.readings[at], events[0].at, contest.last_typed)
+  require without.readings == contest.binding.readings.without(at)
+  decreases events.size
+
+  spec other = Contest { ..contest, binding: without }
+
+  claim contest.verdict(events, now) == renumbered(other.verdict(events, now), at)
+
+  if events.size > 1 {
+    is_as_if_unbound(contest, events[..events.size - 1], events[events.size - 1].at, at, without)
+  }
+
+  never_starts(contest, contest.binding.readings[at], events)
+  prove every reading in without.readings {
+    other.progress(reading, events) == contest.progress(reading, events)
+  } by {
+    runs_by_itself(contest, without, reading, events)
+  }
+
+  prove other.fates(events, now) == contest.fates(events, now).without(at)
+  judge_skips(contest.fates(events, now), other.fates(events, now), at)
+}
+
+proof fn runs_by_itself(contest: Contest, binding: Binding, reading: Reading, events: [Event]) {
+  require 0 < events.size <= backlog_capacity
+  decreases events.size
+
+  spec other = Contest { ..contest, binding }
+
+  claim other.anchor_after(events) == contest.anchor_after(events)
+  claim other.progress(reading, events) == contest.progress(reading, events)
+
+  if events.size > 1 {
+    runs_by_itself(contest, binding, reading, events[..events.size - 1])
+  }
+}
+
+proof fn judge_skips(threads: [Thread], others: [Thread], at: Size) {
+  require at < threads.size <= max_readings, threads[at].stage is :ruled_out
+  require others == threads.without(at)
+  claim judge(threads) == renumbered(judge(others), at)
+
+  prove every i in 0..others.size {
+    others[i] == threads[if i < at { i } else { i + 1 }]
+  }
+
+  prove every i in 0..threads.size {
+    i == at or threads[i] == others[if i < at { i } else { i - 1 }]
+  }
+}
