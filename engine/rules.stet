@@ -4,6 +4,7 @@
 
 part proofs/rules
 
+import ../readings { home_row }
 import ./backlog { Event, Time, backlog_capacity }
 import ./bytecode { Code, Effect, Layer, Millis, Word, decode, max_millis }
 import ./computer { Keystroke }
@@ -16,6 +17,7 @@ import ./plain/swallowing { events_left, holding_keys, is_swallowed, keys_presse
 import ./plain/turns { State }
 import ./plain/typing { is_too_soon, types }
 import ./race { Verdict, Winner, judge }
+import ./routine { Routine }
 import ./streaks { Typed }
 import ./thread { Thread }
 
@@ -382,6 +384,73 @@ pub proof fn any_other_reading_starts(
   require state.contest(keymap) == contest
   claim contest.progress(reading, state.waiting[..1]).is_alive()
     == not (breaks_a_condition(state, reading) or reading.keys.has_any(contest.covered_keys))
+}
+
+// In a streak or on a repeat, no reading of a home-row key but its tap can win. A chord's readings
+// begin with a `prefix`, which waits for the rest of its keys.
+pub proof fn a_home_row_key_is_never_its_hold_too_soon(
+  state: State,
+  keymap: Keymap,
+  now: Time,
+  home: HomeRow,
+  prefix: [Word],
+  at: Size,
+) {
+  spec routines = home_row(home.tap, home.hold, home.term, home.streak, home.repeat)
+
+  require at < routines.size
+
+  claim if winner_of(state, keymap, now) is some(reading)
+      and reading.words == prefix + routines[at].words
+      and home.is_too_soon(state, reading.keys) {
+    routines[at].words == home.tap.words
+  }
+
+  prove home.has_shape(routines)
+  a_reading_that_is_too_soon_never_wins(state, keymap, now)
+  if at < 2
+      and winner_of(state, keymap, now) is some(reading)
+      and reading.words == prefix + routines[at].words {
+    prove decode(reading.words[prefix.size]) == :not_in_streak(home.streak)
+    prove decode(reading.words[prefix.size + 1]) == :not_on_repeat(home.repeat)
+  }
+}
+
+// Its tap then wins at once, if that has no conditions and the key is in no chord.
+pub proof fn a_home_row_key_is_its_tap_at_once(
+  state: State,
+  keymap: Keymap,
+  now: Time,
+  contest: Contest,
+  home: HomeRow,
+) {
+  require state.contest(keymap) == contest, state.waiting[0].is_press
+
+  spec keys = KeySet.only(state.waiting[0].key)
+  spec readings = contest.binding.readings
+  spec routines = home_row(home.tap, home.hold, home.term, home.streak, home.repeat)
+
+  require home.is_too_soon(state, keys), has_only_effects(home.tap.words)
+  require readings.size == routines.size
+  require every at, reading in readings {
+    reading.keys == keys and reading.words == routines[at].words
+  }
+
+  claim winner_of(state, keymap, now) is some(reading) and reading.words == home.tap.words
+
+  prove home.has_shape(routines)
+  prove is_too_soon(readings[0], state.waiting[0].at, contest.last_typed)
+  prove is_too_soon(readings[1], state.waiting[0].at, contest.last_typed)
+  prove not readings[2].keys.has_any(contest.covered_keys)
+  fallback_wins(contest, state.waiting, now, 2)
+}
+
+// What `home_row` is given.
+pub spec data HomeRow { tap: Routine, hold: Routine, term: Millis, streak: Millis, repeat: Millis }
+
+spec fn HomeRow.is_too_soon(self, state: State, keys: KeySet) -> Bool {
+  has_just_typed(state, @streak)
+    or (has_just_typed(state, @repeat) and state.last_typed?.keys == keys)
 }
 
 // Whether any word of a reading objects to the oldest event, for coming so soon after typing.

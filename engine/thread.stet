@@ -7,6 +7,7 @@ must not panic
 
 import ./backlog { Event }
 import ./bytecode { Millis, Trigger, Word, decode, max_millis }
+import ./hands { Hands }
 import ./keymap { Reading }
 import ./keys { Key, KeySet }
 
@@ -270,4 +271,19 @@ spec fn is_trigger(
     :same_hand_pressed => is_other_press and is_same_hand
     :same_hand_tapped => is_other_tap and is_same_hand
   }
+}
+
+// Another key's press or tap is on the same hand just when that key has a hand, and all of the
+// reading's keys are on it.
+pub proof fn only_the_same_hand_counts(event: Event, keys: KeySet, was_down: KeySet, hands: Hands) {
+  spec same_hand = hands.keys_beside(event.key)
+  spec hand = hands.hand_of(event.key)
+  spec is_shared = hand is not :neither and every key: Key {
+    if keys.has(key) { hands.hand_of(key) == hand }
+  }
+
+  claim is_trigger(event, :same_hand_pressed, keys, was_down, same_hand)
+    == (is_shared and is_trigger(event, :other_pressed, keys, was_down, same_hand))
+  claim is_trigger(event, :same_hand_tapped, keys, was_down, same_hand)
+    == (is_shared and is_trigger(event, :other_tapped, keys, was_down, same_hand))
 }

@@ -415,3 +415,33 @@ proof fn judge_skips(threads: [Thread], others: [Thread], at: Size) {
     i == at or threads[i] == others[if i < at { i } else { i - 1 }]
   }
 }
+
+spec fn HomeRow.has_shape(self, routines: [Routine]) -> Bool {
+  routines.size == 3 and routines[2].words == @tap.words and every at in 0..2 {
+    routines[at].words.size >= 2
+      and decode(routines[at].words[0]) == :not_in_streak(@streak)
+      and decode(routines[at].words[1]) == :not_on_repeat(@repeat)
+  }
+}
+
+// A reading with no conditions wins at once, if all that outrank it come too soon.
+proof fn fallback_wins(contest: Contest, events: [Event], now: Time, fallback: Size) {
+  require 0 < events.size <= backlog_capacity, fallback < contest.binding.readings.size
+
+  spec readings = contest.binding.readings
+
+  require has_only_effects(readings[fallback].words),
+    not readings[fallback].keys.has_any(contest.covered_keys)
+  require every at in 0..fallback { is_too_soon(readings[at], events[0].at, contest.last_typed) }
+  decreases events.size
+
+  claim contest.verdict(events, now) is :winner(winner) and winner.reading == fallback
+
+  if events.size > 1 {
+    fallback_wins(contest, events[..events.size - 1], events[events.size - 1].at, fallback)
+  } else {
+    fates = contest.fates(events, now)
+    prove fates[fallback].is_settled()
+    prove every at in 0..fallback { fates[at].stage is :ruled_out }
+  }
+}
