@@ -1,6 +1,7 @@
 import bytes
 import tryboth { Code, Key, Keymap, KeymapError, Keystroke, Machine, OutOfOrder, Routine, Time }
 import tryboth/codes
+import tryboth/readings { home_row }
 
 test "a machine fits in 11 KiB, apart from its bindings" {
   expect bytes.memory_size(Machine(Keymap(delay: 200))) is some(size) and size <= 11 * 1024
@@ -73,4 +74,35 @@ test "the highest layer is left by as many keys as fit, with the most readings w
   }
 
   expect sent == [:down(codes.x)] and not machine.is_layer_on(15)
+}
+
+test "the largest chord is a home-row key, with the longest times and every key on its hand" {
+  var keymap = Keymap(delay: 2047), sent = List<Keystroke>()
+  keys = List.filled_by(128, key => Key(key))
+  keymap.set_hand(keys, :right)
+  for key in keys { keymap.bind(0, key, Routine().tap(codes.a)) }
+  readings = home_row(Routine().press(codes.x), Routine().press(codes.left_alt), 2047, 2047, 2047)
+  keymap.bind_chord_readings(0, keys[96..], 2047, readings)
+
+  // Its own presses fill the backlog, so it's decided as soon as it's complete.
+  (at, code) = each((2046, codes.x), (2047, codes.left_alt))
+  var machine = Machine(keymap)
+  machine.press(0, 0, _ => {})
+  for key in keys[96..] { machine.press(key, at, stroke => sent.push(stroke)) }
+  expect sent == [:down(code)]
+}
+
+test "a condition at the end of a very long macro applies, and doesn't slow a press" {
+  var macro = Routine(), keymap = Keymap(delay: 200), sent = 0
+  for _ in 0..50_000 { macro = macro.tap(codes.a) }
+  keymap.bind_readings(0, 0, List.filled(15, macro.not_on_repeat(2047)) + [Routine().tap(codes.b)])
+
+  // Searching the macros on each press would take billions of steps.
+  var machine = Machine(keymap)
+  for at in 0..10_000 {
+    machine.press(0, at, _ => { sent += 1 })
+    machine.release(0, at, _ => { sent += 1 })
+  }
+
+  expect sent == 100_000 + 9_999 * 2
 }
