@@ -107,14 +107,18 @@ On ten million events, bench/main.stet measured about 60 ns an event for plain k
 ## What's proved
 These hold for any keymap and any typing.
 - **Nothing from a rejected reading reaches the computer, or changes a layer.** Each keystroke is one that the winner's routine asks for, or the release of a code whose key was let go. A reading that's ruled out never comes back or wins.
-- **The right reading wins.** A winner has met its waits, and every reading that outranks it is ruled out. At the deadline, it's the highest priority that has met its waits. Before then, it's the last one alive, or no typing could have ruled it out. The deadline only comes early if 32 events are held back. A reading is only ruled out by an `unless`, a wait that its limit or the deadline ends, a second press that it didn't ask for, part of its chord being let go too soon or covered by a layer, or a wait for a press of its own keys once its layer is left.
+- **The right reading wins.** A winner has met its waits, and every reading that outranks it is ruled out. At the deadline, it's the highest priority that has met its waits. Before then, it's the last one alive, or no typing could have ruled it out. The deadline only comes early if 32 events are held back. A reading is only ruled out by an `unless`, a wait that its limit or the deadline ends, a second press that it didn't ask for, part of its chord being let go too soon or covered by a layer, a streak or a repeat, or a wait for a press of its own keys once its layer is left. An event that both ends its wait and rules it out, rules it out.
 - **A layer that you've left takes no more presses.** A press that comes after that never becomes part of the undecided key's winner. A reading that waits for such a press is ruled out at once, or as soon as it comes to that wait. Leaving changes no other reading, and leaving another layer changes none.
+- **A reading that a streak or a repeat rules out never wins, and holds nothing back.** Its key is decided just as it would be without that reading, and at the same time. It's ruled out just when one of its conditions says so, wherever that stands in its routine.
+- **A home-row key or chord is never its hold in a streak or on a repeat.** A key is then its tap at once, if it's in no chord and its tap has no conditions.
+- **Only what you really typed counts as typing.** A key or a chord counts just when its winner sends the computer a press of a code other than a modifier, and is dated at its first press. A new machine has typed nothing, and a late tick changes no streak.
+- **Another key is on the same hand** just when it has a hand, and all of the reading's keys are on it. A key's latest setting counts. Binding changes no hand, and setting a hand changes no binding.
 - **No key sticks.** Each code's presses and releases alternate. Once a key's release has taken effect, it holds no code or layer, and when every key is up and nothing is held back, the computer has no code down.
 - **A code stays down until its key is let go,** unless that key's routine releases it. If it isn't a modifier and is pressed again meanwhile, it goes up and straight back down.
 - **Keys take effect in order, and none is lost.** The exception is a further press that the winner waited for, as in a chord or a double tap, which becomes part of the first, along with any release of that key before it. A press always has a winner if its key has a reading with no conditions.
 - **The delay is kept.** After any call, no event that's as old as the delay is still held back. `next_tick` is never later than that, is always later than `machine.now`, and an earlier tick would have nothing to do. A late tick changes when keystrokes are sent, but not which, or their order.
 - **A key means what it was bound to** on the highest layer that's on and binds it. `bind_readings` keeps the order that it's given, and a larger chord outranks a smaller one.
-- **A chord is accepted** just when it has 2 to 32 different keys and a window of at least 1 ms, each key is bound on its layer and has room, it's new there, and none of its readings names a time past the delay, counting the window. Each key keeps its readings and gains the chord's, behind any earlier chord of that size.
+- **A chord is accepted** just when it has 2 to 32 different keys and a window of at least 1 ms, each key is bound on its layer and has room, it's new there, and none of its readings waits or settles past the delay, counting the window. Each key keeps its readings and gains the chord's, behind any earlier chord of that size.
 - **Binding never panics or hangs,** and a binding that's refused changes nothing.
 - **A machine's calls never allocate, panic or hang,** unless your `emit` does. One is refused just when its time goes backward, and then changes nothing.
 
@@ -128,8 +132,9 @@ The proofs stop here:
 
 ## What's only tested
 - That each call on a `Routine` adds the right instruction, and that `tap_hold` and `double_tap` build the right readings.
-- Finding the times that a routine names, when it's checked against the delay.
+- What a home-row key is when it's neither in a streak nor on a repeat, and that a home-row chord in one is its tap as soon as it's complete.
+- Finding the times that a routine names, when it's checked against the delay, and leaving out a streak's and a repeat's.
 - That a chord that's accepted, of any size, fires when its keys are pressed together.
 - That a machine fits in 11 KiB.
 
-Besides worked examples, the tests type at random on random keymaps, with any delay, and compare each keystroke and its time with a slow model that shares no code with the machine (tests/model.tests). The numbers in `tryboth/codes` aren't checked against the USB standard.
+Besides worked examples, the tests type at random on random keymaps, with any delay and hands, and compare each keystroke and its time with a slow model that shares no code with the machine (tests/model.tests). The numbers in `tryboth/codes` aren't checked against the USB standard.
