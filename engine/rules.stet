@@ -296,7 +296,6 @@ pub proof fn a_code_stays_down(
       and (reading.keys.has(key) or state.waiting[0].key == key)
       and has_effect(reading.words, :release(code)))
 
-  kinds_of_turn(state, next, keymap, now)
   if key_let_go(state) is some(other) { letting_go_keeps(state.world.codes, other, 256, key, code) }
   if winner_of(state, keymap, now) is some(reading) {
     routine_keeps(state.world, reading.words, holders_of(state, keymap, now), key, code)
@@ -339,7 +338,6 @@ pub proof fn only_what_is_sent_counts_as_typing(
     next.last_typed == state.last_typed
   }
 
-  kinds_of_turn(state, next, keymap, now)
   only_the_winner_is_heard(state, next, keymap, now)
   if winner_of(state, keymap, now) is some(reading) {
     routine_types(state.world, reading.words, holders_of(state, keymap, now))
@@ -408,12 +406,6 @@ pub proof fn a_home_row_key_is_never_its_hold_too_soon(
 
   prove home.has_shape(routines)
   a_reading_that_is_too_soon_never_wins(state, keymap, now)
-  if at < 2
-      and winner_of(state, keymap, now) is some(reading)
-      and reading.words == prefix + routines[at].words {
-    prove decode(reading.words[prefix.size]) == :not_in_streak(home.streak)
-    prove decode(reading.words[prefix.size + 1]) == :not_on_repeat(home.repeat)
-  }
 }
 
 // Its tap then wins at once, if that has no conditions and the key is in no chord.
@@ -439,6 +431,8 @@ pub proof fn a_home_row_key_is_its_tap_at_once(
   claim winner_of(state, keymap, now) is some(reading) and reading.words == home.tap.words
 
   prove home.has_shape(routines)
+
+  // Both of the hold's readings are out from the start.
   prove is_too_soon(readings[0], state.waiting[0].at, contest.last_typed)
   prove is_too_soon(readings[1], state.waiting[0].at, contest.last_typed)
   prove not readings[2].keys.has_any(contest.covered_keys)

@@ -19,9 +19,7 @@ pub fn Summary.of(words: [Word]) -> Summary {
   claim result.describes(words)
 
   var summary = Summary {}
-  for done, word in words {
-    invariant summary.describes(words[..done])
-
+  for word in words {
     match decode(word) {
       :not_in_streak(millis) => summary.streak_time = max(summary.streak_time, millis)
       :not_on_repeat(millis) => summary.repeat_time = max(summary.repeat_time, millis)

@@ -102,6 +102,11 @@ pub fn Thread.observe(
     if trigger is :other_tapped { triggers |= bit(:same_hand_tapped) }
   }
 
+  // The bits are just the triggers that the event is. The claims are slow to prove without this.
+  prove every kind: Trigger {
+    (triggers & bit(kind) != 0) == is_trigger(event, kind, reading.keys, was_down, same_hand)
+  }
+
   if @vetoes & triggers != 0 { @stage = :ruled_out }
   :waiting(awaited) = @stage else return
 

@@ -122,8 +122,6 @@ proof fn judged(earlier: Race, race: Race, contest: Contest, events: [Event], no
   claim verdict == contest.verdict(seen, until)
   claim if verdict is not :undecided { verdict == contest.verdict(events, now) }
   claim if contest.clock(seen, until) == until - events[0].at { race.follows(contest, events, now) }
-
-  prove race.threads[..race.thread_count] == contest.fates(seen, until)
 }
 
 proof fn showed(earlier: Race, race: Race, contest: Contest, events: [Event], now: Time) {

@@ -2,22 +2,6 @@
 
 part of rules
 
-proof fn kinds_of_turn(state: State, next: State, keymap: Keymap, now: Time) {
-  require state.after_turn(keymap, now) == next
-  claim state.waiting.size > 0
-  claim if winner_of(state, keymap, now) is some(reading) {
-    next == state.after_win(reading, events_used(state, keymap, now))
-  } else {
-    next.waiting == state.waiting[1..]
-      and next.world
-        == if key_let_go(state) is some(key) {
-          state.world.after_letting_go(key)
-        } else {
-          state.world
-        }
-  }
-}
-
 // How many events this turn's winner waited through.
 spec fn events_used(state: State, keymap: Keymap, now: Time) -> Int {
   claim 0 <= result <= state.waiting.size
@@ -227,11 +211,7 @@ proof fn thread_awaited(contest: Contest, reading: Reading, events: [Event], at:
   }
 
   earlier = events[..events.size - 1]
-  if at < earlier.size {
-    thread_awaited(contest, reading, earlier, at)
-  } else {
-    prove earlier == events[..at]
-  }
+  if at < earlier.size { thread_awaited(contest, reading, earlier, at) }
 }
 
 spec fn was_awaited(contest: Contest, reading: Reading, events: [Event], at: Int) -> Bool {
@@ -321,13 +301,6 @@ proof fn routine_types(world: World, words: [Word], keys: KeySet) {
     earlier = words[..words.size - 1]
     routine_types(world, earlier, keys)
     routine_sends(world, earlier, keys)
-    routine_sends(world, words, keys)
-    before = world.after_routine(earlier, keys).codes
-    after = world.after_routine(words, keys).codes
-    prove before.sent.is_prefix_of(after.sent)
-    if decode(words[words.size - 1]) is :effect(:press(code)) and (code < 0xe0 or code > 0xe7) {
-      prove after.sent.size > before.sent.size and after.sent[after.sent.size - 1] == :down(code)
-    }
   }
 }
 
@@ -378,42 +351,13 @@ proof fn is_as_if_unbound(
   }
 
   never_starts(contest, contest.binding.readings[at], events)
-  prove every reading in without.readings {
-    other.progress(reading, events) == contest.progress(reading, events)
-  } by {
-    runs_by_itself(contest, without, reading, events)
-  }
-
-  prove other.fates(events, now) == contest.fates(events, now).without(at)
   judge_skips(contest.fates(events, now), other.fates(events, now), at)
-}
-
-proof fn runs_by_itself(contest: Contest, binding: Binding, reading: Reading, events: [Event]) {
-  require 0 < events.size <= backlog_capacity
-  decreases events.size
-
-  spec other = Contest { ..contest, binding }
-
-  claim other.anchor_after(events) == contest.anchor_after(events)
-  claim other.progress(reading, events) == contest.progress(reading, events)
-
-  if events.size > 1 {
-    runs_by_itself(contest, binding, reading, events[..events.size - 1])
-  }
 }
 
 proof fn judge_skips(threads: [Thread], others: [Thread], at: Size) {
   require at < threads.size <= max_readings, threads[at].stage is :ruled_out
   require others == threads.without(at)
   claim judge(threads) == renumbered(judge(others), at)
-
-  prove every i in 0..others.size {
-    others[i] == threads[if i < at { i } else { i + 1 }]
-  }
-
-  prove every i in 0..threads.size {
-    i == at or threads[i] == others[if i < at { i } else { i - 1 }]
-  }
 }
 
 spec fn HomeRow.has_shape(self, routines: [Routine]) -> Bool {
@@ -441,7 +385,6 @@ proof fn fallback_wins(contest: Contest, events: [Event], now: Time, fallback: S
     fallback_wins(contest, events[..events.size - 1], events[events.size - 1].at, fallback)
   } else {
     fates = contest.fates(events, now)
-    prove fates[fallback].is_settled()
     prove every at in 0..fallback { fates[at].stage is :ruled_out }
   }
 }
