@@ -1,5 +1,8 @@
 # Notes
 
+## Open questions
+- **What becomes of keys that are down or held back when the keymap changes?** The machine is meant to start afresh, but forgetting them would break rules 3 and 5. So the old keymap decides at once what's held back, and a code stays down until its key is let go. An undecided home-row key thus becomes its modifier, as at its deadline. The alternative is its letter, which would need an exception to rule 2.
+
 ## Rules that must always hold
 1. Nothing from a reading that was ruled out reaches my computer, and it changes none of my layers.
 2. If several readings are alive at the deadline, the one with the highest priority wins.
@@ -11,6 +14,8 @@
 8. A chord whose window or size means that it can never complete is refused, and my keymap stays as it was.
 9. A reading that a streak or a repeat rules out never wins, and never holds a key back. So a home-row key in a streak is never its modifier.
 10. Only what I really typed counts as typing. A rejected reading never does, and a late tick changes no streak.
+11. A key that I press after a change of keymap takes its meaning from the new keymap alone.
+12. Only my keys lock or unlock a layer. A change of keymap doesn't.
 
 ## Other rules
 - A key's deadline counts from its own press, even if it was held back behind another key.
@@ -45,3 +50,6 @@
 - Both are judged when the key's turn comes, and rule the reading out from the start, wherever they stand in its routine, even if it's the only reading. If there are several, each applies. A time of 0 rules nothing out, and a time may be longer than the delay.
 - A home-row key is its tap at once in a streak or on a repeat. Otherwise the first of these decides it: it's the tap if it's let go or a key on its hand is tapped, and the hold if any other key is tapped or the term is up. A mere press decides nothing.
 - A home-row chord still waits for the rest of its keys in a streak, since its tap isn't ruled out.
+- A change of keymap first has the old keymap decide all that's held back, as if I typed nothing more until every deadline had passed. That call sends the keystrokes. Those keys lock layers and count as typing as usual, and no later press joins their double taps or chords.
+- A change of keymap, even to the same one, then ends every key's hold on a layer. Locked layers and what I last typed carry over, and a repeat goes by the key, whatever it now means.
+- A key that's down at a change of keymap is still down after it, so it only takes its new meaning once it's let go and pressed again. Its release is like any other: it waits its turn, and rules out an incomplete chord that has that key.
