@@ -1,5 +1,6 @@
 // The events that haven't taken effect yet, because the key at the front is still undecided.
 
+import ./bytecode { max_millis }
 import ./keys { Key, KeySet }
 import ./plain/swallowing { events_left, holding_keys, keys_pressed }
 
@@ -7,6 +8,9 @@ pub const backlog_capacity = 32
 
 // Milliseconds since any fixed moment, such as when the keyboard started.
 pub type Time = Size
+
+// A time up to which keys are decided. It reaches the deadline of a press at the very last `Time`.
+pub type Horizon = Int where 0 <= it <= Size.largest() + max_millis
 
 pub data Event { key: Key, is_press: Bool, at: Time }
 
@@ -66,7 +70,7 @@ pub fn Backlog.swallow(edit self, keys: KeySet, count: Size) -> KeySet {
   claim @events() == events_left(before, keys, count, 1)
   claim result == holding_keys(before, keys, count)
   claim @size < old @size and not result.is_empty()
-  claim every time: Time {
+  claim every time: Horizon {
     if (old self).has_nothing_after(time) { @has_nothing_after(time) }
   }
 
@@ -84,7 +88,7 @@ pub fn Backlog.swallow(edit self, keys: KeySet, count: Size) -> KeySet {
     invariant @size > 0 and @slots[0] == old @slots[0]
     invariant @events() == before[..at] + events_left(before, keys, count, at)
     invariant swallowed == keys_pressed(before, keys, count, at)
-    invariant every time: Time {
+    invariant every time: Horizon {
       if (old self).has_nothing_after(time) { @has_nothing_after(time) }
     }
 
@@ -104,7 +108,7 @@ pub fn Backlog.swallow(edit self, keys: KeySet, count: Size) -> KeySet {
   swallowed
 }
 
-pub spec fn Backlog.has_nothing_after(self, time: Time) -> Bool {
+pub spec fn Backlog.has_nothing_after(self, time: Horizon) -> Bool {
   every at in 0..@size { @slots[at].at <= time }
 }
 

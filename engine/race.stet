@@ -2,7 +2,7 @@
 
 part proofs/race
 
-import ./backlog { Backlog, Event, Time, backlog_capacity }
+import ./backlog { Backlog, Event, Horizon, backlog_capacity }
 import ./bytecode { Millis, max_millis }
 import ./hands { Hands }
 import ./keymap { Binding, max_readings }
@@ -65,7 +65,7 @@ internal fn Race.run(
   hands: Hands,
   backlog: Backlog,
   delay: Millis,
-  now: Time,
+  now: Horizon,
   contest: ProofOnly<Contest>,
 ) -> Verdict {
   require backlog.size > 0, @events_seen <= backlog.size, @thread_count == binding.readings.size

@@ -5,7 +5,7 @@
 part proofs/rules
 
 import ../readings { home_row }
-import ./backlog { Event, Time, backlog_capacity }
+import ./backlog { Event, Horizon, backlog_capacity }
 import ./bytecode { Code, Effect, Layer, Millis, Word, decode, max_millis }
 import ./computer { Keystroke }
 import ./keymap { Binding, Keymap, Reading, max_readings }
@@ -22,7 +22,7 @@ import ./streaks { Typed }
 import ./thread { Thread }
 
 // Each keystroke is one that the winner asked for, or else releases a code for a key that's let go.
-pub proof fn only_the_winner_is_heard(state: State, next: State, keymap: Keymap, now: Time) {
+pub proof fn only_the_winner_is_heard(state: State, next: State, keymap: Keymap, now: Horizon) {
   require state.after_turn(keymap, now) == next
 
   spec before = state.world.codes
@@ -48,7 +48,7 @@ pub proof fn only_the_winner_changes_layers(
   state: State,
   next: State,
   keymap: Keymap,
-  now: Time,
+  now: Horizon,
   layer: Layer,
 ) {
   require state.after_turn(keymap, now) == next
@@ -68,7 +68,7 @@ pub proof fn only_the_winner_changes_layers(
 pub proof fn a_rejected_reading_never_wins(
   contest: Contest,
   events: [Event],
-  now: Time,
+  now: Horizon,
   count: Int,
   reading: Size,
 ) {
@@ -90,7 +90,7 @@ pub proof fn a_rejected_reading_never_wins(
 pub proof fn an_early_winner_could_not_have_lost(
   contest: Contest,
   events: [Event],
-  now: Time,
+  now: Horizon,
   count: Int,
 ) {
   require 0 < count < events.size <= backlog_capacity
@@ -112,7 +112,7 @@ pub proof fn an_early_winner_could_not_have_lost(
 }
 
 // Before the deadline, a wait gets all of its time, unless 32 events are held back.
-pub proof fn a_wait_is_not_cut_short(contest: Contest, events: [Event], now: Time, at: Size) {
+pub proof fn a_wait_is_not_cut_short(contest: Contest, events: [Event], now: Horizon, at: Size) {
   require 0 < events.size < 32, at < contest.binding.readings.size
 
   spec thread = contest.progress(contest.binding.readings[at], events)
@@ -126,7 +126,7 @@ pub proof fn a_wait_is_not_cut_short(contest: Contest, events: [Event], now: Tim
 pub proof fn the_deadline_goes_to_the_highest_priority(
   contest: Contest,
   events: [Event],
-  now: Time,
+  now: Horizon,
 ) {
   require 0 < events.size <= backlog_capacity, now - events[0].at >= contest.delay
   require events.size == 1
@@ -154,8 +154,8 @@ pub proof fn the_deadline_goes_to_the_highest_priority(
 pub proof fn a_missed_tick_is_made_up(
   state: State,
   keymap: Keymap,
-  missed: Time,
-  now: Time,
+  missed: Horizon,
+  now: Horizon,
   coming: [Event],
 ) {
   require missed <= now, coming.size <= 1, every event in coming { event.at == now }
@@ -176,7 +176,7 @@ pub proof fn a_missed_tick_is_made_up(
 
 // A turn uses up the oldest event, and the rest keep their order. Only a winner that waits for a
 // further press, as a chord or a double tap does, uses up more, and those are of its own keys.
-pub proof fn no_event_is_lost(state: State, next: State, keymap: Keymap, now: Time) {
+pub proof fn no_event_is_lost(state: State, next: State, keymap: Keymap, now: Horizon) {
   require state.after_turn(keymap, now) == next
   claim state.waiting.size > 0
   claim if winner_of(state, keymap, now) is some(reading) and waits_for_press(reading.words) {
@@ -204,7 +204,7 @@ pub proof fn a_fallback_is_never_dropped(
   state: State,
   next: State,
   keymap: Keymap,
-  now: Time,
+  now: Horizon,
   fallback: Size,
 ) {
   require state.after_turn(keymap, now) == next, state.waiting.size > 0, state.waiting[0].is_press
@@ -221,7 +221,7 @@ pub proof fn a_fallback_is_never_dropped(
 }
 
 // Each further press that a winner uses up came while it was waiting for one.
-pub proof fn a_swallowed_press_was_awaited(state: State, keymap: Keymap, now: Time, at: Int) {
+pub proof fn a_swallowed_press_was_awaited(state: State, keymap: Keymap, now: Horizon, at: Int) {
   require 0 < at < events_used(state, keymap, now)
   claim if winner_of(state, keymap, now) is some(reading)
       and is_press_of(state.waiting[at], reading.keys) {
@@ -237,7 +237,7 @@ pub proof fn a_swallowed_press_was_awaited(state: State, keymap: Keymap, now: Ti
 }
 
 // A press that comes after a layer is left never becomes part of one of that layer's readings.
-pub proof fn a_left_layer_takes_no_press(state: State, keymap: Keymap, now: Time, at: Int) {
+pub proof fn a_left_layer_takes_no_press(state: State, keymap: Keymap, now: Horizon, at: Int) {
   require 0 < at < state.waiting.size, state.waiting[at].is_press
   require is_layer_left(state, keymap, at)
   claim if winner_of(state, keymap, now) is some(reading) {
@@ -285,7 +285,7 @@ pub proof fn a_code_stays_down(
   state: State,
   next: State,
   keymap: Keymap,
-  now: Time,
+  now: Horizon,
   key: Key,
   code: Code,
 ) {
@@ -303,7 +303,13 @@ pub proof fn a_code_stays_down(
 }
 
 // A code that the winner presses, and doesn't release, is then held by the key that was pressed.
-pub proof fn the_winner_is_heard(state: State, next: State, keymap: Keymap, now: Time, code: Code) {
+pub proof fn the_winner_is_heard(
+  state: State,
+  next: State,
+  keymap: Keymap,
+  now: Horizon,
+  code: Code,
+) {
   require state.after_turn(keymap, now) == next
   claim if winner_of(state, keymap, now) is some(reading)
       and has_effect(reading.words, :press(code))
@@ -328,7 +334,7 @@ pub proof fn only_what_is_sent_counts_as_typing(
   state: State,
   next: State,
   keymap: Keymap,
-  now: Time,
+  now: Horizon,
 ) {
   require state.after_turn(keymap, now) == next
   claim if has_typed_since(state.world.codes, next.world.codes) {
@@ -345,7 +351,7 @@ pub proof fn only_what_is_sent_counts_as_typing(
 }
 
 // A reading that a streak or a repeat rules out never wins.
-pub proof fn a_reading_that_is_too_soon_never_wins(state: State, keymap: Keymap, now: Time) {
+pub proof fn a_reading_that_is_too_soon_never_wins(state: State, keymap: Keymap, now: Horizon) {
   claim if winner_of(state, keymap, now) is some(reading) { not breaks_a_condition(state, reading) }
 
   if winner_of(state, keymap, now) is some(reading) and state.contest(keymap) is some(contest) {
@@ -358,7 +364,7 @@ pub proof fn a_reading_that_is_too_soon_never_wins(state: State, keymap: Keymap,
 pub proof fn a_reading_that_is_too_soon_holds_nothing_back(
   state: State,
   keymap: Keymap,
-  now: Time,
+  now: Horizon,
   contest: Contest,
   at: Size,
   without: Binding,
@@ -389,7 +395,7 @@ pub proof fn any_other_reading_starts(
 pub proof fn a_home_row_key_is_never_its_hold_too_soon(
   state: State,
   keymap: Keymap,
-  now: Time,
+  now: Horizon,
   home: HomeRow,
   prefix: [Word],
   at: Size,
@@ -412,7 +418,7 @@ pub proof fn a_home_row_key_is_never_its_hold_too_soon(
 pub proof fn a_home_row_key_is_its_tap_at_once(
   state: State,
   keymap: Keymap,
-  now: Time,
+  now: Horizon,
   contest: Contest,
   home: HomeRow,
 ) {
@@ -482,7 +488,7 @@ spec fn renumbered(verdict: Verdict, at: Size) -> Verdict {
 }
 
 // The reading that wins this turn, if the oldest event is a press and one does.
-spec fn winner_of(state: State, keymap: Keymap, now: Time) -> Reading? {
+spec fn winner_of(state: State, keymap: Keymap, now: Horizon) -> Reading? {
   if not (try state.waiting.first()).is_press { return none }
   contest = try state.contest(keymap)
   :winner(winner) = contest.verdict(state.waiting, now) else return none

@@ -4,7 +4,7 @@
 // thread for each of its key's readings, and the events behind it rule threads out. When one wins,
 // its effects are committed, and those events then take their turns, on the layers that it left.
 
-import ./backlog { Backlog, Event, Time }
+import ./backlog { Backlog, Event, Horizon }
 import ./bytecode { Code, Layer, Word, decode }
 import ./computer { Keystroke }
 import ./keymap { Keymap }
@@ -49,7 +49,7 @@ internal fn Sequencer.add(edit self, event: Event) {
 }
 
 // Has the oldest event take effect. Returns false if there's none, or if it's still undecided.
-internal fn Sequencer.take_turn(edit self, now: Time, emit: fn(Keystroke)) -> Bool {
+internal fn Sequencer.take_turn(edit self, now: Horizon, emit: fn(Keystroke)) -> Bool {
   proved require @is_ready_for(now)
   claim @is_ready_for(now) and identical(@keymap, old @keymap)
   claim if result { @backlog.size < old @backlog.size } else { @is_at_rest(now) }
@@ -147,14 +147,14 @@ spec fn world_of(layers: Layers, output: Output) -> World {
 }
 
 // Whether the clock can be set to a time: no event is later, and any race is sound up to then.
-pub spec fn Sequencer.is_ready_for(self, now: Time) -> Bool {
+pub spec fn Sequencer.is_ready_for(self, now: Horizon) -> Bool {
   @backlog.has_nothing_after(now)
     and (not @is_racing
       or (@state().contest(@keymap) is some(contest)
         and @race.follows(contest, @backlog.events(), now)))
 }
 
-pub proof fn stays_ready(sequencer: Sequencer, now: Time, later: Time) {
+pub proof fn stays_ready(sequencer: Sequencer, now: Horizon, later: Horizon) {
   require sequencer.is_ready_for(now), now <= later
   claim sequencer.is_ready_for(later)
 }
@@ -164,7 +164,7 @@ pub spec fn Sequencer.state(self) -> State {
 }
 
 // Whether there's room for another event, and any that are held back are waiting for a later time.
-pub spec fn Sequencer.is_at_rest(self, now: Time) -> Bool {
+pub spec fn Sequencer.is_at_rest(self, now: Horizon) -> Bool {
   first = @backlog.events().first() else return true
   not @backlog.is_full()
     and @is_racing
@@ -175,7 +175,7 @@ pub spec fn Sequencer.is_at_rest(self, now: Time) -> Bool {
 }
 
 // There's no turn to take until the race's timer ends.
-pub proof fn stays_at_rest(sequencer: Sequencer, now: Time, later: Time) {
+pub proof fn stays_at_rest(sequencer: Sequencer, now: Horizon, later: Horizon) {
   require sequencer.is_ready_for(now), sequencer.is_at_rest(now), sequencer.backlog.size > 0
 
   spec state = sequencer.state()

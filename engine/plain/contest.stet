@@ -3,7 +3,7 @@
 // It keeps nothing from one call to the next. Each reading is run by itself, from the key's press,
 // which is the first of the events.
 
-import ../backlog { Event, Time, backlog_capacity }
+import ../backlog { Event, Horizon, Time, backlog_capacity }
 import ../bytecode { Millis, max_millis }
 import ../hands { Hands }
 import ../keymap { Binding, Keymap, Reading }
@@ -40,7 +40,7 @@ pub spec fn Contest.of(
 }
 
 // The first verdict stands, whatever comes after it.
-pub spec fn Contest.verdict(self, events: [Event], now: Time) -> Verdict {
+pub spec fn Contest.verdict(self, events: [Event], now: Horizon) -> Verdict {
   require 0 < events.size <= backlog_capacity
   decreases events.size
   claim if result is :winner(winner) {
@@ -56,7 +56,7 @@ pub spec fn Contest.verdict(self, events: [Event], now: Time) -> Verdict {
 }
 
 // Where each reading stands, with the highest priority first.
-pub spec fn Contest.fates(self, events: [Event], now: Time) -> [Thread] {
+pub spec fn Contest.fates(self, events: [Event], now: Horizon) -> [Thread] {
   require 0 < events.size <= backlog_capacity
   claim result.size == @binding.readings.size
   claim every thread in result { thread.events_used <= events.size }
@@ -65,7 +65,7 @@ pub spec fn Contest.fates(self, events: [Event], now: Time) -> [Thread] {
 }
 
 // At the deadline, or with a full backlog, every time limit is over.
-pub spec fn Contest.clock(self, events: [Event], now: Time) -> Int {
+pub spec fn Contest.clock(self, events: [Event], now: Horizon) -> Int {
   require 0 < events.size
 
   elapsed = now - events[0].at

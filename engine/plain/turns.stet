@@ -1,6 +1,6 @@
 // What the machine has to do with the events that are waiting, for the proofs. It's never built.
 
-import ../backlog { Event, Time, backlog_capacity }
+import ../backlog { Event, Horizon, backlog_capacity }
 import ../keymap { Keymap, Reading }
 import ../streaks { Typed }
 import ./contest { Contest }
@@ -13,7 +13,7 @@ pub spec data State { waiting: List<Event>, world: World, last_typed: Typed? }
   where waiting.size <= backlog_capacity
 
 // Takes turns until there's no event left, or the oldest is undecided.
-pub spec fn State.after_turns(self, keymap: Keymap, now: Time) -> State {
+pub spec fn State.after_turns(self, keymap: Keymap, now: Horizon) -> State {
   opaque
 
   decreases @waiting.size
@@ -23,7 +23,7 @@ pub spec fn State.after_turns(self, keymap: Keymap, now: Time) -> State {
 }
 
 // Has the oldest event take effect. It's none if there isn't one, or if that's still undecided.
-pub spec fn State.after_turn(self, keymap: Keymap, now: Time) -> State? {
+pub spec fn State.after_turn(self, keymap: Keymap, now: Horizon) -> State? {
   opaque
 
   claim if result is some(next) { next.waiting.size < @waiting.size }

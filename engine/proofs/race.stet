@@ -4,7 +4,7 @@ part of race
 
 // Whether the race had no verdict before the last event that it saw, and each thread stands where
 // its reading would by itself, once it's told the time.
-pub spec fn Race.follows(self, contest: Contest, events: [Event], now: Time) -> Bool {
+pub spec fn Race.follows(self, contest: Contest, events: [Event], now: Horizon) -> Bool {
   opaque
 
   readings = contest.binding.readings
@@ -21,7 +21,7 @@ pub spec fn Race.follows(self, contest: Contest, events: [Event], now: Time) -> 
 }
 
 // The time of the next event that the race will see, or else the present.
-spec fn Race.until(self, events: [Event], now: Time) -> Time {
+spec fn Race.until(self, events: [Event], now: Horizon) -> Horizon {
   events.get(@events_seen)?.at else now
 }
 
@@ -76,7 +76,7 @@ spec fn Race.is_after_event(
 }
 
 // A new race follows its contest.
-pub proof fn starts(race: Race, contest: Contest, events: [Event], now: Time) {
+pub proof fn starts(race: Race, contest: Contest, events: [Event], now: Horizon) {
   require 0 < events.size <= backlog_capacity and events[0].is_press
   require race.is_forked(
     events[0],
@@ -99,8 +99,8 @@ pub proof fn stays_undecided(
   race: Race,
   contest: Contest,
   events: [Event],
-  now: Time,
-  later: Time,
+  now: Horizon,
+  later: Horizon,
 ) {
   require race.follows(contest, events, now), race.events_seen == events.size, now <= later
   require events.size < backlog_capacity, contest.verdict(events, now) is :undecided
@@ -110,7 +110,7 @@ pub proof fn stays_undecided(
   prove contest.fates(events, now) == race.threads[..race.thread_count]
 }
 
-proof fn judged(earlier: Race, race: Race, contest: Contest, events: [Event], now: Time) {
+proof fn judged(earlier: Race, race: Race, contest: Contest, events: [Event], now: Horizon) {
   require earlier.follows(contest, events, now), events[0].at <= earlier.until(events, now)
 
   spec seen = events[..earlier.events_seen]
@@ -124,7 +124,7 @@ proof fn judged(earlier: Race, race: Race, contest: Contest, events: [Event], no
   claim if contest.clock(seen, until) == until - events[0].at { race.follows(contest, events, now) }
 }
 
-proof fn showed(earlier: Race, race: Race, contest: Contest, events: [Event], now: Time) {
+proof fn showed(earlier: Race, race: Race, contest: Contest, events: [Event], now: Horizon) {
   require earlier.follows(contest, events, now), earlier.events_seen < events.size
 
   spec seen = events[..earlier.events_seen]

@@ -3,14 +3,14 @@
 part of rules
 
 // How many events this turn's winner waited through.
-spec fn events_used(state: State, keymap: Keymap, now: Time) -> Int {
+spec fn events_used(state: State, keymap: Keymap, now: Horizon) -> Int {
   claim 0 <= result <= state.waiting.size
 
   contest = state.contest(keymap) else return 0
   if contest.verdict(state.waiting, now) is :winner(winner) { winner.events_used } else { 0 }
 }
 
-spec fn holders_of(state: State, keymap: Keymap, now: Time) -> KeySet {
+spec fn holders_of(state: State, keymap: Keymap, now: Horizon) -> KeySet {
   reading = winner_of(state, keymap, now) else return KeySet()
   holding_keys(state.waiting, reading.keys, events_used(state, keymap, now))
 }
@@ -48,7 +48,7 @@ proof fn routine_keeps_layer(world: World, words: [Word], keys: KeySet, layer: L
   }
 }
 
-proof fn stays_out(contest: Contest, events: [Event], now: Time, count: Int, reading: Size) {
+proof fn stays_out(contest: Contest, events: [Event], now: Horizon, count: Int, reading: Size) {
   require 0 < count <= events.size <= backlog_capacity, reading < contest.binding.readings.size
 
   spec until = events.get(count)?.at else now
@@ -74,7 +74,13 @@ proof fn stays_out(contest: Contest, events: [Event], now: Time, count: Int, rea
   }
 }
 
-proof fn stays_settled(contest: Contest, reading: Reading, events: [Event], now: Time, count: Int) {
+proof fn stays_settled(
+  contest: Contest,
+  reading: Reading,
+  events: [Event],
+  now: Horizon,
+  count: Int,
+) {
   require 0 < count < events.size <= backlog_capacity, now <= events[count].at
   require aged(contest.progress(reading, events[..count]), now - events[0].at).is_settled()
   decreases events.size
@@ -88,7 +94,7 @@ proof fn stays_settled(contest: Contest, reading: Reading, events: [Event], now:
   }
 }
 
-proof fn decided_by_deadline(contest: Contest, events: [Event], now: Time) {
+proof fn decided_by_deadline(contest: Contest, events: [Event], now: Horizon) {
   require 0 < events.size <= backlog_capacity
   claim if contest.verdict(events, now) is :undecided { contest.clock(events, now) < max_millis }
 }
@@ -98,8 +104,8 @@ proof fn turn_stands(
   state: State,
   next: State,
   keymap: Keymap,
-  now: Time,
-  later: Time,
+  now: Horizon,
+  later: Horizon,
   coming: [Event],
 ) {
   require now <= later, coming.size <= 1, every event in coming { event.at == later }
@@ -118,7 +124,7 @@ proof fn turn_stands(
   }
 }
 
-proof fn verdict_stands(contest: Contest, events: [Event], now: Time, later: Time) {
+proof fn verdict_stands(contest: Contest, events: [Event], now: Horizon, later: Horizon) {
   require 0 < events.size <= backlog_capacity, now <= later
   require contest.verdict(events, now) is not :undecided
   claim contest.verdict(events, later) == contest.verdict(events, now)
@@ -165,7 +171,7 @@ proof fn all_are_left(events: [Event], keys: KeySet, count: Int, start: Int) {
   if start < count { all_are_left(events, keys, count, start + 1) }
 }
 
-proof fn fallback_survives(contest: Contest, events: [Event], now: Time, fallback: Size) {
+proof fn fallback_survives(contest: Contest, events: [Event], now: Horizon, fallback: Size) {
   require 0 < events.size <= backlog_capacity, fallback < contest.binding.readings.size
 
   spec reading = contest.binding.readings[fallback]
@@ -181,7 +187,7 @@ proof fn fallback_survives(contest: Contest, events: [Event], now: Time, fallbac
   }
 }
 
-proof fn winner_awaited(contest: Contest, events: [Event], now: Time, at: Int) {
+proof fn winner_awaited(contest: Contest, events: [Event], now: Horizon, at: Int) {
   require 0 < at < events.size <= backlog_capacity
   decreases events.size
   claim if contest.verdict(events, now) is :winner(winner) and at < winner.events_used {
@@ -314,7 +320,7 @@ proof fn never_starts(contest: Contest, reading: Reading, events: [Event]) {
   if events.size > 1 { never_starts(contest, reading, events[..events.size - 1]) }
 }
 
-proof fn winner_began_alive(contest: Contest, events: [Event], now: Time) {
+proof fn winner_began_alive(contest: Contest, events: [Event], now: Horizon) {
   require 0 < events.size <= backlog_capacity
   decreases events.size
   claim if contest.verdict(events, now) is :winner(winner) {
@@ -333,7 +339,7 @@ proof fn winner_began_alive(contest: Contest, events: [Event], now: Time) {
 proof fn is_as_if_unbound(
   contest: Contest,
   events: [Event],
-  now: Time,
+  now: Horizon,
   at: Size,
   without: Binding,
 ) {
@@ -369,7 +375,7 @@ spec fn HomeRow.has_shape(self, routines: [Routine]) -> Bool {
 }
 
 // A reading with no conditions wins at once, if all that outrank it come too soon.
-proof fn fallback_wins(contest: Contest, events: [Event], now: Time, fallback: Size) {
+proof fn fallback_wins(contest: Contest, events: [Event], now: Horizon, fallback: Size) {
   require 0 < events.size <= backlog_capacity, fallback < contest.binding.readings.size
 
   spec readings = contest.binding.readings
