@@ -1,5 +1,5 @@
 // Says what each key does on each layer. All of the machine's use of the heap is here, and is over
-// by the time that the first key is pressed.
+// by the time that a machine is given the keymap, apart from freeing it.
 
 must not panic
 

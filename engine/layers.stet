@@ -52,6 +52,13 @@ pub fn Layers.let_go(edit self, key: Key) {
   for layer in 0..layer_count { @holders[layer].remove(key) }
 }
 
+pub fn Layers.let_go_of_all(edit self) {
+  claim @is_locked == old @is_locked
+  claim every key: Key, layer: Layer { not @holds(key, layer) }
+
+  @holders = [KeySet(); layer_count]
+}
+
 // What keeps one layer on. A race follows a copy of this, since the layers themselves can't change
 // until it's over.
 pub type Anchor = fixed | held_by(KeySet)

@@ -1,6 +1,6 @@
 // Turns timestamped presses and releases into keystrokes.
 
-import ./backlog { Event, Time }
+import ./backlog { Event, Horizon, Time }
 import ./bytecode { Code, Layer }
 import ./computer { Keystroke, is_down }
 import ./keymap { Keymap }
@@ -70,6 +70,19 @@ pub fn Machine.tick(edit self, at: Time, emit: fn(Keystroke)) fails OutOfOrder {
   @advance(none, at, emit)
 }
 
+// Does what a tick would, and then starts afresh on another keymap, keeping the locked layers and
+// what was last typed. So that no key is lost or sticks, the old keymap first decides all that's
+// held back, and a code that's down stays down until its key is let go.
+pub fn Machine.change_keymap(edit self, take keymap: Keymap, at: Time, emit: fn(Keystroke))
+    fails OutOfOrder {
+  @advance(none, at, emit)
+
+  // Every key's deadline has come by then. The clock itself stays at the call's time.
+  horizon: Horizon = at + @sequencer.keymap.delay
+  @sequencer.take_turns(horizon, emit)
+  @sequencer.start_afresh(keymap)
+}
+
 // Returns when the machine next needs a tick, which is always later than `now`, or none if it's
 // holding nothing back.
 pub fn Machine.next_tick(self) -> Int? {
@@ -125,15 +138,7 @@ fn Machine.advance(edit self, change: Change?, at: Time, emit: fn(Keystroke)) fa
     @sequencer.add(Event { key, is_press, at })
   }
 
-  spec start = @sequencer.state()
-  while @sequencer.take_turn(at, emit) {
-    decreases @sequencer.backlog.size
-    invariant @sequencer.state().after_turns(@sequencer.keymap, at)
-      == start.after_turns(@sequencer.keymap, at)
-
-    // No key sticks, because each turn keeps this true.
-    invariant every key: Key { @keys_down.has(key) or @sequencer.is_released(key) }
-  }
+  @sequencer.take_turns(at, emit)
 }
 
 // Whether a call did just what plain/turns.stet says: a change of a key joined the end of the

@@ -48,8 +48,36 @@ internal fn Sequencer.add(edit self, event: Event) {
   @backlog.push(event)
 }
 
+// Moves to another keymap, with no layer held. The output is kept, since it owes releases.
+internal fn Sequencer.start_afresh(edit self, take keymap: Keymap) {
+  proved require @backlog.size == 0
+
+  @keymap = keymap
+  @layers.let_go_of_all()
+}
+
+// Takes turns until there's no event left, or the oldest is undecided.
+internal fn Sequencer.take_turns(edit self, now: Horizon, emit: fn(Keystroke)) {
+  proved require @is_ready_for(now)
+  claim @is_ready_for(now) and @is_at_rest(now) and identical(@keymap, old @keymap)
+  claim @state() == (old self).state().after_turns(@keymap, now)
+  claim every key: Key {
+    if (old self).is_released(key) { @is_released(key) }
+  }
+
+  while @take_turn(now, emit) {
+    decreases @backlog.size
+    invariant @state().after_turns(@keymap, now) == (old self).state().after_turns(@keymap, now)
+
+    // No key sticks, because each turn keeps this true.
+    invariant every key: Key {
+      if (old self).is_released(key) { @is_released(key) }
+    }
+  }
+}
+
 // Has the oldest event take effect. Returns false if there's none, or if it's still undecided.
-internal fn Sequencer.take_turn(edit self, now: Horizon, emit: fn(Keystroke)) -> Bool {
+fn Sequencer.take_turn(edit self, now: Horizon, emit: fn(Keystroke)) -> Bool {
   proved require @is_ready_for(now)
   claim @is_ready_for(now) and identical(@keymap, old @keymap)
   claim if result { @backlog.size < old @backlog.size } else { @is_at_rest(now) }

@@ -8,7 +8,8 @@ pub fn key(letter: u8) -> Key { Int(letter) - Int('a') }
 
 // Plays a script such as "+a 30 -a", in which a number moves the clock to that many milliseconds,
 // a tick at a time. Returns the keystrokes in the same form, so "30 +x -x" was all sent at 30.
-pub fn play(keymap: Keymap, script: Str) -> Text {
+// A word that names one of the `others` changes to that keymap.
+pub fn play(keymap: Keymap, script: Str, others: Map<Text, Keymap> = Map()) -> Text {
   var machine = Machine(keymap), sent = List<(Time, Keystroke)>(), now: Time = 0
   for word in script.words() {
     if word.to_int() is some(until) {
@@ -16,6 +17,8 @@ pub fn play(keymap: Keymap, script: Str) -> Text {
         now += 1
         machine.tick(now, stroke => sent.push((now, stroke)))
       }
+    } else if others.get(word) is some(other) {
+      machine.change_keymap(other, now, stroke => sent.push((now, stroke)))
     } else if word[0] == '+' {
       machine.press(key(word[1]), now, stroke => sent.push((now, stroke)))
     } else {

@@ -1,0 +1,122 @@
+import tryboth { Code, Keymap, Keystroke, Machine, Millis, OutOfOrder, Routine }
+import tryboth/codes
+import tryboth/readings { double_tap, home_row }
+import ./typing { key, play }
+
+fn press(code: Code) -> Routine { Routine().press(code) }
+
+// Key f is a home-row key and x is a double tap. Key t locks layer 1 and l holds it, and there e
+// is a digit.
+fn letters(delay: Millis, streak: Millis, repeat: Millis, digit: Code) -> Keymap {
+  var keymap = Keymap(delay)
+  for letter in "ejk".bytes {
+    keymap.bind(0, key(letter), press(codes.a + Code(key(letter))))
+  }
+
+  home = home_row(press(codes.f), press(codes.left_shift), delay, streak, repeat)
+  keymap.bind_readings(0, key('f'), home)
+  keymap.bind_readings(0, key('x'), double_tap(press(codes.x), press(codes.y), 200))
+  keymap.bind(0, key('t'), Routine().toggle_layer(1))
+  keymap.bind(0, key('l'), Routine().hold_layer(1))
+  keymap.bind(1, key('e'), press(digit))
+  keymap
+}
+
+fn prose() -> Keymap {
+  var keymap = letters(delay: 200, streak: 150, repeat: 250, digit: codes.digit_1)
+  keymap.set_hand([key('e'), key('f')], :left)
+  keymap.bind_chord(0, [key('j'), key('k')], 50, press(codes.escape))
+  keymap
+}
+
+fn slow() -> Keymap {
+  letters(delay: 300, streak: 100, repeat: 400, digit: codes.digit_2)
+}
+
+fn game() -> Keymap {
+  var keymap = Keymap(delay: 0)
+  keymap.bind(0, key('e'), press(codes.w))
+  keymap.bind(0, key('f'), press(codes.g))
+  keymap
+}
+
+// Plays a script on a machine that starts on prose.
+fn run(script: Str) -> Text {
+  play(prose(), script, Map.of_pairs([("prose", prose()), ("slow", slow()), ("game", game())]))
+}
+
+test "keys take the new keymap's bindings, and do nothing if it has none" {
+  expect run("+e 40 -e 100 game +e 140 -e 200 +j 240 -j 500 +f 900 -f")
+    == "+e 40 -e 100 +w 140 -w 500 +g 900 -g"
+}
+
+test "they take its delay and its chords" {
+  expect run("slow 100 +f 500 -f 600 +j 610 +k 650 -j 660 -k")
+    == "400 +shift 500 -shift 600 +j 610 +k 650 -j 660 -k"
+}
+
+test "they take its hands" {
+  expect run("slow 100 +f 140 +e 190 -e 220 -f") == "190 +shift +e -e 220 -shift"
+  expect run("prose 100 +f 140 +e 190 -e 220 -f") == "190 +f +e -e 220 -f"
+}
+
+test "a locked layer stays locked, even while nothing is bound on it" {
+  expect run("+t 30 -t 100 game 200 +e 240 -e 300 slow 400 +e 440 -e 500 +t 530 -t 600 +e 640 -e")
+    == "200 +w 240 -w 400 +2 440 -2 600 +e 640 -e"
+
+  var machine = Machine(prose())
+  machine.press(key('t'), 0, _ => {})
+  machine.release(key('t'), 30, _ => {})
+  machine.change_keymap(game(), 100, _ => {})
+  expect machine.is_layer_on(1)
+}
+
+test "what was last typed still counts, by the new keymap's times" {
+  expect run("+e 40 -e 50 slow 99 +f 600 -f") == "+e 40 -e 99 +f 600 -f"
+  expect run("+e 40 -e 50 slow 100 +f 600 -f") == "+e 40 -e 400 +shift 600 -shift"
+  expect run("+f 60 -f 100 slow 399 +f 900 -f") == "60 +f -f 399 +f 900 -f"
+  expect run("+f 60 -f 100 slow 400 +f 900 -f") == "60 +f -f 700 +shift 900 -shift"
+}
+
+test "a change first does what a tick would, by the old keymap" {
+  var machine = Machine(prose()), sent = List<Keystroke>()
+  machine.press(key('x'), 0, stroke => sent.push(stroke))
+  machine.release(key('x'), 50, stroke => sent.push(stroke))
+  expect sent.is_empty()
+  machine.change_keymap(game(), 200, stroke => sent.push(stroke))
+  expect sent == [:down(codes.x), :up(codes.x)] and machine.next_tick() is none
+}
+
+test "a change is refused if its time goes backward, and otherwise sets the clock" {
+  var machine = Machine(prose()), sent = List<Keystroke>()
+  machine.press(key('e'), 100, stroke => sent.push(stroke))
+  machine.release(key('e'), 140, stroke => sent.push(stroke))
+  expect machine.change_keymap(game(), 139, stroke => sent.push(stroke)) fails OutOfOrder {
+    at: 139,
+    latest: 140,
+  }
+
+  machine.press(key('e'), 200, stroke => sent.push(stroke))
+  machine.release(key('e'), 240, stroke => sent.push(stroke))
+  machine.change_keymap(game(), 300, stroke => sent.push(stroke))
+  expect machine.press(key('e'), 299, stroke => sent.push(stroke)) fails OutOfOrder {
+    at: 299,
+    latest: 300,
+  }
+
+  expect sent == [:down(codes.e), :up(codes.e), :down(codes.e), :up(codes.e)]
+}
+
+test "a code that's down stays down until its key is let go" {
+  keymap = each("prose", "slow", "game", "game slow game")
+  expect run("+e 100 {keymap} 150 -e") == "+e 150 -e"
+  expect run("+f 250 {keymap} 300 -f") == "200 +shift 300 -shift"
+  expect run("+j 10 +k 20 {keymap} 30 -j 40 -k") == "10 +esc 40 -esc"
+}
+
+test "the old keymap decides an undecided key at once, as at its deadline" {
+  keymap = each("prose", "slow", "game", "game slow game")
+  expect run("+f 50 {keymap} 80 -f") == "50 +shift 80 -shift"
+  expect run("+j 20 {keymap} 80 -j") == "20 +j 80 -j"
+  expect run("+x 30 -x 50 {keymap} 999") == "50 +x -x"
+}
