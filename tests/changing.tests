@@ -120,3 +120,46 @@ test "the old keymap decides an undecided key at once, as at its deadline" {
   expect run("+j 20 {keymap} 80 -j") == "20 +j 80 -j"
   expect run("+x 30 -x 50 {keymap} 999") == "50 +x -x"
 }
+
+test "keys that are held back take effect in order, and mean what they would have" {
+  expect run("+f 10 +j 20 +k 30 +e 40 game 50 -e -j -k -f") == "40 +shift +esc +e 50 -e -esc -shift"
+  expect run("+f 10 +l 20 +e 30 game 50 -e -l -f") == "30 +shift +1 50 -1 -shift"
+  expect run("+e 200 +f 210 -e 220 game 230 -f") == "+e 220 +shift -e 230 -shift"
+}
+
+test "a key that's held back still locks its layer, and still counts as typing" {
+  expect run("+f 10 +t 20 slow 30 -f -t 40 +e") == "20 +shift 30 -shift 40 +2"
+  expect run("+x 10 -x 50 slow 99 +f 999") == "50 +x -x 99 +f"
+  expect run("+x 10 -x 50 slow 100 +f 999") == "50 +x -x 400 +shift"
+
+  // The letter f was rejected, so there's no repeat.
+  expect run("+f 10 slow 20 -f 30 +f 999") == "10 +shift 20 -shift 330 +shift"
+}
+
+test "a press after a change joins no earlier double tap or chord" {
+  expect run("+x 10 -x 20 prose 30 +x 40 -x 999") == "20 +x -x 230 +x -x"
+  expect run("+j 10 prose 20 +k 100 -j -k") == "10 +j 70 +k 100 -j -k"
+}
+
+test "a layer that's only held goes off, until its key is pressed again" {
+  expect run("+l 10 prose 20 +e 30 -e 40 -l 50 +l 60 +e") == "20 +e 30 -e 60 +1"
+  expect run("+l +t -t 10 slow 20 -l 30 +e") == "30 +2"
+}
+
+test "a key that's down at a change takes its new meaning only once it's been let go" {
+  expect run("+e 10 game 20 +e 30 -e 40 +e 50 -e") == "+e 30 -e 40 +w 50 -w"
+  expect run("+t 10 slow 20 +t 30 -t 40 +e") == "40 +2"
+}
+
+test "its release is like any other" {
+  expect run("+f 200 slow 210 +x 220 -f -x 999") == "200 +shift 410 +x -shift -x"
+  expect run("slow +j 10 prose 20 +k 30 -j 999") == "+j 30 +k -j"
+}
+
+test "a change that's refused decides nothing, and ends no hold" {
+  var machine = Machine(prose()), sent = List<Keystroke>()
+  machine.press(key('l'), 100, stroke => sent.push(stroke))
+  machine.press(key('f'), 100, stroke => sent.push(stroke))
+  expect machine.change_keymap(game(), 99, stroke => sent.push(stroke)) fails OutOfOrder { .. }
+  expect sent.is_empty() and machine.is_layer_on(1) and machine.next_tick() == 300
+}

@@ -106,3 +106,26 @@ test "a condition at the end of a very long macro applies, and doesn't slow a pr
 
   expect sent == 100_000 + 9_999 * 2
 }
+
+test "a change of keymap decides the longest backlog, with every key down, up to the last time" {
+  at: Time = each(0, Size.largest())
+  var keymap = Keymap(delay: 2047), sent = List<Keystroke>()
+  for key in 0..128 {
+    readings = List.filled(15, Routine().press(255).wait_for(:let_go, 2047))
+    keymap.bind_readings(0, key, readings + [Routine().press(Code(key))])
+  }
+
+  var machine = Machine(keymap)
+  for key in 0..128 { machine.press(key, at, stroke => sent.push(stroke)) }
+  expect sent.size == 128 - 31
+  machine.change_keymap(Keymap(delay: 0), at, stroke => sent.push(stroke))
+  expect sent == List.filled_by(128, key => Keystroke.down(Code(key)))
+
+  sent.clear()
+  for key in 0..128 {
+    machine.change_keymap(keymap, at, stroke => sent.push(stroke))
+    machine.release(key, at, stroke => sent.push(stroke))
+  }
+
+  expect sent == List.filled_by(128, key => Keystroke.up(Code(key)))
+}
