@@ -71,6 +71,25 @@ pub fn Model.feed(edit self, event: Event?, now: Time) -> List<Keystroke> {
   sent
 }
 
+// Becomes a new model, once nothing more has been typed for as long as any key is undecided.
+pub fn Model.change_to(edit self, take fresh: Model, now: Time) -> List<Keystroke> {
+  var sent = @feed(none, now), later = now
+  while not @is_idle() {
+    later += 1 + @delay / 4
+    sent.append(@feed(none, later))
+  }
+
+  self = Model {
+    ..fresh,
+    locked: @locked,
+    typed: @typed,
+    fingers: @fingers,
+    code_holds: @code_holds,
+  }
+
+  sent
+}
+
 // Goes through the events one at a time, and asks after each, and just before the next, who's left.
 fn Model.try_to_decide(edit self, now: Time, edit sent: List<Keystroke>) -> Bool {
   events = @pending

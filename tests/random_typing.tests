@@ -166,6 +166,12 @@ fn feed(edit machine: Machine, event: Event?, now: Time) -> List<Keystroke> {
   sent
 }
 
+fn change_to(edit machine: Machine, take keymap: Keymap, now: Time) -> List<Keystroke> {
+  var sent = List<Keystroke>()
+  machine.change_keymap(keymap, now, stroke => sent.push(stroke))
+  sent
+}
+
 type Ticking = every_millisecond | when_asked | only_at_the_end
 
 // Returns each keystroke with the time at which it was sent.
@@ -240,6 +246,34 @@ test "it does so for any delay, keys, layers and codes" (seed: u32) {
   }
 }
 
+test "it does so while the keymap keeps changing" (seed: u32) {
+  set_time_limit(120s)
+  var rng = random.new(seed)
+  board = if rng.below(2) == 0 { edge_board(edit rng) } else { any_board(edit rng) }
+  var choices = List<(Keymap, Model)>()
+  for delay in [board.delay, rng.below(board.delay + 1), rng.below(13)] {
+    rules = random_rules(edit rng, Board { ..board, delay })
+    settings = random_settings(edit rng, board)
+    choices.push((keymap_of(delay, rules, settings), Model(delay, rules, settings)))
+  }
+
+  choices.push((Keymap(delay: 0), Model(0, [], [])))
+  var machine = Machine(choices[0].0), model = copy choices[0].1
+  change_odds = pick(edit rng, [2, 8, 40])
+  for event in random_events(edit rng, board) {
+    while rng.below(change_odds) == 0 {
+      (keymap, fresh) = pick(edit rng, choices)
+      now = machine.now + rng.below(event.at - machine.now + 1)
+      expect change_to(edit machine, keymap, now) == model.change_to(fresh, now)
+      expect machine.now == now and machine.next_tick() is none
+    }
+
+    expect feed(edit machine, event, event.at) == model.feed(event, event.at)
+    expect board.layers.all(layer => machine.is_layer_on(layer) == model.is_layer_on(layer))
+    expect (machine.next_tick() is none) == model.is_idle()
+  }
+}
+
 test "each press gets one release, by one delay after the last key is let go" (seed: u32) {
   var rng = random.new(seed), down = Set<Code>()
   board = edge_board(edit rng)
@@ -268,9 +302,7 @@ test "ticking when asked is enough, and late ticks change only the timing" (seed
 }
 
 // Each reading presses the code that has its key's number, so the output should echo the input.
-test "every press takes effect once, in order, and within the delay" (seed: u32) {
-  var rng = random.new(seed)
-  board = edge_board(edit rng)
+fn echoing_keymap(edit rng: Rng, board: Board) -> Keymap {
   var rules = random_rules(edit rng, board)
   rules.retain(rule => rule.layer == 0 and rule.keys.size == 1)
   for edit rule in rules {
@@ -282,18 +314,50 @@ test "every press takes effect once, in order, and within the delay" (seed: u32)
     }
   }
 
-  events = random_events(edit rng, board)
+  keymap_of(board.delay, rules, random_settings(edit rng, board))
+}
+
+fn without_repeats(events: [Event]) -> List<Event> {
   var is_down = [false; 128], changes = List<Event>()
   for event in events {
     if replace(edit is_down[event.key], event.is_press) != event.is_press { changes.push(event) }
   }
 
-  keymap = keymap_of(board.delay, rules, random_settings(edit rng, board))
+  changes
+}
+
+fn echo_of(event: Event) -> Keystroke {
+  if event.is_press { :down(Code(event.key)) } else { :up(Code(event.key)) }
+}
+
+test "every press takes effect once, in order, and within the delay" (seed: u32) {
+  var rng = random.new(seed)
+  board = edge_board(edit rng)
+  keymap = echoing_keymap(edit rng, board)
+  events = random_events(edit rng, board)
+  changes = without_repeats(events)
   sent = run(keymap, events, :when_asked)
   expect sent.size == changes.size
   for at, change in changes {
-    code = Code(change.key)
-    expect sent[at].1 == if change.is_press { :down(code) } else { :up(code) }
+    expect sent[at].1 == echo_of(change)
     expect change.at <= sent[at].0 <= change.at + board.delay
   }
+}
+
+test "no change of keymap loses, repeats, reorders or cuts short a press" (seed: u32) {
+  var rng = random.new(seed), sent = List<Keystroke>()
+  board = edge_board(edit rng)
+  var machine = Machine(echoing_keymap(edit rng, board))
+  events = random_events(edit rng, board)
+  for event in events {
+    if rng.below(10) == 0 {
+      next_board = edge_board(edit rng)
+      sent.append(change_to(edit machine, echoing_keymap(edit rng, next_board), event.at))
+    }
+
+    sent.append(feed(edit machine, event, event.at))
+  }
+
+  sent.append(change_to(edit machine, Keymap(delay: 0), machine.now))
+  expect sent == without_repeats(events).map(echo_of)
 }
