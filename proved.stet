@@ -3,7 +3,7 @@
 // an `emit` of their own.
 
 import ./engine/rules  // This is so that its proofs ship with the package.
-import ./tryboth { Key, Keystroke, Machine, Time }
+import ./tryboth { Key, Keymap, Keystroke, Machine, Time }
 
 pub type Call = press(Key) | release(Key) | tick
 
@@ -23,7 +23,16 @@ pub fn make_call(edit machine: Machine, call: Call, at: Time) -> Int? {
   machine.next_tick()
 }
 
-// In these three, `emit` is given exactly the keystrokes in `machine.sent()`, in the same order. So
+// So does a change of keymap, except that it frees the keymap that it's finished with.
+pub fn make_change(edit machine: Machine, take keymap: Keymap, at: Time) {
+  claim never allocates
+  claim never panics
+  claim terminates
+
+  machine.change_keymap(keymap, at, _ => {})
+}
+
+// In these four, `emit` is given exactly the keystrokes in `machine.sent()`, in the same order. So
 // every claim about that record is a claim about what a caller's computer gets.
 pub fn hear_press(edit machine: Machine, key: Key, at: Time, edit heard: List<Keystroke>) {
   proved require heard == machine.sent()
@@ -52,6 +61,22 @@ pub fn hear_tick(edit machine: Machine, at: Time, edit heard: List<Keystroke>) {
   claim heard == machine.sent()
 
   machine.tick(at, keystroke => {
+    invariant heard == machine.sent()
+
+    heard.push(keystroke)
+  })
+}
+
+pub fn hear_change(
+  edit machine: Machine,
+  take keymap: Keymap,
+  at: Time,
+  edit heard: List<Keystroke>,
+) {
+  proved require heard == machine.sent()
+  claim heard == machine.sent()
+
+  machine.change_keymap(keymap, at, keystroke => {
     invariant heard == machine.sent()
 
     heard.push(keystroke)

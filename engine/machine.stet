@@ -75,6 +75,15 @@ pub fn Machine.tick(edit self, at: Time, emit: fn(Keystroke)) fails OutOfOrder {
 // held back, and a code that's down stays down until its key is let go.
 pub fn Machine.change_keymap(edit self, take keymap: Keymap, at: Time, emit: fn(Keystroke))
     fails OutOfOrder {
+  claim if succeeds { @has_changed_to(keymap, old self, at) } else { @has_refused(old self, at) }
+
+  // With nothing held back, a change sends nothing, and locks, unlocks and types nothing.
+  claim if old @sequencer.backlog.size == 0 {
+    @sent() == (old self).sent()
+      and @sequencer.layers.is_locked == old @sequencer.layers.is_locked
+      and @sequencer.last_typed == old @sequencer.last_typed
+  }
+
   @advance(none, at, emit)
 
   // Every key's deadline has come by then. The clock itself stays at the call's time.
@@ -165,6 +174,20 @@ spec fn Machine.is_after(self, earlier: Machine, change: Change?, at: Time) -> B
     and has_noted_change
     and identical(@sequencer.keymap, keymap)
     and @sequencer.state() == start.after_turns(keymap, at)
+}
+
+// Whether every event took its turn on the old keymap, by a tick and then by the last deadline, and
+// the new keymap has all that they left, apart from the holds on layers.
+spec fn Machine.has_changed_to(self, keymap: Keymap, earlier: Machine, at: Time) -> Bool {
+  old_keymap = earlier.sequencer.keymap
+  ticked = earlier.sequencer.state().after_turns(old_keymap, at)
+  decided = ticked.after_turns(old_keymap, at + old_keymap.delay)
+
+  earlier.now <= @now
+    and @now == at
+    and @keys_down == earlier.keys_down
+    and decided.waiting.is_empty()
+    and @sequencer.is_fresh(keymap, decided)
 }
 
 spec fn Machine.has_refused(self, earlier: Machine, at: Time) -> Bool {

@@ -1,6 +1,7 @@
 // The harms that must never happen, for the proofs. Each is ruled out for any one turn of plain/,
 // and every call is proved to be a run of such turns. So a mistake that the code shares with its
-// plain version is still refused here.
+// plain version is still refused here. After its turns, a change of keymap also ends the holds on
+// layers.
 
 part proofs/rules
 
@@ -61,6 +62,24 @@ pub proof fn only_the_winner_changes_layers(
 
   if winner_of(state, keymap, now) is some(reading) {
     routine_keeps_layer(state.world, reading.words, holders_of(state, keymap, now), layer)
+  }
+}
+
+// A layer is only locked or unlocked by a press whose winner says so.
+pub proof fn only_the_winner_changes_locks(
+  state: State,
+  next: State,
+  keymap: Keymap,
+  now: Horizon,
+  layer: Layer,
+) {
+  require state.after_turn(keymap, now) == next
+  require state.world.layers.is_locked[layer] != next.world.layers.is_locked[layer]
+  claim winner_of(state, keymap, now) is some(reading)
+    and has_effect(reading.words, :toggle_layer(layer))
+
+  if winner_of(state, keymap, now) is some(reading) {
+    routine_keeps_lock(state.world, reading.words, holders_of(state, keymap, now), layer)
   }
 }
 

@@ -4,7 +4,7 @@
 // thread for each of its key's readings, and the events behind it rule threads out. When one wins,
 // its effects are committed, and those events then take their turns, on the layers that it left.
 
-import ./backlog { Backlog, Event, Horizon }
+import ./backlog { Backlog, Event, Horizon, Time }
 import ./bytecode { Code, Layer, Word, decode }
 import ./computer { Keystroke }
 import ./keymap { Keymap }
@@ -51,6 +51,7 @@ internal fn Sequencer.add(edit self, event: Event) {
 // Moves to another keymap, with no layer held. The output is kept, since it owes releases.
 internal fn Sequencer.start_afresh(edit self, take keymap: Keymap) {
   proved require @backlog.size == 0
+  claim @is_fresh(keymap, (old self).state())
 
   @keymap = keymap
   @layers.let_go_of_all()
@@ -65,9 +66,16 @@ internal fn Sequencer.take_turns(edit self, now: Horizon, emit: fn(Keystroke)) {
     if (old self).is_released(key) { @is_released(key) }
   }
 
+  claim every time: Time {
+    if (old @backlog).has_nothing_after(time) { @backlog.has_nothing_after(time) }
+  }
+
   while @take_turn(now, emit) {
     decreases @backlog.size
     invariant @state().after_turns(@keymap, now) == (old self).state().after_turns(@keymap, now)
+    invariant every time: Time {
+      if (old @backlog).has_nothing_after(time) { @backlog.has_nothing_after(time) }
+    }
 
     // No key sticks, because each turn keeps this true.
     invariant every key: Key {
@@ -90,6 +98,10 @@ fn Sequencer.take_turn(edit self, now: Horizon, emit: fn(Keystroke)) -> Bool {
   // go to keys whose presses it took from the backlog.
   claim every key: Key {
     if (old self).is_released(key) { @is_released(key) }
+  }
+
+  claim every time: Time {
+    if (old @backlog).has_nothing_after(time) { @backlog.has_nothing_after(time) }
   }
 
   first = @backlog.events().first() else return false
@@ -172,6 +184,16 @@ fn commit(
 
 spec fn world_of(layers: Layers, output: Output) -> World {
   World { codes: output.codes(), layers }
+}
+
+// Whether the sequencer is like a new one, but for an earlier state's codes, locks and typing.
+pub spec fn Sequencer.is_fresh(self, keymap: Keymap, earlier: State) -> Bool {
+  identical(@keymap, keymap)
+    and @backlog.size == 0
+    and @output.codes() == earlier.world.codes
+    and @layers.is_locked == earlier.world.layers.is_locked
+    and @last_typed == earlier.last_typed
+    and every key: Key, layer: Layer { not @layers.holds(key, layer) }
 }
 
 // Whether the clock can be set to a time: no event is later, and any race is sound up to then.

@@ -48,6 +48,16 @@ proof fn routine_keeps_layer(world: World, words: [Word], keys: KeySet, layer: L
   }
 }
 
+proof fn routine_keeps_lock(world: World, words: [Word], keys: KeySet, layer: Layer) {
+  decreases words.size
+  claim has_effect(words, :toggle_layer(layer))
+    or world.after_routine(words, keys).layers.is_locked[layer] == world.layers.is_locked[layer]
+
+  if words.size > 0 {
+    routine_keeps_lock(world, words[..words.size - 1], keys, layer)
+  }
+}
+
 proof fn stays_out(contest: Contest, events: [Event], now: Horizon, count: Int, reading: Size) {
   require 0 < count <= events.size <= backlog_capacity, reading < contest.binding.readings.size
 
