@@ -70,6 +70,22 @@ fn add_home_row(edit keymap: Keymap) {
 
 **The cost is that a modifier needs a short pause after typing:** here 150 ms from the last press that typed, or 250 ms after its own letter. Any sooner, and you get the letter, however long you hold it. Space, Backspace and the arrows type too, as does any code but a modifier. A shortcut on one hand also needs its modifier held for the whole term.
 
+## Changing the keymap
+`change_keymap` gives a running machine any other keymap, or the same one again. Like the other calls, it may send keystrokes, and is refused only if its time goes backward.
+
+```stet
+var game = Keymap(delay: 0)
+game.bind(0, f_key, Routine().press(codes.g))
+
+machine.change_keymap(game, 2000, send)
+machine.press(f_key, 2100, send)  // down 10, which is g
+```
+
+It first does what a tick would, and then starts afresh with the new bindings, chords, hands and delay. Locked layers stay locked, and what you last typed still counts for a streak or a repeat, by the new times. If you're in the middle of typing:
+- **What's held back is decided at once, by the old keymap,** as if you typed nothing more until its deadline. So a home-row key that's still down and undecided becomes its modifier. To avoid that, make the change when `next_tick()` is none.
+- **A code that's down stays down** until you let go of its key, which has its new meaning from its next press.
+- **A layer that's only held goes off.**
+
 ## Writing a reading
 `tryboth/readings` has `tap_hold`, in three flavors, `home_row` and `double_tap`. For anything else, chain calls on `Routine()`. They build bytecode, with 16 bits for each instruction.
 
@@ -100,14 +116,14 @@ The best reading that's alive wins as soon as it has met its waits, and it's eit
 If you let go of the keys that hold a layer while one of its keys is undecided, you've left that layer, unless it's locked or is layer 0. That key's readings can then no longer wait for `:pressed_again` or for the rest of a chord, so your next press is a new one. The others, such as a tap-hold's, carry on. NOTES.md has the fine points.
 
 ## Size and speed
-There are 128 keys, 16 layers, 16 readings for a key (counting its chords), and a delay of up to 2,047 ms. A chord has 2 to 32 different keys and a window of at least 1 ms, which takes presses that have the same time. A streak or a repeat can last up to 2,047 ms, whatever the delay. A routine can be any length. A machine takes about 10 KiB, plus its bindings.
+There are 128 keys, 16 layers, 16 readings for a key (counting its chords), and a delay of up to 2,047 ms. A chord has 2 to 32 different keys and a window of at least 1 ms, which takes presses that have the same time. A streak or a repeat can last up to 2,047 ms, whatever the delay. A routine can be any length. A machine takes about 10 KiB, plus its bindings. It only ever keeps one keymap, so a change frees the old one. If you go on using a keymap that you pass in, Stet copies it for the call, which allocates.
 
 On ten million events, bench/main.stet measured about 60 ns an event for plain keys, 100 ns when each key is a tap, a hold and a chord, and 1.2 µs with all 16 threads running and the backlog full.
 
 ## What's proved
 These hold for any keymap and any typing.
 - **Nothing from a rejected reading reaches the computer, or changes a layer.** Each keystroke is one that the winner's routine asks for, or the release of a code whose key was let go. A reading that's ruled out never comes back or wins.
-- **The right reading wins.** A winner has met its waits, and every reading that outranks it is ruled out. At the deadline, it's the highest priority that has met its waits. Before then, it's the last one alive, or no typing could have ruled it out. The deadline only comes early if 32 events are held back. A reading is only ruled out by an `unless`, a wait that its limit or the deadline ends, a second press that it didn't ask for, part of its chord being let go too soon or covered by a layer, a streak or a repeat, or a wait for a press of its own keys once its layer is left. An event that both ends its wait and rules it out, rules it out.
+- **The right reading wins.** A winner has met its waits, and every reading that outranks it is ruled out. At the deadline, it's the highest priority that has met its waits. Before then, it's the last one alive, or no typing could have ruled it out. The deadline only comes early if 32 events are held back, or the keymap is changed. A reading is only ruled out by an `unless`, a wait that its limit or the deadline ends, a second press that it didn't ask for, part of its chord being let go too soon or covered by a layer, a streak or a repeat, or a wait for a press of its own keys once its layer is left. An event that both ends its wait and rules it out, rules it out.
 - **A layer that you've left takes no more presses.** A press that comes after that never becomes part of the undecided key's winner. A reading that waits for such a press is ruled out at once, or as soon as it comes to that wait. Leaving changes no other reading, and leaving another layer changes none.
 - **A reading that a streak or a repeat rules out never wins, and holds nothing back.** Its key is decided just as it would be without that reading, and at the same time. It's ruled out just when one of its conditions says so, wherever that stands in its routine.
 - **A home-row key or chord is never its hold in a streak or on a repeat.** A key is then its tap at once, if it's in no chord and its tap has no conditions.
@@ -117,12 +133,14 @@ These hold for any keymap and any typing.
 - **A code stays down until its key is let go,** unless that key's routine releases it. If it isn't a modifier and is pressed again meanwhile, it goes up and straight back down.
 - **Keys take effect in order, and none is lost.** The exception is a further press that the winner waited for, as in a chord or a double tap, which becomes part of the first, along with any release of that key before it. A press always has a winner if its key has a reading with no conditions.
 - **The delay is kept.** After any call, no event that's as old as the delay is still held back. `next_tick` is never later than that, is always later than `machine.now`, and an earlier tick would have nothing to do. A late tick changes when keystrokes are sent, but not which, or their order.
+- **A change of keymap loses no key, and leaves nothing of the old keymap.** Every event that was held back takes effect by the old keymap, as it would have with no more typing, and nothing else is sent. The machine then has just the new keymap, with nothing held back, no layer held and its clock at the call's time. The codes that are down, the locked layers and what you last typed are as those events left them.
+- **Only your keys lock or unlock a layer,** by a winner's `toggle_layer`.
 - **A key means what it was bound to** on the highest layer that's on and binds it. `bind_readings` keeps the order that it's given, and a larger chord outranks a smaller one.
 - **A chord is accepted** just when it has 2 to 32 different keys and a window of at least 1 ms, each key is bound on its layer and has room, it's new there, and none of its readings waits or settles past the delay, counting the window. Each key keeps its readings and gains the chord's, behind any earlier chord of that size.
 - **Binding never panics or hangs,** and a binding that's refused changes nothing.
 - **A machine's calls never allocate, panic or hang,** unless your `emit` does. One is refused just when its time goes backward, and then changes nothing.
 
-Each call is proved to do exactly what the plain version in engine/plain/ says, and engine/rules.stet shows that this does no harm. proved.stet shows that `emit` is given just those keystrokes.
+Each call is proved to do exactly what the plain version in engine/plain/ says with each event, and engine/rules.stet shows that this does no harm. proved.stet shows that `emit` is given just those keystrokes.
 
 The proofs stop here:
 - They're checked with the `emit` functions in this package, and say nothing of what yours does with a keystroke, or of a machine whose `emit` has panicked.
