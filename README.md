@@ -123,24 +123,35 @@ On ten million events, bench/main.stet measured about 60 ns an event for plain k
 ## What's proved
 These hold for any keymap and any typing.
 - **Nothing from a rejected reading reaches the computer, or changes a layer.** Each keystroke is one that the winner's routine asks for, or the release of a code whose key was let go. A reading that's ruled out never comes back or wins.
-- **The right reading wins.** A winner has met its waits, and every reading that outranks it is ruled out. At the deadline, it's the highest priority that has met its waits. Before then, it's the last one alive, or no typing could have ruled it out. The deadline only comes early if 32 events are held back, or the keymap is changed. A reading is only ruled out by an `unless`, a wait that its limit or the deadline ends, a second press that it didn't ask for, part of its chord being let go too soon or covered by a layer, a streak or a repeat, or a wait for a press of its own keys once its layer is left. An event that both ends its wait and rules it out, rules it out.
-- **A layer that you've left takes no more presses.** A press that comes after that never becomes part of the undecided key's winner. A reading that waits for such a press is ruled out at once, or as soon as it comes to that wait. Leaving changes no other reading, and leaving another layer changes none.
+- **The right reading wins.** A winner has met its waits, and every reading that outranks it is ruled out. At the deadline, it's the highest priority that has met its waits. Before then, it's the last one alive, or no typing could have ruled it out.
+- **A reading is only ruled out by one of these,** even if the same event also ends its wait:
+  - an `unless`, a streak or a repeat
+  - a wait that runs out of time, or reaches the deadline
+  - a second press of its key while it's waiting for something else
+  - a key of its chord being let go too soon, or covered by a higher layer
+  - waiting for a press of its own keys once you've left its layer
+- **A layer that you've left takes no more presses.** Once you let go of the keys that hold it, no later press joins one of its double taps or chords. Only that layer's readings which wait for such a press are ruled out. Layer 0 and a locked layer are never left, and unlocking one doesn't count.
 - **A reading that a streak or a repeat rules out never wins, and holds nothing back.** Its key is decided just as it would be without that reading, and at the same time. It's ruled out just when one of its conditions says so, wherever that stands in its routine.
 - **A home-row key or chord is never its hold in a streak or on a repeat.** A key is then its tap at once, if it's in no chord and its tap has no conditions.
 - **Only what you really typed counts as typing.** A key or a chord counts just when its winner sends the computer a press of a code other than a modifier, and is dated at its first press. A new machine has typed nothing, and a late tick changes no streak.
 - **Another key is on the same hand** just when it has a hand, and all of the reading's keys are on it. A key's latest setting counts. Binding changes no hand, and setting a hand changes no binding.
-- **No key sticks.** Each code's presses and releases alternate. Once a key's release has taken effect, it holds no code or layer, and when every key is up and nothing is held back, the computer has no code down.
+- **No key sticks.** Each code's presses and releases alternate. Once a key's release has taken effect, it holds no code or layer, and when every key is up and nothing is held back, the computer has no code down. A release that's refused doesn't count, so repeat it with `machine.now`.
 - **A code stays down until its key is let go,** unless that key's routine releases it. If it isn't a modifier and is pressed again meanwhile, it goes up and straight back down.
-- **Keys take effect in order, and none is lost.** The exception is a further press that the winner waited for, as in a chord or a double tap, which becomes part of the first, along with any release of that key before it. A press always has a winner if its key has a reading with no conditions.
+- **Keys take effect in order.** The further presses of a chord or a double tap become part of its first, and so does a release between two presses of one of its keys.
+- **No press is lost if its key has a reading with no conditions.** Without one, all of its readings may be ruled out, and it then does nothing.
 - **The delay is kept.** After any call, no event that's as old as the delay is still held back. `next_tick` is never later than that, is always later than `machine.now`, and an earlier tick would have nothing to do. A late tick changes when keystrokes are sent, but not which, or their order.
-- **A change of keymap loses no key, and leaves nothing of the old keymap.** Every event that was held back takes effect by the old keymap, as it would have with no more typing, and nothing else is sent. The machine then has just the new keymap, with nothing held back, no layer held and its clock at the call's time. The codes that are down, the locked layers and what you last typed are as those events left them.
-- **Only your keys lock or unlock a layer,** by a winner's `toggle_layer`.
+- **A change of keymap first decides all that's held back,** by the old keymap, as if you typed nothing more until its deadline. It sends nothing else.
+- **After a change, presses go by the new keymap alone.** Nothing is held back, no layer is held, and the clock is at the call's time. The codes that are down, the locked layers and what you last typed carry over.
+- **Only a winner's `toggle_layer` locks or unlocks a layer.**
 - **A key means what it was bound to** on the highest layer that's on and binds it. `bind_readings` keeps the order that it's given, and a larger chord outranks a smaller one.
-- **A chord is accepted** just when it has 2 to 32 different keys and a window of at least 1 ms, each key is bound on its layer and has room, it's new there, and none of its readings waits or settles past the delay, counting the window. Each key keeps its readings and gains the chord's, behind any earlier chord of that size.
+- **A chord is accepted** just when it has 2 to 32 different keys and a window of at least 1 ms, it's new on its layer, each key is bound there and would have at most 16 readings, and neither its window nor any wait or `settle_after` is longer than the delay. Each key keeps its readings and gains the chord's, behind any earlier chord of that size.
 - **Binding never panics or hangs,** and a binding that's refused changes nothing.
-- **A machine's calls never allocate, panic or hang,** unless your `emit` does. One is refused just when its time goes backward, and then changes nothing.
+- **A machine's calls never allocate, panic or hang,** unless your `emit` does. Copying a keymap that you pass in and go on using does allocate.
+- **A call is refused just when its time goes backward,** and then changes nothing.
 
-Each call is proved to do exactly what the plain version in engine/plain/ says with each event, and engine/rules.stet shows that this does no harm. proved.stet shows that `emit` is given just those keystrokes.
+**The deadline comes early in just two cases:** when 32 events are held back, and when the keymap is changed. The rules above still hold, but the winner may not be the one that you meant. A key that you were about to let go becomes its hold, even one that locks a layer, and a reading that's still waiting is ruled out.
+
+Each call is proved to do exactly what the plain version in engine/plain/ says with each event, and engine/rules.stet proves the rules on typing from that. proved.stet shows that `emit` is given just those keystrokes.
 
 The proofs stop here:
 - They're checked with the `emit` functions in this package, and say nothing of what yours does with a keystroke, or of a machine whose `emit` has panicked.
