@@ -1,7 +1,7 @@
 # Notes
 
 ## Open questions
-- **What becomes of keys that are down or held back when the keymap changes?** The machine is meant to start afresh, but forgetting them would break rules 3 and 5. So the old keymap decides at once what's held back, and a code stays down until its key is let go. An undecided home-row key thus becomes its modifier, as at its deadline. The alternative is its letter, which would need an exception to rule 2.
+None.
 
 ## Rules that must always hold
 1. Nothing from a reading that was ruled out reaches my computer, and it changes none of my layers.
@@ -15,7 +15,8 @@
 9. A reading that a streak or a repeat rules out never wins, and never holds a key back. So a home-row key in a streak is never its modifier.
 10. Only what I really typed counts as typing. A rejected reading never does, and a late tick changes no streak.
 11. A key that I press after a change of keymap takes its meaning from the new keymap alone.
-12. Only my keys lock or unlock a layer. A change of keymap doesn't.
+12. Only my keys lock or unlock a layer. A change of keymap doesn't, and a lock by a key that it decides counts as that key's doing.
+13. At a change of keymap, the old keymap decides what's held back as at its deadline, a code stays down until its key is let go, and a layer that's only held goes off.
 
 ## Other rules
 - A key's deadline counts from its own press, even if it was held back behind another key.
