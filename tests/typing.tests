@@ -49,6 +49,7 @@ fn name(code: Code) -> Text {
   if code == codes.left_alt { return "alt" }
   if code == codes.tab { return "tab" }
   if code == codes.escape { return "esc" }
+  if code == codes.backspace { return "backspace" }
   if code == codes.space { return "space" }
   if codes.digit_1 <= code <= codes.digit_9 { return "{Int(code - codes.digit_1) + 1}" }
   "{Char(u8(code - codes.a) + 'a')}"

@@ -1,0 +1,63 @@
+// What a release does while it's held back behind an undecided key.
+
+import tryboth { Code, Keymap, Keystroke, Machine, Routine }
+import tryboth/codes
+import tryboth/readings { double_tap, home_row }
+import ./typing { key, play }
+
+fn press(code: Code) -> Routine { Routine().press(code) }
+
+// Key b is Backspace, s is Shift, and p is Shift and 1. Key f is a home-row key, x is a double tap,
+// and j and k together are Escape.
+fn board() -> Keymap {
+  var keymap = Keymap(delay: 200)
+  for letter in "ejk".bytes {
+    keymap.bind(0, key(letter), press(codes.a + Code(key(letter))))
+  }
+
+  keymap.bind(0, key('b'), press(codes.backspace))
+  keymap.bind(0, key('s'), press(codes.left_shift))
+  keymap.bind(0, key('p'), press(codes.left_shift).press(codes.digit_1))
+  keymap.bind_readings(
+    0,
+    key('f'),
+    home_row(press(codes.f), press(codes.left_shift), 200, 150, 250),
+  )
+  keymap.bind_readings(0, key('x'), double_tap(press(codes.x), press(codes.y), 200))
+  keymap.bind_chord(0, [key('j'), key('k')], 50, press(codes.escape))
+  keymap
+}
+
+test "a key stops repeating when it's let go, though a later one is undecided" {
+  expect play(board(), "+b 590 +f 600 -b 900 -f")
+    == "+backspace 600 -backspace 790 +shift 900 -shift"
+}
+
+test "the call first does what a late tick would" {
+  var machine = Machine(board()), sent = List<Keystroke>()
+  machine.press(key('b'), 0, _ => {})
+  machine.press(key('f'), 590, stroke => sent.push(stroke))
+  expect sent.is_empty()
+  machine.release(key('b'), 790, stroke => sent.push(stroke))
+  expect sent == [:down(codes.left_shift), :up(codes.backspace)]
+}
+
+test "a modifier still waits its turn" {
+  expect play(board(), "+s 100 +f 120 -s 160 -f") == "+shift 160 +f -shift -f"
+  expect play(board(), "+p 300 +f 320 -p 360 -f") == "+shift +1 320 -1 360 +f -shift -f"
+}
+
+test "a code stays down while another key holds it" {
+  expect play(board(), "+j 10 +k 400 +f 410 -j 420 -k 700 -f")
+    == "10 +esc 420 -esc 600 +shift 700 -shift"
+}
+
+test "a key that's pressed again is held back as usual" {
+  expect play(board(), "+b 590 +f 600 -b 620 +b 640 -b 700 -f")
+    == "+backspace 600 -backspace 640 +shift +backspace -backspace 700 -shift"
+}
+
+test "a press that takes effect in the same call counts" {
+  expect play(board(), "+f 10 +e 20 +x 30 -e 300 -f 310 -x")
+    == "30 +shift +e -e 220 +x 300 -shift 310 -x"
+}
