@@ -59,6 +59,14 @@ pub fn Machine.release(edit self, key: Key, at: Time, emit: fn(Keystroke)) fails
 
   claim if succeeds { not @keys_down.has(key) }
 
+  // Whatever else is undecided, the key is left with nothing that the computer would repeat, unless
+  // its own press is still held back.
+  claim if succeeds and (old @keys_down).has(key) {
+    (every code: Code {
+      0xe0 <= code <= 0xe7 or not @sequencer.output.holds(key, code)
+    }) or any event in @sequencer.backlog.events() { event.key == key and event.is_press }
+  }
+
   @advance(Change { key, is_press: false }, at, emit)
 }
 

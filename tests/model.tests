@@ -51,8 +51,10 @@ pub fn Model.is_layer_on(self, layer: Layer) -> Bool {
 pub fn Model.is_idle(self) -> Bool { @pending.is_empty() }
 
 pub fn Model.feed(edit self, event: Event?, now: Time) -> List<Keystroke> {
+  var lifted: Key? = none
   if event is some(change) and change.is_press != @fingers.has(change.key) {
     if change.is_press { @fingers.add(change.key) } else { _ = @fingers.swap_remove(change.key) }
+    if not change.is_press { lifted = change.key }
     @pending.push(change)
   }
 
@@ -62,9 +64,15 @@ pub fn Model.feed(edit self, event: Event?, now: Time) -> List<Keystroke> {
       if not @try_to_decide(now, edit sent) { break }
     } else {
       @layer_holds.retain(hold => hold.0 != first.key)
-      codes = @code_holds.filter(hold => hold.0 == first.key).map(hold => hold.1).sorted()
-      for code in codes { @release(code, [first.key], edit sent) }
+      for code in @codes_of(first.key) { @release(code, [first.key], edit sent) }
       _ = @pending.remove(0)
+    }
+  }
+
+  // If the release is still held back, but its press isn't, only modifiers and layers wait for it.
+  if lifted is some(key) and @pending.count(each => each.key == key) == 1 {
+    for code in @codes_of(key) {
+      if code < 224 or code > 231 { @release(code, [key], edit sent) }
     }
   }
 
@@ -269,6 +277,10 @@ fn Model.commit(edit self, winner: Candidate, used: Int, edit sent: List<Keystro
       :unless(_) | :settle_after(_) | :wait_for(_, _) | :not_in_streak(_) | :not_on_repeat(_) => {}
     }
   }
+}
+
+fn Model.codes_of(self, key: Key) -> List<Code> {
+  @code_holds.filter(hold => hold.0 == key).map(hold => hold.1).sorted()
 }
 
 fn Model.is_down(self, code: Code) -> Bool { @code_holds.any(hold => hold.1 == code) }

@@ -301,8 +301,12 @@ test "ticking when asked is enough, and late ticks change only the timing" (seed
   expect run(keymap, events, :only_at_the_end).map(sent => sent.1) == on_time.map(sent => sent.1)
 }
 
-// Each reading presses the code that has its key's number, so the output should echo the input.
-fn echoing_keymap(edit rng: Rng, board: Board) -> Keymap {
+// These give each key of an edge board a code of its own.
+fn modifier_of(key: Key) -> Code { Code(0xe0 + key % 5) }
+fn letter_of(key: Key) -> Code { Code(key) }
+
+// Each reading presses its key's own code, so the output should echo the input.
+fn echoing_keymap(edit rng: Rng, board: Board, code_of: fn(Key) -> Code) -> Keymap {
   var rules = random_rules(edit rng, board)
   rules.retain(rule => rule.layer == 0 and rule.keys.size == 1)
   for edit rule in rules {
@@ -310,7 +314,7 @@ fn echoing_keymap(edit rng: Rng, board: Board) -> Keymap {
     for edit steps in rule.readings {
       steps.retain(step => step is not :press(_) | :release(_) | :hold_layer(_) | :toggle_layer(_))
       steps.retain(step => step is not :wait_for(:pressed_again, _))
-      steps.push(:press(Code(rule.keys[0])))
+      steps.push(:press(code_of(rule.keys[0])))
     }
   }
 
@@ -326,20 +330,20 @@ fn without_repeats(events: [Event]) -> List<Event> {
   changes
 }
 
-fn echo_of(event: Event) -> Keystroke {
-  if event.is_press { :down(Code(event.key)) } else { :up(Code(event.key)) }
+fn echo_of(event: Event, code_of: fn(Key) -> Code) -> Keystroke {
+  if event.is_press { :down(code_of(event.key)) } else { :up(code_of(event.key)) }
 }
 
 test "every press takes effect once, in order, and within the delay" (seed: u32) {
   var rng = random.new(seed)
   board = edge_board(edit rng)
-  keymap = echoing_keymap(edit rng, board)
+  keymap = echoing_keymap(edit rng, board, modifier_of)
   events = random_events(edit rng, board)
   changes = without_repeats(events)
   sent = run(keymap, events, :when_asked)
   expect sent.size == changes.size
   for at, change in changes {
-    expect sent[at].1 == echo_of(change)
+    expect sent[at].1 == echo_of(change, modifier_of)
     expect change.at <= sent[at].0 <= change.at + board.delay
   }
 }
@@ -347,17 +351,51 @@ test "every press takes effect once, in order, and within the delay" (seed: u32)
 test "no change of keymap loses, repeats, reorders or cuts short a press" (seed: u32) {
   var rng = random.new(seed), sent = List<Keystroke>()
   board = edge_board(edit rng)
-  var machine = Machine(echoing_keymap(edit rng, board))
+  var machine = Machine(echoing_keymap(edit rng, board, modifier_of))
   events = random_events(edit rng, board)
   for event in events {
     if rng.below(10) == 0 {
       next_board = edge_board(edit rng)
-      sent.append(change_to(edit machine, echoing_keymap(edit rng, next_board), event.at))
+      keymap = echoing_keymap(edit rng, next_board, modifier_of)
+      sent.append(change_to(edit machine, keymap, event.at))
     }
 
     sent.append(feed(edit machine, event, event.at))
   }
 
   sent.append(change_to(edit machine, Keymap(delay: 0), machine.now))
-  expect sent == without_repeats(events).map(echo_of)
+  expect sent == without_repeats(events).map(event => echo_of(event, modifier_of))
+}
+
+test "a letter goes up as its key does, unless its press is held back, and all else is in order" (
+  seed: u32,
+) {
+  var rng = random.new(seed), owed = List<Event>()
+  board = edge_board(edit rng)
+  var machine = Machine(echoing_keymap(edit rng, board, letter_of))
+  for change in without_repeats(random_events(edit rng, board)) {
+    var sent = List<Keystroke>()
+    if rng.below(20) == 0 {
+      sent = change_to(edit machine, echoing_keymap(edit rng, board, letter_of), change.at)
+    }
+
+    sent.append(feed(edit machine, change, change.at))
+    owed.push(change)
+    while owed.first() is some(oldest) and sent.first() == echo_of(oldest, letter_of) {
+      _ = owed.remove(0)
+      _ = sent.remove(0)
+    }
+
+    if not change.is_press and owed.count(event => event.key == change.key) == 1 {
+      expect sent == [echo_of(change, letter_of)]
+      _ = owed.pop()
+    } else {
+      expect sent.is_empty()
+    }
+
+    expect owed.all(event => change.at - event.at < board.delay)
+  }
+
+  expect feed(edit machine, none, machine.now + board.delay)
+    == owed.map(event => echo_of(event, letter_of))
 }
