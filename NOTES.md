@@ -17,6 +17,8 @@ None.
 11. A key that I press after a change of keymap takes its meaning from the new keymap alone.
 12. Only my keys lock or unlock a layer. A change of keymap doesn't, and a lock by a key that it decides counts as that key's doing.
 13. At a change of keymap, the old keymap decides what's held back as at its deadline, a code stays down until its key is let go, and a layer that's only held goes off.
+14. Once I let go of a key whose press has taken effect, it keeps no code but a modifier down, whatever else is undecided.
+15. A late tick changes when keystrokes are sent, but not which, or their order.
 
 ## Other rules
 - A key's deadline counts from its own press, even if it was held back behind another key.
@@ -26,7 +28,8 @@ None.
 - A key whose readings are all ruled out does nothing. A last reading with no conditions prevents that.
 - The machine can hold back 32 events. When the 32nd comes, the oldest key is decided as if its deadline had come. That rules out any reading that's still waiting, so rule 5 needs each key to have one with no conditions.
 - A reading that's the only one left doesn't wait out its last `unless`. So a key that should only act when it's held needs an empty reading below that one.
-- Releases wait their turn behind an undecided key too, so that a Shift which is let go early still applies to it.
+- A release waits its turn behind an undecided key too, so that a Shift which is let go early still applies to it. But if the key's press has taken effect by the end of the call that lets it go, that call ends by releasing its codes other than the eight modifiers, lowest first.
+- If its press is still held back then, the whole release waits its turn, even once the press has taken effect.
 - A second press of a key that's down, or a release of one that's up, only moves the clock.
 - A call whose time is earlier than the last one's is refused, and changes nothing. The caller can repeat it with `machine.now`.
 - A code that several keys hold, as a chord's do, goes up with the last of them.
@@ -36,7 +39,7 @@ None.
 - A layer is on while it's locked or any key holds it.
 - An undecided key's readings come from one layer, which is *left* once every key that held it, when the undecided key's turn came, has been let go. No later press undoes that. Layer 0 and a locked layer are never left.
 - Leaving that layer at once rules out each reading that's waiting for a further press of its own key, or for the rest of its chord, and later any that comes to such a wait. The others carry on, and leaving any other layer rules nothing out.
-- The release that leaves a layer still waits its turn before it releases a code or turns the layer off.
+- The release that leaves a layer still waits its turn before it releases a modifier or turns the layer off.
 - A chord is refused if it has fewer than 2 or more than 32 different keys, or a window of 0, even when it's given no readings. Its size is reported first, then its window, and then any other error. A time of 0 is accepted anywhere else.
 - A chord's keys have to be bound on its layer first. A chord is off while a higher layer covers any of them.
 - A chord is ruled out if one of its keys is let go, or another key is pressed, before it's complete.
@@ -53,4 +56,4 @@ None.
 - A home-row chord still waits for the rest of its keys in a streak, since its tap isn't ruled out.
 - A change of keymap first has the old keymap decide all that's held back, as if I typed nothing more until every deadline had passed. That call sends the keystrokes. Those keys lock layers and count as typing as usual, and no later press joins their double taps or chords.
 - A change of keymap, even to the same one, then ends every key's hold on a layer. Locked layers and what I last typed carry over, and a repeat goes by the key, whatever it now means.
-- A key that's down at a change of keymap is still down after it, so it only takes its new meaning once it's let go and pressed again. Its release is like any other: it waits its turn, and rules out an incomplete chord that has that key.
+- A key that's down at a change of keymap is still down after it, so it only takes its new meaning once it's let go and pressed again. Its release is like any other: a modifier waits its turn, and it rules out an incomplete chord that has that key.

@@ -35,6 +35,11 @@ fn main() {
 
 Times are in milliseconds, and codes are USB HID keyboard usages. The machine has no clock, so **call `tick`** on every scan of the keys, or set a timer for `next_tick()`. To see five timelines, build the demo with `stet build demo/main.stet -o tmp/demo`, and run `tmp/demo`.
 
+## Letting go
+When you let go of a key, its codes go up in that call, even if a later key is still undecided, so Backspace stops deleting. Its modifiers and layers wait their turn, since they still apply to the keys that you pressed before you let go.
+
+**If the key's own press is still held back, its whole release waits.** Its code can then be down from the press's turn until the release's, which is at most the delay after you let go.
+
 ## Home-row modifiers
 `home_row` is a tap-hold that you can type prose on, for a key or a chord. Tell the keymap which hand presses each key, before or after you bind it, and leave your thumbs on neither.
 

@@ -8,5 +8,5 @@ test "the demo sends what its titles say" {
   printed = stdout.out.utf8_lossy()
   expect printed.lines().filter_map(line => line.trim().strip_prefix("-> ")).join(", ")
     == "f down, f up, Shift down, Shift up, Escape down, Escape up, "
-      + "f down, k down, f up, k up, Arrow down, Arrow up"
+      + "f down, f up, k down, k up, Arrow down, Arrow up"
 }

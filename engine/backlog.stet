@@ -29,6 +29,10 @@ pub fn Backlog.events(self) -> [Event] { @slots[..@size] }
 
 pub fn Backlog.is_full(self) -> Bool { @size == backlog_capacity }
 
+pub fn Backlog.has_press_of(self, key: Key) -> Bool {
+  @events().any(event => event.key == key and event.is_press)
+}
+
 internal fn Backlog.push(edit self, event: Event) {
   require not @is_full()
   proved require @has_nothing_after(event.at)

@@ -5,7 +5,6 @@ import ./bytecode { Code, Layer }
 import ./computer { Keystroke, is_down }
 import ./keymap { Keymap }
 import ./keys { Key, KeySet }
-import ./plain/turns { State }
 import ./sequencer { Sequencer, stays_at_rest, stays_ready }
 
 pub type Machine {
@@ -49,7 +48,9 @@ pub fn Machine.press(edit self, key: Key, at: Time, emit: fn(Keystroke)) fails O
   @advance(Change { key, is_press: true }, at, emit)
 }
 
-// Reports that a key was let go. If it wasn't down, it's the same as a tick.
+// Reports that a key was let go. If it wasn't down, it's the same as a tick. Its codes go up in
+// this call, apart from modifiers, even while a later key is undecided, so long as its own press
+// has taken effect.
 pub fn Machine.release(edit self, key: Key, at: Time, emit: fn(Keystroke)) fails OutOfOrder {
   claim if succeeds {
     @is_after(old self, Change { key, is_press: false }, at)
@@ -150,22 +151,29 @@ fn Machine.advance(edit self, change: Change?, at: Time, emit: fn(Keystroke)) fa
   proof stays_ready(@sequencer, @now, at)
   @now = at
 
+  var let_go: Key? = none
   if change is some(Change { key, is_press }) and is_press != @keys_down.has(key) {
-    if is_press { @keys_down.add(key) } else { @keys_down.remove(key) }
+    if is_press {
+      @keys_down.add(key)
+    } else {
+      @keys_down.remove(key)
+      let_go = key
+    }
+
     @sequencer.add(Event { key, is_press, at })
   }
 
   @sequencer.take_turns(at, emit)
+  if let_go is some(key) { @sequencer.release_early(key, emit) }
 }
 
-// Whether a call did just what plain/turns.stet says: a change of a key joined the end of the
-// backlog, and then the events there took their turns.
+// Whether a call did just what plain/turns.stet says, with an event only if a key really changed.
 spec fn Machine.is_after(self, earlier: Machine, change: Change?, at: Time) -> Bool {
   if earlier.sequencer.backlog.is_full() { return false }
   keymap = earlier.sequencer.keymap
-  var start = earlier.sequencer.state()
+  var coming: Event? = none
   if change is some(Change { key, is_press }) and is_press != earlier.keys_down.has(key) {
-    start = State { ..start, waiting: start.waiting + [Event { key, is_press, at }] }
+    coming = Event { key, is_press, at }
   }
 
   has_noted_change = every key: Key {
@@ -181,7 +189,7 @@ spec fn Machine.is_after(self, earlier: Machine, change: Change?, at: Time) -> B
     and @now == at
     and has_noted_change
     and identical(@sequencer.keymap, keymap)
-    and @sequencer.state() == start.after_turns(keymap, at)
+    and @sequencer.state() == earlier.sequencer.state().after_call(keymap, coming, at)
 }
 
 // Whether every event took its turn on the old keymap, by a tick and then by the last deadline, and

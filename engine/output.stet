@@ -78,33 +78,47 @@ pub fn Output.release(edit self, code: Code, keys: KeySet, emit: fn(Keystroke)) 
   @holders[Int(code)] = remaining
 }
 
-// Ends all of a key's holds. Modifiers have the highest codes, so they go up after the rest.
-pub fn Output.let_go(edit self, key: Key, emit: fn(Keystroke)) {
-  claim @codes() == (old self).codes().after_letting_go(key, code_count)
+// Which of a key's codes to let go of.
+pub type Reach = all_codes | all_but_modifiers
+
+pub fn Reach.has(self, code: Code) -> Bool { self is :all_codes or not is_modifier(code) }
+
+// Ends a key's holds, from the lowest code to the highest, so modifiers go up after letters.
+pub fn Output.let_go(edit self, key: Key, reach: Reach, emit: fn(Keystroke)) {
+  claim @codes() == (old self).codes().after_letting_go(key, reach, code_count)
   claim every code: Code, other: Key {
-    @holds(other, code) == ((old self).holds(other, code) and other != key)
+    @holds(other, code)
+      == ((old self).holds(other, code) and not (other == key and reach.has(code)))
   }
 
   span = @spans[key]
   spec start = @codes()
-  proof skips_other_codes(start, key, 0, span.lowest)
+  proof skips_other_codes(start, key, reach, 0, span.lowest)
   for at in Int(span.lowest)..Int(span.highest) + 1 {
-    invariant @codes() == start.after_letting_go(key, at)
+    invariant @codes() == start.after_letting_go(key, reach, at)
     invariant every code: Code, other: Key {
-      @holds(other, code) == ((old self).holds(other, code) and (other != key or Int(code) >= at))
+      @holds(other, code)
+        == ((old self).holds(other, code)
+          and not (other == key and reach.has(code) and Int(code) < at))
     }
 
-    if @holders[at].has(key) { @release(Code(at), KeySet.only(key), emit) }
+    if @holders[at].has(key) and reach.has(Code(at)) { @release(Code(at), KeySet.only(key), emit) }
   }
 
-  proof skips_other_codes(start, key, max(Int(span.lowest), Int(span.highest) + 1), code_count)
-  @spans[key] = Span {}
+  proof skips_other_codes(
+    start,
+    key,
+    reach,
+    max(Int(span.lowest), Int(span.highest) + 1),
+    code_count,
+  )
+  if reach is :all_codes { @spans[key] = Span {} }
 }
 
-proof fn skips_other_codes(codes: Codes, key: Key, start: Int, end: Int) {
+proof fn skips_other_codes(codes: Codes, key: Key, reach: Reach, start: Int, end: Int) {
   require 0 <= start <= end <= code_count
   require every at in start..end { not codes.holders[at].has(key) }
-  claim codes.after_letting_go(key, end) == codes.after_letting_go(key, start)
+  claim codes.after_letting_go(key, reach, end) == codes.after_letting_go(key, reach, start)
 }
 
 // Adds a code to each key's span.

@@ -8,7 +8,7 @@ fn sent_by(steps: [Step]) -> List<Keystroke> {
     match step {
       :press(key, code) => output.press(code, KeySet.only(key), stroke => sent.push(stroke))
       :release(key, code) => output.release(code, KeySet.only(key), stroke => sent.push(stroke))
-      :let_go(key) => output.let_go(key, stroke => sent.push(stroke))
+      :let_go(key) => output.let_go(key, :all_codes, stroke => sent.push(stroke))
     }
   }
 

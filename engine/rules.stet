@@ -12,6 +12,7 @@ import ./computer { Keystroke }
 import ./keymap { Binding, Keymap, Reading, max_readings }
 import ./keys { Key, KeySet }
 import ./layers { Layers }
+import ./output { Reach }
 import ./plain/contest { Contest, aged, keys_down_after, shown }
 import ./plain/effects { Codes, World }
 import ./plain/swallowing { events_left, holding_keys, is_swallowed, keys_pressed }
@@ -38,7 +39,7 @@ pub proof fn only_the_winner_is_heard(state: State, next: State, keymap: Keymap,
     }
   }
 
-  if key_let_go(state) is some(key) { letting_go_sends(before, key, 256) }
+  if key_let_go(state) is some(key) { letting_go_sends(before, key, :all_codes, 256) }
   if winner_of(state, keymap, now) is some(reading) {
     routine_sends(state.world, reading.words, holders_of(state, keymap, now))
   }
@@ -315,7 +316,10 @@ pub proof fn a_code_stays_down(
       and (reading.keys.has(key) or state.waiting[0].key == key)
       and has_effect(reading.words, :release(code)))
 
-  if key_let_go(state) is some(other) { letting_go_keeps(state.world.codes, other, 256, key, code) }
+  if key_let_go(state) is some(other) {
+    letting_go_keeps(state.world.codes, other, :all_codes, 256, key, code)
+  }
+
   if winner_of(state, keymap, now) is some(reading) {
     routine_keeps(state.world, reading.words, holders_of(state, keymap, now), key, code)
   }

@@ -3,9 +3,10 @@
 // Every event joins a backlog, and takes effect when it reaches the front. A press there forks a
 // thread for each of its key's readings, and the events behind it rule threads out. When one wins,
 // its effects are committed, and those events then take their turns, on the layers that it left.
+// Only a release can act ahead of its turn, on codes that the computer would go on repeating.
 
 import ./backlog { Backlog, Event, Horizon, Time }
-import ./bytecode { Code, Layer, Word, decode }
+import ./bytecode { Code, Layer, Word, decode, is_modifier }
 import ./computer { Keystroke }
 import ./keymap { Keymap }
 import ./keys { Key, KeySet }
@@ -84,6 +85,20 @@ internal fn Sequencer.take_turns(edit self, now: Horizon, emit: fn(Keystroke)) {
   }
 }
 
+// Releases the codes of a key that has just been let go, unless its press is still held back. Its
+// modifiers and layers wait for its turn, since they apply to the keys that are ahead of it.
+internal fn Sequencer.release_early(edit self, key: Key, emit: fn(Keystroke)) {
+  claim @state() == (old self).state().after_early_release(key)
+  claim identical(self, Sequencer { ..old self, output: @output })
+  claim every other: Key, code: Code {
+    @output.holds(other, code)
+      == ((old @output).holds(other, code)
+        and (other != key or is_modifier(code) or @backlog.has_press_of(key)))
+  }
+
+  if not @backlog.has_press_of(key) { @output.let_go(key, :all_but_modifiers, emit) }
+}
+
 // Has the oldest event take effect. Returns false if there's none, or if it's still undecided.
 fn Sequencer.take_turn(edit self, now: Horizon, emit: fn(Keystroke)) -> Bool {
   proved require @is_ready_for(now)
@@ -108,7 +123,7 @@ fn Sequencer.take_turn(edit self, now: Horizon, emit: fn(Keystroke)) -> Bool {
   is_new = not replace(edit @is_racing, false)
   if not first.is_press {
     @layers.let_go(first.key)
-    @output.let_go(first.key, emit)
+    @output.let_go(first.key, :all_codes, emit)
   } else if @keymap.binding(first.key, @layers) is some(binding) {
     // The layers can't change during a race, so this is the binding that it began with.
     contest: ProofOnly<Contest> = proof_only(Contest.of(binding, @keymap, @layers, @last_typed))

@@ -124,7 +124,8 @@ test "the old keymap decides an undecided key at once, as at its deadline" {
 test "keys that are held back take effect in order, and mean what they would have" {
   expect run("+f 10 +j 20 +k 30 +e 40 game 50 -e -j -k -f") == "40 +shift +esc +e 50 -e -esc -shift"
   expect run("+f 10 +l 20 +e 30 game 50 -e -l -f") == "30 +shift +1 50 -1 -shift"
-  expect run("+e 200 +f 210 -e 220 game 230 -f") == "+e 220 +shift -e 230 -shift"
+  expect run("+e 200 +f 210 -e 220 game 230 -f") == "+e 210 -e 220 +shift 230 -shift"
+  expect run("+f 200 +j 210 -f 220 game 230 -j") == "200 +shift 220 +j -shift 230 -j"
 }
 
 test "a key that's held back still locks its layer, and still counts as typing" {

@@ -42,7 +42,7 @@ test "a chord is ruled out by time, by a release, or by a key in between" {
 }
 
 test "rolling off an earlier key doesn't spoil a chord" {
-  expect play(with_jk(), "+a 10 +k 20 -a 30 +j") == "+a 30 +esc -a"
+  expect play(with_jk(), "+a 10 +k 20 -a 30 +j") == "+a 20 -a 30 +esc"
 }
 
 test "a key that's pressed again after its chord is on its own" {

@@ -41,7 +41,7 @@ test "keys that were held back take effect on the winner's layers" {
 }
 
 test "a key that was held back keeps its own deadline" {
-  expect play(home_row(), "+l 50 +f 100 -l 999") == "100 +l 250 +shift -l"
+  expect play(home_row(), "+l 50 +f 100 -l 999") == "100 +l -l 250 +shift"
 }
 
 test "a release doesn't overtake an undecided press" {

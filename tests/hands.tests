@@ -36,7 +36,7 @@ test "a key on the other hand, or on neither, does neither" {
 
 test "a key's own events, and a roll off an earlier key, aren't a tap on its hand" {
   keymap = with_f(Routine().unless(:same_hand_tapped).unless(:same_hand_pressed))
-  expect play(keymap, "+e 10 +f 20 -e 30 -f 40 +f 210") == "+e 210 +x -e -x"
+  expect play(keymap, "+e 10 +f 20 -e 30 -f 40 +f 210") == "+e 20 -e 210 +x -x"
 }
 
 test "a key on the same hand is still another key" {

@@ -61,3 +61,41 @@ test "a press that takes effect in the same call counts" {
   expect play(board(), "+f 10 +e 20 +x 30 -e 300 -f 310 -x")
     == "30 +shift +e -e 220 +x 300 -shift 310 -x"
 }
+
+test "the whole release waits if its press is still held back, and a second one doesn't hurry it" {
+  var keymap = board()
+  keymap.bind_readings(0, key('h'), [press(codes.left_control).unless(:let_go), press(codes.h)])
+  expect play(keymap, "+h 10 +e 20 +x 30 -e 210 -e 999") == "200 +ctrl +e 220 +x -e"
+}
+
+test "a layer still waits its turn, and the release still rules readings out" {
+  var keymap = board()
+  keymap.bind(0, key('l'), press(codes.l).hold_layer(1))
+  keymap.bind(1, key('e'), press(codes.digit_2))
+  keymap.bind_readings(1, key('x'), double_tap(press(codes.u), press(codes.v), 200))
+  expect play(keymap, "+l 200 +f 210 +e 220 -l 230 -f") == "+l 220 -l 230 +f +2 -f"
+  expect play(keymap, "+l 10 +x 20 -l") == "+l 20 +u -l"
+}
+
+test "every code but the eight modifiers goes up at once, lowest first" {
+  var keymap = board(), routine = Routine(), sent = List<Keystroke>()
+  for code in reverse 0..256 { routine = routine.press(Code(code)) }
+  keymap.bind(0, 127, routine)
+
+  // These and the release are one short of a full backlog.
+  var machine = Machine(keymap)
+  machine.press(127, 0, _ => {})
+  machine.press(key('f'), 500, _ => {})
+  for unbound in 90..119 {
+    machine.press(unbound, 500, _ => {})
+  }
+
+  machine.release(127, 500, stroke => sent.push(stroke))
+  ups = List.filled_by(256, code => Keystroke.up(Code(code)))
+  expect sent == ups[..0xe0] + ups[0xe8..]
+
+  // F becomes Shift, and so keeps that one down.
+  sent.clear()
+  machine.tick(700, stroke => sent.push(stroke))
+  expect sent == [ups[0xe0]] + ups[0xe2..0xe8]
+}

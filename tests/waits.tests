@@ -28,7 +28,7 @@ test "every flavor has a tap and a hold" {
   expect play(keymap, "+f 999 -f") == "200 +shift 999 -shift"
 
   // A key that was down beforehand doesn't make it a hold.
-  expect play(keymap, "+a 10 +f 20 -a 30 -f") == "+a 30 +f -a -f"
+  expect play(keymap, "+a 10 +f 20 -a 30 -f") == "+a 20 -a 30 +f -f"
 }
 
 test "a tap becomes a hold exactly at the term, whatever that is" (term: Term, flavor: Flavor) {
@@ -77,7 +77,10 @@ test "a second press counts right up to the term, whatever that is" (term: Term)
 
 test "a triple tap swallows both extra presses, and keeps another key's release" {
   thrice = Routine().wait_for(:pressed_again, 100).wait_for(:pressed_again, 200).press(codes.x)
-  expect play(with_f([thrice]), "+a +f -f 90 +f -a -f 190 +f 400 -f") == "+a 190 +x -a 400 -x"
+  var keymap = with_f([thrice])
+  keymap.bind(0, key('s'), Routine().press(codes.left_shift))
+  expect play(keymap, "+a +f -f 90 +f -a -f 190 +f 400 -f") == "+a 90 -a 190 +x 400 -x"
+  expect play(keymap, "+s +f -f 90 +f -s -f 190 +f 400 -f") == "+shift 190 +x -shift 400 -x"
 }
 
 test "a reading that waited for its key to be let go still releases what it pressed" {

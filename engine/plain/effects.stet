@@ -4,6 +4,7 @@ import ../bytecode { Code, Effect, Word, decode }
 import ../computer { Keystroke }
 import ../keys { Key, KeySet }
 import ../layers { Layers }
+import ../output { Reach }
 
 // The keys that hold each code down, and every keystroke so far.
 pub spec data Codes { holders: [KeySet; 256], sent: List<Keystroke> }
@@ -33,20 +34,21 @@ pub spec fn Codes.after_release(self, code: Code, keys: KeySet) -> Codes {
   next
 }
 
-// Releases each code below `end` that the key holds, from the lowest to the highest.
-pub spec fn Codes.after_letting_go(self, key: Key, end: Int) -> Codes {
+// Releases each code in reach and below `end` that the key holds, from the lowest to the highest.
+pub spec fn Codes.after_letting_go(self, key: Key, reach: Reach, end: Int) -> Codes {
   require 0 <= end <= 256
 
   if end == 0 { return self }
   code = Code(end - 1)
-  earlier = @after_letting_go(key, end - 1)
+  earlier = @after_letting_go(key, reach, end - 1)
+  if reach is :all_but_modifiers and 0xe0 <= code <= 0xe7 { return earlier }
   if @holds(key, code) { earlier.after_release(code, KeySet.only(key)) } else { earlier }
 }
 
 pub spec fn World.after_letting_go(self, key: Key) -> World {
   var layers = @layers
   layers.let_go(key)
-  World { codes: @codes.after_letting_go(key, 256), layers }
+  World { codes: @codes.after_letting_go(key, :all_codes, 256), layers }
 }
 
 // Carries out the effects in a routine, in order, for the keys that it belongs to.

@@ -2,6 +2,7 @@
 
 import ../backlog { Event, Horizon, backlog_capacity }
 import ../keymap { Keymap, Reading }
+import ../keys { Key }
 import ../streaks { Typed }
 import ./contest { Contest }
 import ./effects { World }
@@ -11,6 +12,23 @@ import ./typing { types }
 // The events that haven't taken effect, with the oldest first, and all that the others have done.
 pub spec data State { waiting: List<Event>, world: World, last_typed: Typed? }
   where waiting.size <= backlog_capacity
+
+// What a call does with the event that it brings, if any: that joins the end, and turns are taken.
+pub spec fn State.after_call(self, keymap: Keymap, coming: Event?, now: Horizon) -> State {
+  require @waiting.size < backlog_capacity
+
+  event = coming else return @after_turns(keymap, now)
+  turned = State { ..self, waiting: @waiting + [event] }.after_turns(keymap, now)
+  if event.is_press { turned } else { turned.after_early_release(event.key) }
+}
+
+// A key that has just been let go gives up all codes but modifiers, unless its press is waiting.
+// If its release has had its turn, there are none left.
+pub spec fn State.after_early_release(self, key: Key) -> State {
+  if any event in @waiting { event.key == key and event.is_press } { return self }
+  codes = @world.codes.after_letting_go(key, :all_but_modifiers, 256)
+  State { ..self, world: World { ..@world, codes } }
+}
 
 // Takes turns until there's no event left, or the oldest is undecided.
 pub spec fn State.after_turns(self, keymap: Keymap, now: Horizon) -> State {

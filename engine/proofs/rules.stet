@@ -26,16 +26,16 @@ proof fn routine_sends(world: World, words: [Word], keys: KeySet) {
   if words.size > 0 { routine_sends(world, words[..words.size - 1], keys) }
 }
 
-proof fn letting_go_sends(codes: Codes, key: Key, end: Int) {
+proof fn letting_go_sends(codes: Codes, key: Key, reach: Reach, end: Int) {
   require 0 <= end <= 256
   decreases end
 
-  spec sent = codes.after_letting_go(key, end).sent
+  spec sent = codes.after_letting_go(key, reach, end).sent
 
   claim codes.sent.is_prefix_of(sent)
   claim every at in codes.sent.size..sent.size { sent[at] is :up(code) and codes.holds(key, code) }
 
-  if end > 0 { letting_go_sends(codes, key, end - 1) }
+  if end > 0 { letting_go_sends(codes, key, reach, end - 1) }
 }
 
 proof fn routine_keeps_layer(world: World, words: [Word], keys: KeySet, layer: Layer) {
@@ -285,13 +285,13 @@ proof fn no_press_is_awaited(
   leaving_is_noticed(state, keymap, contest, count)
 }
 
-proof fn letting_go_keeps(codes: Codes, other: Key, end: Int, key: Key, code: Code) {
+proof fn letting_go_keeps(codes: Codes, other: Key, reach: Reach, end: Int, key: Key, code: Code) {
   require 0 <= end <= 256
   decreases end
   claim key == other
-    or codes.after_letting_go(other, end).holds(key, code) == codes.holds(key, code)
+    or codes.after_letting_go(other, reach, end).holds(key, code) == codes.holds(key, code)
 
-  if end > 0 { letting_go_keeps(codes, other, end - 1, key, code) }
+  if end > 0 { letting_go_keeps(codes, other, reach, end - 1, key, code) }
 }
 
 proof fn routine_keeps(world: World, words: [Word], keys: KeySet, key: Key, code: Code) {
