@@ -141,8 +141,9 @@ These hold for any keymap and any typing.
 - **Only what you really typed counts as typing.** A key or a chord counts just when its winner sends the computer a press of a code other than a modifier, and is dated at its first press. A new machine has typed nothing, and a late tick changes no streak.
 - **Another key is on the same hand** just when it has a hand, and all of the reading's keys are on it. A key's latest setting counts. Binding changes no hand, and setting a hand changes no binding.
 - **No key sticks.** Each code's presses and releases alternate. Once a key's release has taken effect, it holds no code or layer, and when every key is up and nothing is held back, the computer has no code down. A release that's refused doesn't count, so repeat it with `machine.now`.
+- **A key that you let go keeps no code but a modifier down,** from the end of that call, unless its press is still held back then. Ahead of its turn, a release does nothing else, and a code that another key holds stays down.
 - **A code stays down until its key is let go,** unless that key's routine releases it. If it isn't a modifier and is pressed again meanwhile, it goes up and straight back down.
-- **Keys take effect in order.** The further presses of a chord or a double tap become part of its first, and so does a release between two presses of one of its keys.
+- **Keys take effect in order,** apart from those early releases. The further presses of a chord or a double tap become part of its first, and so does a release between two presses of one of its keys.
 - **No press is lost if its key has a reading with no conditions.** Without one, all of its readings may be ruled out, and it then does nothing.
 - **The delay is kept.** After any call, no event that's as old as the delay is still held back. `next_tick` is never later than that, is always later than `machine.now`, and an earlier tick would have nothing to do. A late tick changes when keystrokes are sent, but not which, or their order.
 - **A change of keymap first decides all that's held back,** by the old keymap, as if you typed nothing more until its deadline. It sends nothing else.

@@ -1,7 +1,7 @@
 // The harms that must never happen, for the proofs. Each is ruled out for any one turn of plain/,
 // and every call is proved to be a run of such turns. So a mistake that the code shares with its
-// plain version is still refused here. After its turns, a change of keymap also ends the holds on
-// layers.
+// plain version is still refused here. After its turns, a release also frees some codes early, and
+// a change of keymap ends the holds on layers.
 
 part proofs/rules
 
@@ -39,9 +39,56 @@ pub proof fn only_the_winner_is_heard(state: State, next: State, keymap: Keymap,
     }
   }
 
-  if key_let_go(state) is some(key) { letting_go_sends(before, key, :all_codes, 256) }
+  if key_let_go(state) is some(key) { letting_go_frees(before, key, :all_codes, 256) }
   if winner_of(state, keymap, now) is some(reading) {
     routine_sends(state.world, reading.words, holders_of(state, keymap, now))
+  }
+}
+
+// A release that acts ahead of its turn only ends its own key's hold on codes other than modifiers,
+// and only sends the releases of those that no other key holds. No undecided key can tell.
+pub proof fn an_early_release_does_nothing_else(state: State, key: Key) {
+  spec next = state.after_early_release(key)
+  spec before = state.world.codes
+  spec after = next.world.codes
+
+  claim next.waiting == state.waiting and next.last_typed == state.last_typed
+  claim next.world.layers == state.world.layers
+  claim every other: Key, code: Code {
+    after.holds(other, code) == before.holds(other, code)
+      or (other == key and before.holds(key, code) and not (0xe0 <= code <= 0xe7))
+  }
+
+  claim before.sent.is_prefix_of(after.sent)
+  claim every at in before.sent.size..after.sent.size {
+    after.sent[at] is :up(code)
+      and before.holds(key, code)
+      and every other: Key { not after.holds(other, code) }
+  }
+
+  letting_go_frees(before, key, :all_but_modifiers, 256)
+}
+
+// A key only comes to hold a code while one of its presses is held back. So what it gives up early
+// stays given up until it's pressed again.
+pub proof fn only_a_press_takes_a_code(
+  state: State,
+  next: State,
+  keymap: Keymap,
+  now: Horizon,
+  key: Key,
+  code: Code,
+) {
+  require state.after_turn(keymap, now) == next
+  require next.world.codes.holds(key, code), not state.world.codes.holds(key, code)
+  claim any event in state.waiting { event.key == key and event.is_press }
+
+  if key_let_go(state) is some(other) {
+    letting_go_frees(state.world.codes, other, :all_codes, 256)
+  }
+
+  if winner_of(state, keymap, now) is some(reading) {
+    routine_keeps(state.world, reading.words, holders_of(state, keymap, now), key, code)
   }
 }
 
@@ -176,22 +223,17 @@ pub proof fn a_missed_tick_is_made_up(
   keymap: Keymap,
   missed: Horizon,
   now: Horizon,
-  coming: [Event],
+  coming: Event?,
 ) {
-  require missed <= now, coming.size <= 1, every event in coming { event.at == now }
-  require state.waiting.size + coming.size <= backlog_capacity
-  decreases state.waiting.size
+  require missed <= now, if coming is some(event) { event.at == now }
+  require state.waiting.size < backlog_capacity
 
-  spec ticked = state.after_turns(keymap, missed)
+  spec ticked = state.after_call(keymap, none, missed)
 
   claim ticked.waiting.size <= state.waiting.size
-  claim joined(ticked, coming).after_turns(keymap, now)
-    == joined(state, coming).after_turns(keymap, now)
+  claim ticked.after_call(keymap, coming, now) == state.after_call(keymap, coming, now)
 
-  if state.after_turn(keymap, missed) is some(next) {
-    turn_stands(state, next, keymap, missed, now, coming)
-    a_missed_tick_is_made_up(next, keymap, missed, now, coming)
-  }
+  turns_are_made_up(state, keymap, missed, now, if coming is some(event) { [event] } else { [] })
 }
 
 // A turn uses up the oldest event, and the rest keep their order. Only a winner that waits for a
@@ -317,7 +359,7 @@ pub proof fn a_code_stays_down(
       and has_effect(reading.words, :release(code)))
 
   if key_let_go(state) is some(other) {
-    letting_go_keeps(state.world.codes, other, :all_codes, 256, key, code)
+    letting_go_frees(state.world.codes, other, :all_codes, 256)
   }
 
   if winner_of(state, keymap, now) is some(reading) {
@@ -532,12 +574,6 @@ spec fn is_layer_left(state: State, keymap: Keymap, count: Int) -> Bool {
 
 spec fn lets_go_of(events: [Event], key: Key) -> Bool {
   any event in events { event.key == key and not event.is_press }
-}
-
-spec fn joined(state: State, coming: [Event]) -> State {
-  require state.waiting.size + coming.size <= backlog_capacity
-
-  State { ..state, waiting: state.waiting + coming }
 }
 
 // The key whose release takes effect this turn, if the oldest event is one.

@@ -26,16 +26,23 @@ proof fn routine_sends(world: World, words: [Word], keys: KeySet) {
   if words.size > 0 { routine_sends(world, words[..words.size - 1], keys) }
 }
 
-proof fn letting_go_sends(codes: Codes, key: Key, reach: Reach, end: Int) {
+proof fn letting_go_frees(codes: Codes, key: Key, reach: Reach, end: Int) {
   require 0 <= end <= 256
   decreases end
 
-  spec sent = codes.after_letting_go(key, reach, end).sent
+  spec after = codes.after_letting_go(key, reach, end)
 
-  claim codes.sent.is_prefix_of(sent)
-  claim every at in codes.sent.size..sent.size { sent[at] is :up(code) and codes.holds(key, code) }
+  claim every other: Key, code: Code {
+    after.holds(other, code)
+      == (codes.holds(other, code) and not (other == key and reach.has(code) and Int(code) < end))
+  }
 
-  if end > 0 { letting_go_sends(codes, key, reach, end - 1) }
+  claim codes.sent.is_prefix_of(after.sent)
+  claim every at in codes.sent.size..after.sent.size {
+    after.sent[at] is :up(code) and codes.holds(key, code) and after.holders[Int(code)].is_empty()
+  }
+
+  if end > 0 { letting_go_frees(codes, key, reach, end - 1) }
 }
 
 proof fn routine_keeps_layer(world: World, words: [Word], keys: KeySet, layer: Layer) {
@@ -107,6 +114,35 @@ proof fn stays_settled(
 proof fn decided_by_deadline(contest: Contest, events: [Event], now: Horizon) {
   require 0 < events.size <= backlog_capacity
   claim if contest.verdict(events, now) is :undecided { contest.clock(events, now) < max_millis }
+}
+
+spec fn joined(state: State, coming: [Event]) -> State {
+  require state.waiting.size + coming.size <= backlog_capacity
+
+  State { ..state, waiting: state.waiting + coming }
+}
+
+proof fn turns_are_made_up(
+  state: State,
+  keymap: Keymap,
+  missed: Horizon,
+  now: Horizon,
+  coming: [Event],
+) {
+  require missed <= now, coming.size <= 1, every event in coming { event.at == now }
+  require state.waiting.size + coming.size <= backlog_capacity
+  decreases state.waiting.size
+
+  spec ticked = state.after_turns(keymap, missed)
+
+  claim ticked.waiting.size <= state.waiting.size
+  claim joined(ticked, coming).after_turns(keymap, now)
+    == joined(state, coming).after_turns(keymap, now)
+
+  if state.after_turn(keymap, missed) is some(next) {
+    turn_stands(state, next, keymap, missed, now, coming)
+    turns_are_made_up(next, keymap, missed, now, coming)
+  }
 }
 
 // A turn that could be taken at one time is the same at a later one, with another event behind it.
@@ -285,15 +321,6 @@ proof fn no_press_is_awaited(
   leaving_is_noticed(state, keymap, contest, count)
 }
 
-proof fn letting_go_keeps(codes: Codes, other: Key, reach: Reach, end: Int, key: Key, code: Code) {
-  require 0 <= end <= 256
-  decreases end
-  claim key == other
-    or codes.after_letting_go(other, reach, end).holds(key, code) == codes.holds(key, code)
-
-  if end > 0 { letting_go_keeps(codes, other, reach, end - 1, key, code) }
-}
-
 proof fn routine_keeps(world: World, words: [Word], keys: KeySet, key: Key, code: Code) {
   decreases words.size
 
@@ -302,6 +329,10 @@ proof fn routine_keeps(world: World, words: [Word], keys: KeySet, key: Key, code
 
   claim if (is_pressed or world.codes.holds(key, code)) and not is_released {
     world.after_routine(words, keys).codes.holds(key, code)
+  }
+
+  claim if world.after_routine(words, keys).codes.holds(key, code) {
+    is_pressed or world.codes.holds(key, code)
   }
 
   if words.size > 0 {
