@@ -5,7 +5,7 @@
 
 part proofs/rules
 
-import ../readings { home_row }
+import ../readings { home_row, tap_hold }
 import ./backlog { Event, Horizon, backlog_capacity }
 import ./bytecode { Code, Effect, Layer, Millis, Word, decode, max_millis }
 import ./computer { Keystroke }
@@ -508,6 +508,38 @@ pub proof fn a_home_row_key_is_its_tap_at_once(
   prove is_too_soon(readings[1], state.waiting[0].at, contest.last_typed)
   prove not readings[2].keys.has_any(contest.covered_keys)
   fallback_wins(contest, state.waiting, now, 2)
+}
+
+// Before its term, no reading of a tap-preferred key but its tap can win, whatever that tap's
+// conditions and the key's other readings are, unless 32 events are held back. A change of keymap
+// moves `now` past the term. A chord's readings begin with a `prefix`.
+pub proof fn a_tap_preferred_key_is_never_its_hold_early(
+  contest: Contest,
+  events: [Event],
+  now: Horizon,
+  tap: Routine,
+  hold: Routine,
+  term: Millis,
+  prefix: [Word],
+  start: Size,
+) {
+  require 0 < events.size < 32, every event in events { event.at <= now }
+  require now - events[0].at < term <= contest.delay, has_only_effects(hold.words)
+
+  spec routines = tap_hold(tap, hold, term, :tap_preferred)
+  spec readings = contest.binding.readings
+
+  require start + routines.size <= readings.size
+  require every at, routine in routines {
+    readings[start + at].keys == readings[start].keys
+      and readings[start + at].words == prefix + routine.words
+  }
+
+  claim every at, routine in routines {
+    if contest.verdict(events, now) is :winner(winner) and winner.reading == start + at {
+      routine.words == tap.words
+    }
+  }
 }
 
 // What `home_row` is given.

@@ -1,8 +1,9 @@
 // When a ready-made key is its hold, if its tap can be ruled out.
 
-import tryboth { Code, Keymap, Routine }
+import random { Rng }
+import tryboth { Code, Keymap, Routine, Trigger }
 import tryboth/codes
-import tryboth/readings { Flavor, tap_hold }
+import tryboth/readings { Flavor, home_row, tap_hold }
 import ./typing { key, play }
 
 fn press(code: Code) -> Routine { Routine().press(code) }
@@ -31,4 +32,63 @@ test "in a streak, the key is still its hold at its term, and after one it's sti
   keymap = with_c(control_or_escape(each(Flavor.all)))
   expect play(keymap, "+e 30 -e 60 +c 390 -c") == "+e 30 -e 260 +ctrl 390 -ctrl"
   expect play(keymap, "+e 30 -e 150 +c 180 -c") == "+e 30 -e 180 +esc -esc"
+}
+
+fn random_tap(edit rng: Rng) -> Routine {
+  var tap = press(codes.escape)
+  for _ in 0..rng.below(4) {
+    trigger = Trigger.all[rng.below(Trigger.all.size)]
+    millis = rng.below(40)
+    tap = match rng.below(5) {
+      0 => tap.unless(trigger)
+      1 => tap.wait_for(trigger, millis)
+      2 => tap.settle_after(millis)
+      3 => tap.not_in_streak(millis)
+      else => tap.not_on_repeat(millis)
+    }
+  }
+
+  tap
+}
+
+// Returns when a script's output first has Ctrl go down.
+fn time_of_control(sent: Str) -> Int? {
+  var now = 0
+  for word in sent.words() {
+    if word == "+ctrl" { return now }
+    now = word.to_int() else now
+  }
+
+  none
+}
+
+// No flavor means a home-row key. The chord is of x and y, which mean nothing alone.
+test "whatever its tap, a key or chord is its hold just at its term or its trigger" (seed: u32) {
+  var rng = random.new(seed)
+  flavor: Flavor? = each(:tap_preferred, :balanced, :hold_preferred, none)
+  (tap, hold, term) = (random_tap(edit rng), press(codes.left_control), rng.below(40))
+  readings = match flavor {
+    some(kind) => tap_hold(tap, hold, term, kind)
+    none => home_row(tap, hold, term, streak: 0, repeat: 0)
+  }
+
+  var keymap = with_c(readings)
+  for letter in "xy".bytes { keymap.bind_readings(0, key(letter), []) }
+  keymap.bind_chord_readings(0, [key('x'), key('y')], 5, readings)
+
+  (presses, release) = each(("+c", "-c"), ("+x +y", "-y"))
+  start = rng.below(40)
+  var script = "+e -e {start} {presses}", now = start, due = start + term, is_down = [false; 26]
+  for _ in 0..rng.below(5) {
+    now += rng.below(12)
+    letter = "jw"[rng.below(2)]
+    is_press = not is_down[key(letter)]
+    is_down[key(letter)] = is_press
+    script.add(" {now} {if is_press { "+" } else { "-" }}{Char(letter)}")
+    if flavor != :tap_preferred and is_press == (flavor == :hold_preferred) { due = min(due, now) }
+  }
+
+  now += rng.below(20)
+  expect time_of_control(play(keymap, "{script} {now} {release} 400"))
+    == if due <= now { due } else { none }
 }
