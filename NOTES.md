@@ -1,7 +1,7 @@
 # Notes
 
 ## Open questions
-None.
+- **Should a tap-hold chord do nothing if it's let go early with its tap ruled out?** A key does nothing then. A chord's keys take their own meanings, as after any chord that's ruled out, so J and K type "jk". That's how it has always been, and it drops no press (rule 5). For nothing at all, add an empty reading below the chord's others.
 
 ## Rules that must always hold
 1. Nothing from a reading that was ruled out reaches my computer, and it changes none of my layers.
@@ -19,6 +19,7 @@ None.
 13. At a change of keymap, the old keymap decides what's held back as at its deadline, a code stays down until its key is let go, and a layer that's only held goes off.
 14. Once I let go of a key whose press has taken effect, it keeps no code but a modifier down, whatever else is undecided.
 15. A late tick changes when keystrokes are sent, but not which, or their order.
+16. A ready-made tap-preferred key whose hold has no conditions is never that hold before its term, unless its deadline comes early.
 
 ## Other rules
 - A key's deadline counts from its own press, even if it was held back behind another key.
@@ -27,7 +28,8 @@ None.
 - A reading that's still waiting isn't alive at the deadline, and can't win before it, even if it's the only one left.
 - A key whose readings are all ruled out does nothing. A last reading with no conditions prevents that.
 - The machine can hold back 32 events. When the 32nd comes, the oldest key is decided as if its deadline had come. That rules out any reading that's still waiting, so rule 5 needs each key to have one with no conditions.
-- A reading that's the only one left doesn't wait out its last `unless`. So a key that should only act when it's held needs an empty reading below that one.
+- A reading that's the only one left doesn't wait out its last `unless`. So a hand-written key that should only act when it's held needs an empty reading below that one.
+- A tap-preferred key's tap has no say in when it's the hold, even if that hold has conditions of its own.
 - A release waits its turn behind an undecided key too, so that a Shift which is let go early still applies to it. But if the key's press has taken effect by the end of the call that lets it go, that call ends by releasing its codes other than the eight modifiers, lowest first.
 - If its press is still held back then, the whole release waits its turn, even once the press has taken effect.
 - A second press of a key that's down, or a release of one that's up, only moves the clock.

@@ -92,7 +92,9 @@ It first does what a tick would, and then starts afresh with the new bindings, c
 - **A layer that's only held goes off.**
 
 ## Writing a reading
-`tryboth/readings` has `tap_hold`, in three flavors, `home_row` and `double_tap`. For anything else, chain calls on `Routine()`. They build bytecode, with 16 bits for each instruction.
+`tryboth/readings` has `tap_hold`, in three flavors, `home_row` and `double_tap`. The first two take three of a key's 16 readings. Whatever conditions you give their tap, a hold that has none waits for its term, its flavor's trigger or an early deadline. If you let go sooner, and the tap is ruled out, a key does nothing, and a chord's keys take their own meanings.
+
+For anything else, chain calls on `Routine()`. They build bytecode, with 16 bits for each instruction.
 
 | Call | What it does |
 |-|-|
@@ -138,6 +140,7 @@ These hold for any keymap and any typing.
 - **A layer that you've left takes no more presses.** Once you let go of the keys that hold it, no later press joins one of its double taps or chords. Only that layer's readings which wait for such a press are ruled out. Layer 0 and a locked layer are never left, and unlocking one doesn't count.
 - **A reading that a streak or a repeat rules out never wins, and holds nothing back.** Its key is decided just as it would be without that reading, and at the same time. It's ruled out just when one of its conditions says so, wherever that stands in its routine.
 - **A home-row key or chord is never its hold in a streak or on a repeat.** A key is then its tap at once, if it's in no chord and its tap has no conditions.
+- **A tap-preferred key or chord is never its hold before its term,** whatever its tap, if the hold has no conditions and the deadline doesn't come early.
 - **Only what you really typed counts as typing.** A key or a chord counts just when its winner sends the computer a press of a code other than a modifier, and is dated at its first press. A new machine has typed nothing, and a late tick changes no streak.
 - **Another key is on the same hand** just when it has a hand, and all of the reading's keys are on it. A key's latest setting counts. Binding changes no hand, and setting a hand changes no binding.
 - **No key sticks.** Each code's presses and releases alternate. Once a key's release has taken effect, it holds no code or layer, and when every key is up and nothing is held back, the computer has no code down. A release that's refused doesn't count, so repeat it with `machine.now`.
@@ -167,6 +170,7 @@ The proofs stop here:
 
 ## What's only tested
 - That each call on a `Routine` adds the right instruction, and that `tap_hold` and `double_tap` build the right readings.
+- That a ready-made key or chord becomes its hold just at its term or its flavor's trigger, whatever its tap, and not if it's let go sooner.
 - What a home-row key is when it's neither in a streak nor on a repeat, and that a home-row chord in one is its tap as soon as it's complete.
 - Finding the times that a routine names, when it's checked against the delay, and leaving out a streak's and a repeat's.
 - That a chord that's accepted, of any size, fires when its keys are pressed together.

@@ -11,7 +11,8 @@ pub type Flavor =
   | balanced        // Another key is pressed and let go while this one is down.
   | hold_preferred  // Another key is pressed while this one is down.
 
-// A key that runs `hold` if it's kept down for `term` milliseconds, and otherwise `tap`.
+// A key that runs `hold` if it's kept down for `term` milliseconds, and otherwise `tap`. If it's
+// let go sooner, and `tap` has conditions that rule it out, it runs neither.
 pub fn tap_hold(
   tap: Routine,
   hold: Routine,
@@ -21,7 +22,9 @@ pub fn tap_hold(
   while_down = Routine().unless(:let_go)
   held_long = while_down.settle_after(term).then(hold)
   match flavor {
-    :tap_preferred => [held_long, tap]
+    // A reading that's the only one left wins at once, so the hold needs company if the tap is
+    // ruled out. A copy lasts just as long as it does, and so holds nothing else back.
+    :tap_preferred => [held_long, held_long, tap]
     :balanced => [while_down.wait_for(:other_tapped, term).then(hold), held_long, tap]
     :hold_preferred => [while_down.wait_for(:other_pressed, term).then(hold), held_long, tap]
   }

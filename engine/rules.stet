@@ -540,6 +540,11 @@ pub proof fn a_tap_preferred_key_is_never_its_hold_early(
       routine.words == tap.words
     }
   }
+
+  prove routines.size == 3 and routines[2].words == tap.words
+  prove readings[start + 1].words == readings[start].words
+  prove settles_at(readings[start].words, prefix.size, term)
+  twins_wait_to_settle(contest, events, now, start, prefix.size, term)
 }
 
 // What `home_row` is given.

@@ -16,7 +16,7 @@ pub type Stage = waiting(Trigger) | finished | ruled_out
 
 pub type Thread {
   pub readonly stage: Stage = :ruled_out,
-  next_word: Size = 0,
+  pub readonly next_word: Size = 0,
   vetoes: u8 = 0,  // This has a bit for each trigger that would rule the thread out.
   settles_at: Millis = max_millis,
   gives_up_at: Millis = max_millis,
@@ -250,6 +250,12 @@ spec fn Thread.has_read(self, words: [Word], earlier: Thread) -> Bool {
 spec fn last_settle_after(words: [Word], start: Int, end: Int) -> Millis? {
   require 0 <= start, end <= words.size
   decreases end
+  claim every at in start..end {
+    if decode(words[at]) is :settle_after(millis)
+        and every later in at + 1..end { decode(words[later]) is not :settle_after(_) } {
+      result == millis
+    }
+  }
 
   if end <= start { return none }
   :settle_after(millis) =

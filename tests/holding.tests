@@ -34,6 +34,38 @@ test "in a streak, the key is still its hold at its term, and after one it's sti
   expect play(keymap, "+e 30 -e 150 +c 180 -c") == "+e 30 -e 180 +esc -esc"
 }
 
+test "a chord that's let go too soon, with its tap ruled out, leaves its keys to themselves" {
+  var keymap = with_c([])
+  keymap.bind_chord_readings(0, [key('j'), key('k')], 50, control_or_escape(each(Flavor.all)))
+  expect play(keymap, "+e -e 60 +j 70 +k 90 -j 95 -k") == "+e -e 90 +j +k -j 95 -k"
+}
+
+test "once the hold is ruled out, the tap waits for nothing" {
+  tap = each(press(codes.escape), press(codes.escape).unless(:other_pressed))
+  hold = press(codes.left_control).not_in_streak(150)
+  keymap = with_c(tap_hold(tap, hold, 200, each(Flavor.all)))
+  expect play(keymap, "+c 30 -c") == "30 +esc -esc"
+  expect play(keymap, "+e -e 60 +c 90 -c") == "+e -e 60 +esc 90 -esc"
+}
+
+test "leaving its layer doesn't hurry the hold" {
+  var keymap = with_c([])
+  keymap.bind(0, key('l'), Routine().hold_layer(1))
+  keymap.bind_readings(1, key('c'), control_or_escape(each(Flavor.all)))
+  expect play(keymap, "+e -e +l 60 +c 70 -l 999") == "+e -e 260 +ctrl"
+}
+
+test "an early deadline still makes it the hold" {
+  keymap = with_c(control_or_escape(:tap_preferred))
+  taps = " +w -w".repeat(15)
+  expect play(keymap, "+e -e 60 +c{taps} 70 +w") == "+e -e 70 +ctrl{taps} +w"
+  expect play(keymap, "+e -e 60 +c 70 same", Map.of_pairs([("same", keymap)])) == "+e -e 70 +ctrl"
+}
+
+test "a lone hand-written reading still doesn't wait out its last unless" {
+  expect play(with_c([press(codes.left_control).unless(:let_go)]), "+c 30 -c") == "+ctrl 30 -ctrl"
+}
+
 fn random_tap(edit rng: Rng) -> Routine {
   var tap = press(codes.escape)
   for _ in 0..rng.below(4) {

@@ -435,3 +435,85 @@ proof fn fallback_wins(contest: Contest, events: [Event], now: Horizon, fallback
     prove every at in 0..fallback { fates[at].stage is :ruled_out }
   }
 }
+
+// Whether a routine ends, from a position on, with an `unless` that lapses at `term`, and effects.
+spec fn settles_at(words: [Word], ending: Int, term: Millis) -> Bool {
+  0 <= ending <= words.size - 2
+    and decode(words[ending]) == :unless(:let_go)
+    and decode(words[ending + 1]) == :settle_after(term)
+    and every at in ending + 2..words.size { decode(words[at]) is :effect(_) }
+}
+
+// Whether a thread of such a routine is short of that ending, or can still be ruled out until
+// `term`.
+spec fn is_in_doubt(thread: Thread, ending: Int, term: Millis) -> Bool {
+  match thread.stage {
+    :waiting(_) => thread.next_word <= ending
+    :finished => thread.timer() == term
+    :ruled_out => true
+  }
+}
+
+proof fn starts_in_doubt(words: [Word], ending: Int, term: Millis) {
+  require settles_at(words, ending, term)
+  claim is_in_doubt(Thread.start(words), ending, term)
+}
+
+proof fn stays_in_doubt(
+  contest: Contest,
+  reading: Reading,
+  events: [Event],
+  ending: Int,
+  term: Millis,
+) {
+  require 0 < events.size <= backlog_capacity, settles_at(reading.words, ending, term)
+  require every event in events { event.at - events[0].at < term }
+  decreases events.size
+  claim is_in_doubt(contest.progress(reading, events), ending, term)
+
+  if events.size == 1 {
+    starts_in_doubt(reading.words, ending, term)
+  } else {
+    earlier = events[..events.size - 1]
+    last = events[events.size - 1]
+    stays_in_doubt(contest, reading, earlier, ending, term)
+    thread = aged(contest.progress(reading, earlier), last.at - events[0].at)
+    same_hand = contest.hands.keys_beside(last.key)
+    prove is_in_doubt(thread, ending, term)
+    next = shown(thread, reading, last, keys_down_after(earlier), same_hand, events.size)
+    prove is_in_doubt(next, ending, term)
+  }
+}
+
+// Neither of two such readings that are alike wins before then, since it's never the only one left.
+proof fn twins_wait_to_settle(
+  contest: Contest,
+  events: [Event],
+  now: Horizon,
+  first: Size,
+  ending: Int,
+  term: Millis,
+) {
+  require 0 < events.size < backlog_capacity, every event in events { event.at <= now }
+  require now - events[0].at < term <= contest.delay, first + 1 < contest.binding.readings.size
+
+  spec reading = contest.binding.readings[first]
+  spec twin = contest.binding.readings[first + 1]
+  spec thread = contest.progress(reading, events)
+
+  require twin.keys == reading.keys, twin.words == reading.words
+  require settles_at(reading.words, ending, term)
+  decreases events.size
+
+  claim contest.progress(twin, events) == thread
+  claim every until: Horizon {
+    if until <= now and contest.verdict(events, until) is :winner(winner) {
+      winner.reading != first and winner.reading != first + 1
+    }
+  }
+
+  stays_in_doubt(contest, reading, events, ending, term)
+  if events.size > 1 {
+    twins_wait_to_settle(contest, events[..events.size - 1], now, first, ending, term)
+  }
+}
