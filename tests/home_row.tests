@@ -1,7 +1,7 @@
 import random
 import tryboth { Code, Keymap, Millis, Routine }
 import tryboth/codes
-import tryboth/readings { home_row }
+import tryboth/readings { double_tap, home_row }
 import ./typing { key, play }
 
 // The scripts need a moment that's after the press and before the term.
@@ -61,6 +61,41 @@ test "tapping and then holding repeats the letter" {
 test "a streak counts from the press, however late its letter is sent" {
   expect play(board(), "+f 140 -f 160 +d 400 -d") == "140 +f -f 360 +ctrl 400 -ctrl"
   expect play(board(), "+f 100 +d 180 -f 400 -d") == "180 +f +d -f 400 -d"
+}
+
+// Key a is a home-row key, x is a double tap, and j and k are Escape. Key h is y if it's pressed
+// twice, whatever comes between.
+fn with_longer_keys() -> Keymap {
+  var keymap = Keymap(delay: 200)
+  for letter in "jkn".bytes {
+    keymap.bind(0, key(letter), press(codes.a + Code(key(letter))))
+  }
+
+  twice = Routine().wait_for(:pressed_again, 200).press(codes.y)
+  keymap.bind_readings(0, key('a'), home(codes.a, codes.left_gui))
+  keymap.bind_readings(0, key('h'), [twice, press(codes.x)])
+  keymap.bind_readings(0, key('x'), double_tap(press(codes.x), press(codes.y), 200))
+  keymap.bind_chord(0, [key('j'), key('k')], 50, press(codes.escape))
+  keymap
+}
+
+test "a streak counts from a double tap's second press" {
+  keymap = with_longer_keys()
+  (typed, sent) = ("+x 40 -x 120 +x 150 -x", "120 +y 150 -y")
+  expect play(keymap, "{typed} 170 +a 200 +n 240 -n 250 -a") == "{sent} 170 +a 200 +n 240 -n 250 -a"
+  expect play(keymap, "{typed} 269 +a 600 -a") == "{sent} 269 +a 600 -a"
+  expect play(keymap, "{typed} 270 +a 600 -a") == "{sent} 470 +gui 600 -gui"
+}
+
+test "it counts from the press that completes a chord" {
+  keymap = with_longer_keys()
+  expect play(keymap, "+j 40 +k 80 -j 90 -k 189 +a 600 -a") == "40 +esc 90 -esc 189 +a 600 -a"
+  expect play(keymap, "+j 40 +k 80 -j 90 -k 190 +a 600 -a") == "40 +esc 90 -esc 390 +gui 600 -gui"
+}
+
+test "a home-row key between the two presses is in the streak" {
+  expect play(with_longer_keys(), "+h 40 -h 160 +a 180 +h 220 -h 500 -a")
+    == "180 +y +a 220 -y 500 -a"
 }
 
 test "a layer key neither starts nor ends a streak" {

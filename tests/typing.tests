@@ -47,6 +47,7 @@ fn name(code: Code) -> Text {
   if code == codes.left_shift { return "shift" }
   if code == codes.left_control { return "ctrl" }
   if code == codes.left_alt { return "alt" }
+  if code == codes.left_gui { return "gui" }
   if code == codes.tab { return "tab" }
   if code == codes.escape { return "esc" }
   if code == codes.backspace { return "backspace" }
