@@ -20,7 +20,6 @@ import ./plain/turns { State }
 import ./plain/typing { is_too_soon, types }
 import ./race { Verdict, Winner, judge }
 import ./routine { Routine }
-import ./streaks { Typed }
 import ./thread { Thread }
 
 // Each keystroke is one that the winner asked for, or else releases a code for a key that's let go.
@@ -394,7 +393,8 @@ pub proof fn the_winner_is_heard(
 }
 
 // Only what's really typed counts. A turn is remembered just when it sends the computer a press of
-// something other than a modifier, and then as the winner's keys, at the time of its first press.
+// something other than a modifier, and then as the winner's keys, at the last press that it used
+// up.
 pub proof fn only_what_is_sent_counts_as_typing(
   state: State,
   next: State,
@@ -404,7 +404,14 @@ pub proof fn only_what_is_sent_counts_as_typing(
   require state.after_turn(keymap, now) == next
   claim if has_typed_since(state.world.codes, next.world.codes) {
     winner_of(state, keymap, now) is some(reading)
-      and next.last_typed == Typed { keys: reading.keys, at: state.waiting[0].at }
+      and next.last_typed is some(typed)
+      and typed.keys == reading.keys
+      and is_time_of_last_press(
+        typed.at,
+        state.waiting,
+        reading.keys,
+        events_used(state, keymap, now),
+      )
   } else {
     next.last_typed == state.last_typed
   }
@@ -567,11 +574,24 @@ spec fn breaks_a_condition(state: State, reading: Reading) -> Bool {
   }
 }
 
-// Whether the last key or chord that typed was pressed less than this long before the oldest event.
+// Whether the last key or chord that typed is dated less than this long before the oldest event. A
+// press that came before that date counts as 0 ms after it.
 spec fn has_just_typed(state: State, millis: Millis) -> Bool {
   state.last_typed is some(typed)
     and state.waiting.first() is some(press)
-    and typed.at <= press.at < typed.at + millis
+    and max(press.at, typed.at) < typed.at + millis
+}
+
+// Whether a time is that of a press which a winner uses up, and it uses up no later one.
+spec fn is_time_of_last_press(time: Int, events: [Event], keys: KeySet, count: Int) -> Bool {
+  require 0 < events.size, count <= events.size
+
+  any at, event in events {
+    event.at == time
+      and event.is_press
+      and (at == 0 or is_swallowed(events, keys, count, at))
+      and every later in at + 1..events.size { not is_swallowed(events, keys, count, later) }
+  }
 }
 
 spec fn has_typed_since(before: Codes, after: Codes) -> Bool {

@@ -37,7 +37,7 @@ pub type Model {
   code_holds: List<(Key, Code)> = [],
   layer_holds: List<(Key, Layer)> = [],
   locked: Set<Layer> = Set(),
-  typed: List<(List<Key>, Time)> = [],  // Each key or chord that has typed, and when it began.
+  typed: List<(List<Key>, Time)> = [],  // Each key or chord that has typed, and its date.
 }
 
 pub fn Model.new(delay: Millis, rules: [Rule], settings: [Setting]) -> Model {
@@ -161,9 +161,10 @@ fn Model.candidates(self, key: Key) -> List<Candidate> {
 
 fn Model.is_too_soon(self, candidate: Candidate, at: Time) -> Bool {
   (keys, typed_at) = @typed.last() else return false
+  gap = if at < typed_at { 0 } else { at - typed_at }
   candidate.steps.any(step => match step {
-    :not_in_streak(millis) => at < typed_at + millis
-    :not_on_repeat(millis) => at < typed_at + millis and keys.sorted() == candidate.keys.sorted()
+    :not_in_streak(millis) => gap < millis
+    :not_on_repeat(millis) => gap < millis and keys.sorted() == candidate.keys.sorted()
     else => false
   })
 }
@@ -243,7 +244,8 @@ fn ends_with(events: [Event], trigger: Trigger, candidate: Candidate) -> Bool {
 
 fn Model.commit(edit self, winner: Candidate, used: Int, edit sent: List<Keystroke>) {
   if winner.steps.any(step => step is :press(code) and (code < 224 or code > 231)) {
-    @typed.push((winner.keys, @pending[0].at))
+    presses = @pending[..used].filter(event => event.is_press and winner.keys.has(event.key))
+    @typed.push((winner.keys, presses[presses.size - 1].at))
   }
 
   // Of each key's events that the winner waited through, only a final release is still to come.
