@@ -51,8 +51,9 @@
 - A key is on the left hand, the right hand or, by default, neither. That goes for all layers, and the latest setting counts, whether it came before or after binding.
 - A chord is on a hand only if all of its keys are. A key or chord on neither hand shares a hand with nothing.
 - Another key's press or tap on the same hand also counts as `:other_pressed` or `:other_tapped`. An event that both ends a reading's wait and rules it out, rules it out.
-- A key or chord *types* if its winning reading presses any code but the eight modifiers, even if it then releases it. That's dated at its first press, however late it's sent. Other keys neither start nor end a streak, and a new machine has typed nothing.
-- `not_in_streak` rules a reading out if the last key or chord that typed was pressed less than that long before this press. `not_on_repeat` does so only if that had just the same keys as this reading, on any layer. So a chord doesn't repeat one of its keys, nor a key its chord.
+- A key or chord *types* if its winning reading presses any code but the eight modifiers, even if it then releases it. That's dated at the last of its own presses that its winner waited for, such as a double tap's second or the one that completes a chord, or else at its first press, however late it's sent. Other keys neither start nor end a streak, and a new machine has typed nothing.
+- `not_in_streak` rules a reading out if the last key or chord that typed is dated less than that long before this reading's first press. `not_on_repeat` does so only if that had just the same keys as this reading, on any layer. So a chord doesn't repeat one of its keys, nor a key its chord.
+- A press that came before that date counts as 0 ms after it. If it types, it has its own date as usual, even though that's earlier.
 - Both are judged when the key's turn comes, and rule the reading out from the start, wherever they stand in its routine, even if it's the only reading. If there are several, each applies. A time of 0 rules nothing out, and a time may be longer than the delay.
 - A home-row key is its tap at once in a streak or on a repeat. Otherwise the first of these decides it: it's the tap if it's let go or a key on its hand is tapped, and the hold if any other key is tapped or the term is up. A mere press decides nothing.
 - A home-row chord still waits for the rest of its keys in a streak, since its tap isn't ruled out.

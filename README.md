@@ -73,7 +73,7 @@ fn add_home_row(edit keymap: Keymap) {
 - Otherwise it's f if you let it go or tap a key on the same hand, and Shift if you tap any other key or 200 ms pass, whichever comes first.
 - A mere press decides nothing, so you can hold D and F together for Ctrl and Shift.
 
-**The cost is that a modifier needs a short pause after typing:** here 150 ms from the last press that typed, or 250 ms after its own letter. Any sooner, and you get the letter, however long you hold it. Space, Backspace and the arrows type too, as does any code but a modifier. A shortcut on one hand also needs its modifier held for the whole term.
+**The cost is that a modifier needs a short pause after typing:** here 150 ms from the last press that typed, or 250 ms after its own letter. Any sooner, and you get the letter, however long you hold it. Space, Backspace and the arrows type too, as does any code but a modifier, and a double tap or a chord counts from its last press. A shortcut on one hand also needs its modifier held for the whole term.
 
 ## Changing the keymap
 `change_keymap` gives a running machine any other keymap, or the same one again. Like the other calls, it may send keystrokes, and is refused only if its time goes backward.
@@ -104,7 +104,7 @@ For anything else, chain calls on `Routine()`. They build bytecode, with 16 bits
 | `wait_for(trigger, within)` | Waits, and rules the reading out if the trigger hasn't come that long after the key's press |
 | `unless(trigger)` | Rules the reading out if the trigger comes before its next wait is over, or with no more waits, before the key is decided |
 | `settle_after(ms)` | Makes that last kind of `unless` lapse before the deadline |
-| `not_in_streak(ms)` | Rules the reading out from the start, wherever it stands, if the last key or chord that typed was pressed less than that long before this one |
+| `not_in_streak(ms)` | Rules the reading out from the start, wherever it stands, if the last key or chord that typed had its last press less than that long before this one's first |
 | `not_on_repeat(ms)` | Does the same, but only if that was this same key or chord |
 | `then(routine)` | Carries on with another routine |
 
@@ -141,7 +141,7 @@ These hold for any keymap and any typing.
 - **A reading that a streak or a repeat rules out never wins, and holds nothing back.** Its key is decided just as it would be without that reading, and at the same time. It's ruled out just when one of its conditions says so, wherever that stands in its routine.
 - **A home-row key or chord is never its hold in a streak or on a repeat.** A key is then its tap at once, if it's in no chord and its tap has no conditions.
 - **A tap-preferred key or chord is never its hold before its term,** whatever its tap, if the hold has no conditions and the deadline doesn't come early.
-- **Only what you really typed counts as typing.** A key or a chord counts just when its winner sends the computer a press of a code other than a modifier, and is dated at its first press. A new machine has typed nothing, and a late tick changes no streak.
+- **Only what you really typed counts as typing.** A key or a chord counts just when its winner sends the computer a press of a code other than a modifier, and is dated at the last of its own presses that the winner used up. A press from before that date counts as 0 ms after it. A new machine has typed nothing, and a late tick changes no streak.
 - **Another key is on the same hand** just when it has a hand, and all of the reading's keys are on it. A key's latest setting counts. Binding changes no hand, and setting a hand changes no binding.
 - **No key sticks.** Each code's presses and releases alternate. Once a key's release has taken effect, it holds no code or layer, and when every key is up and nothing is held back, the computer has no code down. A release that's refused doesn't count, so repeat it with `machine.now`.
 - **A key that you let go keeps no code but a modifier down,** from the end of that call, unless its press is still held back then. Ahead of its turn, a release does nothing else, and a code that another key holds stays down.

@@ -3,6 +3,7 @@
 import ./bytecode { max_millis }
 import ./keys { Key, KeySet }
 import ./plain/swallowing { events_left, holding_keys, keys_pressed }
+import ./plain/typing { dating_press }
 
 pub const backlog_capacity = 32
 
@@ -31,6 +32,14 @@ pub fn Backlog.is_full(self) -> Bool { @size == backlog_capacity }
 
 pub fn Backlog.has_press_of(self, key: Key) -> Bool {
   @events().any(event => event.key == key and event.is_press)
+}
+
+// Returns the time of the last press that `swallow` would remove.
+pub fn Backlog.last_press_time(self, keys: KeySet, count: Size) -> Time {
+  require 0 < @size, count <= @size
+  claim result == @events()[dating_press(@events(), keys, count)].at
+
+  (@slots[..count].last_where(event => event.is_press and keys.has(event.key)) else @slots[0]).at
 }
 
 internal fn Backlog.push(edit self, event: Event) {

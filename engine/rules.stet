@@ -17,7 +17,7 @@ import ./plain/contest { Contest, aged, keys_down_after, shown }
 import ./plain/effects { Codes, World }
 import ./plain/swallowing { events_left, holding_keys, is_swallowed, keys_pressed }
 import ./plain/turns { State }
-import ./plain/typing { is_too_soon, types }
+import ./plain/typing { dating_press, is_too_soon, types }
 import ./race { Verdict, Winner, judge }
 import ./routine { Routine }
 import ./thread { Thread }
@@ -419,6 +419,7 @@ pub proof fn only_what_is_sent_counts_as_typing(
   only_the_winner_is_heard(state, next, keymap, now)
   if winner_of(state, keymap, now) is some(reading) {
     routine_types(state.world, reading.words, holders_of(state, keymap, now))
+    dating_press_is_last(state.waiting, reading.keys, events_used(state, keymap, now))
   }
 }
 

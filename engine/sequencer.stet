@@ -142,7 +142,11 @@ fn Sequencer.take_turn(edit self, now: Horizon, emit: fn(Keystroke)) -> Bool {
       }
       :winner(winner) => {
         reading = binding.readings[winner.reading]
-        if reading.summary.is_typing { @last_typed = Typed { keys: reading.keys, at: first.at } }
+        if reading.summary.is_typing {
+          at = @backlog.last_press_time(reading.keys, winner.events_used)
+          @last_typed = Typed { keys: reading.keys, at }
+        }
+
         keys = @backlog.swallow(reading.keys, winner.events_used)
         commit(reading.words, keys, edit @layers, edit @output, emit)
         return true

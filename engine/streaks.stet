@@ -7,7 +7,7 @@ import ./bytecode { Millis, Word, decode, is_modifier }
 import ./keys { KeySet }
 import ./plain/typing { has_streak_over, has_repeat_over, types }
 
-// A key or a chord that typed, and the time of its first press.
+// A key or a chord that typed, and the time of the last press that went into it.
 pub data Typed { keys: KeySet, at: Time }
 
 // What a routine has to do with streaks: the longest time that it gives for each condition, and
@@ -31,11 +31,12 @@ pub fn Summary.of(words: [Word]) -> Summary {
   summary
 }
 
-// Whether the routine is ruled out from the start, for these keys and a press at this time.
+// Whether the routine is ruled out from the start, for these keys and a press at this time. A
+// press that came in the middle of a double tap is before its date, and counts as coming just then.
 pub fn Summary.rules_out(self, keys: KeySet, at: Time, last_typed: Typed?) -> Bool {
   typed = last_typed else return false
-  gap = at - typed.at
-  0 <= gap < @streak_time or (0 <= gap < @repeat_time and typed.keys == keys)
+  gap = max(at - typed.at, 0)
+  gap < @streak_time or (gap < @repeat_time and typed.keys == keys)
 }
 
 pub spec fn Summary.describes(self, words: [Word]) -> Bool {

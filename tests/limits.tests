@@ -129,3 +129,20 @@ test "a change of keymap decides the longest backlog, with every key down, up to
 
   expect sent == List.filled_by(128, key => Keystroke.up(Code(key)))
 }
+
+test "the largest chord is dated at its last press, at the end of the longest window" {
+  var keymap = Keymap(delay: 2047), sent = List<Keystroke>()
+  keys = List.filled_by(32, at => Key(96 + at))
+  for key in keys { keymap.bind(0, key, Routine()) }
+  keymap.bind_chord(0, keys, 2047, Routine().tap(codes.x))
+  keymap.bind(0, 0, Routine().not_in_streak(2047).press(codes.a))
+
+  (gap, is_typed) = each((2046, false), (2047, true))
+  var machine = Machine(keymap)
+  for key in keys {
+    machine.press(key, if key < 127 { 0 } else { 2046 }, _ => {})
+  }
+
+  machine.press(0, 2046 + gap, stroke => sent.push(stroke))
+  expect sent.has(:down(codes.a)) == is_typed
+}

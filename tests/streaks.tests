@@ -110,17 +110,45 @@ test "a key that's held back is judged after the earlier one, by when each was p
   expect play(keymap, "+a 99 +f 200") == "200 +shift +x"
 }
 
-test "a double tap is dated at its first press" {
+test "a double tap is dated at its second press" {
   keymap = with_f(streak(), double_tap(press(codes.a), press(codes.d), 200))
-  expect play(keymap, "+a -a 90 +a 99 +f") == "90 +d 99 +f"
-  expect play(keymap, "+a -a 90 +a 100 +f") == "90 +d 100 +x"
+  expect play(keymap, "+a -a 90 +a 189 +f") == "90 +d 189 +f"
+  expect play(keymap, "+a -a 90 +a 190 +f") == "90 +d 190 +x"
 }
 
-test "a chord is dated, and judged, at its first press" {
+test "that goes for a repeat too" {
+  twice = repeat().wait_for(:pressed_again, 200).press(codes.d)
+  keymap = with_f(Routine(), [twice, press(codes.a)])
+  expect play(keymap, "+a -a 90 +a -a 189 +a -a +a") == "90 +d -d 189 +a -a +a"
+  expect play(keymap, "+a -a 90 +a -a 190 +a -a +a") == "90 +d -d 190 +d"
+}
+
+test "only a press of its own that the winner waited for moves the date" {
+  // Here the second press is one that a rejected reading waited for.
+  thrice = Routine().wait_for(:pressed_again, 200).wait_for(:pressed_again, 200)
+  var keymap = with_f(streak(), [thrice.unless(:let_go), repeat().press(codes.a)])
+  expect play(keymap, "+a -a 90 +a 100 +f 999") == "200 +a -a 290 +x"
+
+  // Here the winner goes on to wait for something else.
+  tapped_twice = Routine().wait_for(:pressed_again, 200).wait_for(:let_go, 200).press(codes.d)
+  keymap = with_f(streak(), [tapped_twice])
+  expect play(keymap, "+a -a 50 +a 90 -a 149 +f") == "90 +d -d 149 +f"
+  expect play(keymap, "+a -a 50 +a 90 -a 150 +f") == "90 +d -d 150 +x"
+}
+
+test "a press from before the date is 0 ms after it, and then has its own date" {
+  twice = [Routine().wait_for(:pressed_again, 200).press(codes.d)]
+  expect play(with_f(streak(1), twice), "+a -a 10 +f 190 +a") == "190 +d +f"
+  expect play(with_f(streak(0), twice), "+a -a 10 +f 190 +a") == "190 +d +x"
+  expect play(with_f(streak(), twice), "+a -a 10 +b 90 +a 109 +f") == "90 +d +b 109 +f"
+  expect play(with_f(streak(), twice), "+a -a 10 +b 90 +a 110 +f") == "90 +d +b 110 +x"
+}
+
+test "a chord is dated at its last press, and judged at its first" {
   var keymap = with_f(streak())
   keymap.bind_chord_readings(0, [key('a'), key('j')], 50, [streak().press(codes.y), press(codes.c)])
-  expect play(keymap, "+a 40 +j 99 +f") == "40 +y 99 +f"
-  expect play(keymap, "+a 40 +j 100 +f") == "40 +y 100 +x"
+  expect play(keymap, "+a 40 +j 139 +f") == "40 +y 139 +f"
+  expect play(keymap, "+a 40 +j 140 +f") == "40 +y 140 +x"
   expect play(keymap, "+b 99 +a 140 +j") == "+b 140 +c"
 }
 

@@ -7,7 +7,7 @@ import ../streaks { Typed }
 import ./contest { Contest }
 import ./effects { World }
 import ./swallowing { events_left, holding_keys }
-import ./typing { types }
+import ./typing { dating_press, types }
 
 // The events that haven't taken effect, with the oldest first, and all that the others have done.
 pub spec data State { waiting: List<Event>, world: World, last_typed: Typed? }
@@ -73,7 +73,10 @@ pub spec fn State.after_win(self, reading: Reading, events_used: Int) -> State {
     waiting: events_left(@waiting, reading.keys, events_used, 1),
     world: @world.after_routine(reading.words, holding_keys(@waiting, reading.keys, events_used)),
     last_typed: if types(reading.words) {
-      Typed { keys: reading.keys, at: @waiting[0].at }
+      Typed {
+        keys: reading.keys,
+        at: @waiting[dating_press(@waiting, reading.keys, events_used)].at,
+      }
     } else {
       @last_typed
     },

@@ -1,8 +1,9 @@
 // What counts as typing, and which readings it rules out, for the proofs. It's never built.
 
-import ../backlog { Time }
+import ../backlog { Event, Time }
 import ../bytecode { Word, decode }
 import ../keymap { Reading }
+import ../keys { KeySet }
 import ../streaks { Typed }
 
 // Whether a routine presses any code other than a modifier.
@@ -12,12 +13,30 @@ pub spec fn types(words: [Word]) -> Bool {
   }
 }
 
+// Where a winner that waited through `count` events is dated: at the last press of its keys among
+// them, or else at the first event.
+pub spec fn dating_press(events: [Event], keys: KeySet, count: Int) -> Int {
+  require 0 < events.size, count <= events.size
+  decreases count
+  claim result == 0
+    or (0 < result < count and events[result].is_press and keys.has(events[result].key))
+  claim every at in result + 1..count { not (events[at].is_press and keys.has(events[at].key)) }
+
+  if count <= 1 { return 0 }
+  last = events[count - 1]
+  if last.is_press and keys.has(last.key) {
+    count - 1
+  } else {
+    dating_press(events, keys, count - 1)
+  }
+}
+
 // Whether a streak or a repeat rules a reading out, for a press at this time.
 pub spec fn is_too_soon(reading: Reading, at: Time, last_typed: Typed?) -> Bool {
   typed = last_typed else return false
-  typed.at <= at
-    and (has_streak_over(reading.words, at - typed.at)
-      or (typed.keys == reading.keys and has_repeat_over(reading.words, at - typed.at)))
+  gap = if at < typed.at { 0 } else { at - typed.at }
+  has_streak_over(reading.words, gap)
+    or (typed.keys == reading.keys and has_repeat_over(reading.words, gap))
 }
 
 pub spec fn has_streak_over(words: [Word], gap: Int) -> Bool {

@@ -351,6 +351,17 @@ proof fn routine_types(world: World, words: [Word], keys: KeySet) {
   }
 }
 
+proof fn dating_press_is_last(events: [Event], keys: KeySet, count: Int) {
+  require 0 < events.size, count <= events.size, events[0].is_press
+
+  spec at = dating_press(events, keys, count)
+
+  claim is_time_of_last_press(events[at].at, events, keys, count)
+
+  prove at == 0 or is_swallowed(events, keys, count, at)
+  prove every later in at + 1..events.size { not is_swallowed(events, keys, count, later) }
+}
+
 proof fn never_starts(contest: Contest, reading: Reading, events: [Event]) {
   require 0 < events.size <= backlog_capacity
   decreases events.size
