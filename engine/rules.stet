@@ -512,8 +512,10 @@ pub proof fn a_home_row_key_is_its_tap_at_once(
   prove home.has_shape(routines)
 
   // Both of the hold's readings are out from the start.
-  prove is_too_soon(readings[0], state.waiting[0].at, contest.last_typed)
-  prove is_too_soon(readings[1], state.waiting[0].at, contest.last_typed)
+  prove every at in 0..2 {
+    is_too_soon(readings[at], state.waiting[0].at, contest.last_typed)
+  }
+
   prove not readings[2].keys.has_any(contest.covered_keys)
   fallback_wins(contest, state.waiting, now, 2)
 }
@@ -549,9 +551,8 @@ pub proof fn a_tap_preferred_key_is_never_its_hold_early(
     }
   }
 
-  prove routines.size == 3 and routines[2].words == tap.words
+  // The hold's reading is there twice.
   prove readings[start + 1].words == readings[start].words
-  prove settles_at(readings[start].words, prefix.size, term)
   twins_wait_to_settle(contest, events, now, start, prefix.size, term)
 }
 

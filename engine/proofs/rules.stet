@@ -357,9 +357,6 @@ proof fn dating_press_is_last(events: [Event], keys: KeySet, count: Int) {
   spec at = dating_press(events, keys, count)
 
   claim is_time_of_last_press(events[at].at, events, keys, count)
-
-  prove at == 0 or is_swallowed(events, keys, count, at)
-  prove every later in at + 1..events.size { not is_swallowed(events, keys, count, later) }
 }
 
 proof fn never_starts(contest: Contest, reading: Reading, events: [Event]) {
@@ -465,11 +462,6 @@ spec fn is_in_doubt(thread: Thread, ending: Int, term: Millis) -> Bool {
   }
 }
 
-proof fn starts_in_doubt(words: [Word], ending: Int, term: Millis) {
-  require settles_at(words, ending, term)
-  claim is_in_doubt(Thread.start(words), ending, term)
-}
-
 proof fn stays_in_doubt(
   contest: Contest,
   reading: Reading,
@@ -482,9 +474,7 @@ proof fn stays_in_doubt(
   decreases events.size
   claim is_in_doubt(contest.progress(reading, events), ending, term)
 
-  if events.size == 1 {
-    starts_in_doubt(reading.words, ending, term)
-  } else {
+  if events.size > 1 {
     earlier = events[..events.size - 1]
     last = events[events.size - 1]
     stays_in_doubt(contest, reading, earlier, ending, term)
@@ -510,13 +500,12 @@ proof fn twins_wait_to_settle(
 
   spec reading = contest.binding.readings[first]
   spec twin = contest.binding.readings[first + 1]
-  spec thread = contest.progress(reading, events)
 
   require twin.keys == reading.keys, twin.words == reading.words
   require settles_at(reading.words, ending, term)
   decreases events.size
 
-  claim contest.progress(twin, events) == thread
+  claim contest.progress(twin, events) == contest.progress(reading, events)
   claim every until: Horizon {
     if until <= now and contest.verdict(events, until) is :winner(winner) {
       winner.reading != first and winner.reading != first + 1
