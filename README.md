@@ -36,7 +36,7 @@ fn main() {
 Times are in milliseconds, and codes are USB HID keyboard usages. The machine has no clock, so **call `tick`** on every scan of the keys, or set a timer for `next_tick()`. To see five timelines, build the demo with `stet build demo/main.stet -o tmp/demo`, and run `tmp/demo`.
 
 ## Letting go
-When you let go of a key, its codes go up in that call, even if a later key is still undecided, so Backspace stops deleting. Its modifiers and layers wait their turn, since they still apply to the keys that you pressed before you let go.
+When you let go of a key, its codes go up in that call, even if a later key is still undecided, so Backspace stops deleting. A code that another key also holds stays down. Its modifiers and layers wait their turn, since they still apply to the keys that you pressed before you let go.
 
 **If the key's own press is still held back, its whole release waits.** Its code can then be down from the press's turn until the release's, which is at most the delay after you let go.
 
@@ -125,7 +125,7 @@ If you let go of the keys that hold a layer while one of its keys is undecided, 
 ## Size and speed
 There are 128 keys, 16 layers, 16 readings for a key (counting its chords), and a delay of up to 2,047 ms. A chord has 2 to 32 different keys and a window of at least 1 ms, which takes presses that have the same time. A streak or a repeat can last up to 2,047 ms, whatever the delay. A routine can be any length. A machine takes about 10 KiB, plus its bindings. It only ever keeps one keymap, so a change frees the old one. If you go on using a keymap that you pass in, Stet copies it for the call, which allocates.
 
-On ten million events, bench/main.stet measured about 60 ns an event for plain keys, 100 ns when each key is a tap, a hold and a chord, and 1.2 µs with all 16 threads running and the backlog full.
+On ten million events, bench/main.stet measured about 30 ns an event for plain keys, 55 ns when each key is a tap, a hold and a chord, and 0.6 µs with all 16 threads running and the backlog full.
 
 ## What's proved
 These hold for any keymap and any typing.
@@ -146,7 +146,7 @@ These hold for any keymap and any typing.
 - **No key sticks.** Each code's presses and releases alternate. Once a key's release has taken effect, it holds no code or layer, and when every key is up and nothing is held back, the computer has no code down. A release that's refused doesn't count, so repeat it with `machine.now`.
 - **A key that you let go keeps no code but a modifier down,** from the end of that call, unless its press is still held back then. Ahead of its turn, a release does nothing else, and a code that another key holds stays down.
 - **A code stays down until its key is let go,** unless that key's routine releases it. If it isn't a modifier and is pressed again meanwhile, it goes up and straight back down.
-- **Keys take effect in order,** apart from those early releases. The further presses of a chord or a double tap become part of its first, and so does a release between two presses of one of its keys.
+- **Keys take effect in order,** except that a code other than a modifier can go up ahead of its turn. The further presses of a chord or a double tap become part of its first, and so does a release between two presses of one of its keys.
 - **No press is lost if its key has a reading with no conditions.** Without one, all of its readings may be ruled out, and it then does nothing.
 - **The delay is kept.** After any call, no event that's as old as the delay is still held back. `next_tick` is never later than that, is always later than `machine.now`, and an earlier tick would have nothing to do. A late tick changes when keystrokes are sent, but not which, or their order.
 - **A change of keymap first decides all that's held back,** by the old keymap, as if you typed nothing more until its deadline. It sends nothing else.
@@ -170,7 +170,7 @@ The proofs stop here:
 
 ## What's only tested
 - That each call on a `Routine` adds the right instruction, and that `tap_hold` and `double_tap` build the right readings.
-- That a ready-made key or chord becomes its hold just at its term or its flavor's trigger, whatever its tap, and not if it's let go sooner.
+- That a ready-made key or chord becomes its hold just at its term or its flavor's trigger, whatever its tap, and not if it's let go sooner. Only the tap-preferred flavor is proved not to be early.
 - What a home-row key is when it's neither in a streak nor on a repeat, and that a home-row chord in one is its tap as soon as it's complete.
 - Finding the times that a routine names, when it's checked against the delay, and leaving out a streak's and a repeat's.
 - That a chord that's accepted, of any size, fires when its keys are pressed together.
