@@ -1,18 +1,13 @@
 import tryboth { Code, Keymap, Keystroke, Machine, Millis, OutOfOrder, Routine }
 import tryboth/codes
 import tryboth/readings { double_tap, home_row }
-import ./typing { key, play }
-
-fn press(code: Code) -> Routine { Routine().press(code) }
+import ./helpers { bind_letters, key, play, press }
 
 // Key f is a home-row key and x is a double tap. Key t locks layer 1 and l holds it, and there e
 // is a digit.
 fn letters(delay: Millis, streak: Millis, repeat: Millis, digit: Code) -> Keymap {
   var keymap = Keymap(delay)
-  for letter in "ejk".bytes {
-    keymap.bind(0, key(letter), press(codes.a + Code(key(letter))))
-  }
-
+  bind_letters(edit keymap, "ejk")
   home = home_row(press(codes.f), press(codes.left_shift), delay, streak, repeat)
   keymap.bind_readings(0, key('f'), home)
   keymap.bind_readings(0, key('x'), double_tap(press(codes.x), press(codes.y), 200))

@@ -2,19 +2,20 @@
 
 import tryboth { Code, Key, Keymap, Keystroke, Machine, Millis, Routine, Time }
 import tryboth/codes
+import ./helpers { press }
 
 fn first_keys(count: Size) -> List<Key> { List.filled_by(count, key => Key(key)) }
 
 // Each key presses a code of its own, which isn't Escape.
 fn keymap_of(keys: [Key], delay: Millis = 200) -> Keymap {
   var keymap = Keymap(delay)
-  for key in keys { keymap.bind(0, key, Routine().press(code_of(key))) }
+  for key in keys { keymap.bind(0, key, press(code_of(key))) }
   keymap
 }
 
 fn code_of(key: Key) -> Code { Code(key + 64) }
 
-fn escape() -> Routine { Routine().press(codes.escape) }
+fn escape() -> Routine { press(codes.escape) }
 
 // Presses the keys `gap` milliseconds apart, and returns each keystroke with its time.
 fn sent_by(keymap: Keymap, keys: [Key], gap: Millis) -> List<(Time, Keystroke)> {

@@ -1,23 +1,21 @@
 import tryboth { Keymap, Routine }
 import tryboth/codes
 import tryboth/readings { double_tap, tap_hold }
-import ./typing { key, play }
+import ./helpers { bind_letters, key, play, press }
 
 // Keys a, j, k and l type themselves, j is Shift if it's held, and on layer 1, which n holds, k
 // types y.
 fn letters() -> Keymap {
   var keymap = Keymap(delay: 200)
-  shift = Routine().press(codes.left_shift)
-  keymap.bind_readings(0, key('j'), tap_hold(Routine().press(codes.j), shift, 200))
-  keymap.bind(0, key('a'), Routine().press(codes.a))
-  keymap.bind(0, key('k'), Routine().press(codes.k))
-  keymap.bind(0, key('l'), Routine().press(codes.l))
+  shift = press(codes.left_shift)
+  keymap.bind_readings(0, key('j'), tap_hold(press(codes.j), shift, 200))
+  bind_letters(edit keymap, "akl")
   keymap.bind(0, key('n'), Routine().hold_layer(1))
-  keymap.bind(1, key('k'), Routine().press(codes.y))
+  keymap.bind(1, key('k'), press(codes.y))
   keymap
 }
 
-fn with_jk(readings: [Routine] = [Routine().press(codes.escape)]) -> Keymap {
+fn with_jk(readings: [Routine] = [press(codes.escape)]) -> Keymap {
   var keymap = letters()
   keymap.bind_chord_readings(0, [key('j'), key('k')], 50, readings)
   keymap
@@ -51,20 +49,20 @@ test "a key that's pressed again after its chord is on its own" {
 
 test "a larger chord outranks a smaller one that was bound first" {
   var keymap = with_jk()
-  keymap.bind_chord(0, [key('j'), key('k'), key('l')], 80, Routine().press(codes.x))
+  keymap.bind_chord(0, [key('j'), key('k'), key('l')], 80, press(codes.x))
   expect play(keymap, "+k 10 +j 20 +l 30 -j -k 40 -l") == "20 +x 40 -x"
   expect play(keymap, "+k 10 +j 999") == "80 +esc"
   expect play(keymap, "+k 10 +l 20 -k -l") == "20 +k +l -k -l"
 }
 
 test "a chord can be tapped or held" {
-  keymap = with_jk(tap_hold(Routine().press(codes.escape), Routine().press(codes.left_shift), 150))
+  keymap = with_jk(tap_hold(press(codes.escape), press(codes.left_shift), 150))
   expect play(keymap, "+j 10 +k 90 -k 95 -j") == "90 +esc 95 -esc"
   expect play(keymap, "+j 10 +k 20 +a 30 -a 40 -j -k") == "30 +shift +a -a 40 -shift"
 }
 
 test "a chord's double tap needs all of its keys again" {
-  keymap = with_jk(double_tap(Routine().press(codes.escape), Routine().press(codes.x), 200))
+  keymap = with_jk(double_tap(press(codes.escape), press(codes.x), 200))
   expect play(keymap, "+j +k 20 -j -k 90 +k 95 +j 300 -j -k") == "95 +x 300 -x"
   expect play(keymap, "+j +k 20 -j -k 90 +k 95 -k") == "95 +esc -esc +k -k"
 }
@@ -77,7 +75,7 @@ test "a chord is off while a higher layer covers one of its keys" {
 test "a chord with no readings isn't bound" {
   var keymap = with_jk([])
   expect play(keymap, "+j +k -j -k") == "+j +k -j -k"
-  keymap.bind_chord(0, [key('j'), key('k')], 50, Routine().press(codes.escape))
+  keymap.bind_chord(0, [key('j'), key('k')], 50, press(codes.escape))
   expect play(keymap, "+j +k -j -k") == "+esc -esc"
 }
 
@@ -85,7 +83,7 @@ test "a chord that's refused changes nothing" {
   var keymap = with_jk()
   keymap.bind_readings(0, key('z'), List.filled(16, Routine()))
   before = keymap
-  x = Routine().press(codes.x)
+  x = press(codes.x)
   expect keymap.bind_chord(0, [], 50, x) fails :chord_too_small
   expect keymap.bind_chord(0, [key('a'), key('a')], 50, x) fails :chord_too_small
   expect keymap.bind_chord(0, [key('k'), key('j')], 50, x) fails :chord_already_bound
@@ -98,7 +96,7 @@ test "a chord that's refused changes nothing" {
 test "a key that's listed twice joins its chord once, and may then have 16 readings" {
   var keymap = letters()
   keymap.bind_readings(0, key('z'), List.filled(15, Routine()))
-  keymap.bind_chord(0, [key('z'), key('a'), key('z')], 50, Routine().press(codes.x))
+  keymap.bind_chord(0, [key('z'), key('a'), key('z')], 50, press(codes.x))
   expect play(keymap, "+z 10 +a 20 -a -z") == "10 +x 20 -x"
   expect keymap.bind_chord(0, [key('k'), key('z')], 50, Routine()) fails :too_many_readings(25)
 }

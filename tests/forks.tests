@@ -1,30 +1,30 @@
 import tryboth { Keymap, Keystroke, Machine, OutOfOrder, Routine }
 import tryboth/codes
-import ./typing { key, play }
+import ./helpers { bind_letters, key, play, press }
 
 // Key f is Shift if it's held, and key l is layer 1, where a types x and f types y.
-fn home_row() -> Keymap {
+fn dual_role_keys() -> Keymap {
   var keymap = Keymap(delay: 200)
-  shift = Routine().press(codes.left_shift).unless(:let_go)
+  shift = press(codes.left_shift).unless(:let_go)
   layer = Routine().hold_layer(1).unless(:let_go).settle_after(150)
-  keymap.bind_readings(0, key('f'), [shift, Routine().press(codes.f)])
-  keymap.bind_readings(0, key('l'), [layer, Routine().press(codes.l)])
-  keymap.bind(0, key('a'), Routine().press(codes.a))
-  keymap.bind(1, key('a'), Routine().press(codes.x))
-  keymap.bind(1, key('f'), Routine().press(codes.y))
+  keymap.bind_readings(0, key('f'), [shift, press(codes.f)])
+  keymap.bind_readings(0, key('l'), [layer, press(codes.l)])
+  bind_letters(edit keymap, "a")
+  keymap.bind(1, key('a'), press(codes.x))
+  keymap.bind(1, key('f'), press(codes.y))
   keymap
 }
 
 test "the last survivor is committed at once, and the other reading is never seen" {
-  expect play(home_row(), "+f 80 -f 999") == "80 +f -f"
-  expect play(home_row(), "+l 10 +a 20 -a 30 -l 999") == "30 +l +a -a -l"
+  expect play(dual_role_keys(), "+f 80 -f 999") == "80 +f -f"
+  expect play(dual_role_keys(), "+l 10 +a 20 -a 30 -l 999") == "30 +l +a -a -l"
 }
 
 test "the highest priority wins at the deadline" {
-  expect play(home_row(), "+f 500 -f") == "200 +shift 500 -shift"
+  expect play(dual_role_keys(), "+f 500 -f") == "200 +shift 500 -shift"
 
   var keymap = Keymap(delay: 200)
-  readings = [codes.x, codes.y, codes.z].map(code => Routine().press(code).unless(:let_go))
+  readings = [codes.x, codes.y, codes.z].map(code => press(code).unless(:let_go))
   keymap.bind_readings(0, key('a'), [readings[0].unless(:other_pressed), readings[1], readings[2]])
   expect play(keymap, "+a 999") == "200 +x"
   expect play(keymap, "+a 10 +b 999") == "200 +y"
@@ -32,38 +32,35 @@ test "the highest priority wins at the deadline" {
 }
 
 test "an event exactly at the deadline is too late" {
-  expect play(home_row(), "+f 199 -f") == "199 +f -f"
-  expect play(home_row(), "+f 200 -f") == "200 +shift -shift"
+  expect play(dual_role_keys(), "+f 199 -f") == "199 +f -f"
+  expect play(dual_role_keys(), "+f 200 -f") == "200 +shift -shift"
 }
 
 test "keys that were held back take effect on the winner's layers" {
-  expect play(home_row(), "+l 10 +a 20 +f 30 -f 300 -l 310 -a") == "150 +x +y -y 310 -x"
+  expect play(dual_role_keys(), "+l 10 +a 20 +f 30 -f 300 -l 310 -a") == "150 +x +y -y 310 -x"
 }
 
 test "a key that was held back keeps its own deadline" {
-  expect play(home_row(), "+l 50 +f 100 -l 999") == "100 +l -l 250 +shift"
+  expect play(dual_role_keys(), "+l 50 +f 100 -l 999") == "100 +l -l 250 +shift"
 }
 
 test "a release doesn't overtake an undecided press" {
-  expect play(home_row(), "+f 300 +l 310 -f 320 -l") == "200 +shift 320 +l -shift -l"
+  expect play(dual_role_keys(), "+f 300 +l 310 -f 320 -l") == "200 +shift 320 +l -shift -l"
 }
 
 test "with no delay, the highest priority wins at once" {
   var keymap = Keymap(delay: 0)
-  keymap.bind_readings(0, key('a'), [
-    Routine().press(codes.x).unless(:let_go),
-    Routine().tap(codes.y),
-  ])
+  keymap.bind_readings(0, key('a'), [press(codes.x).unless(:let_go), Routine().tap(codes.y)])
   expect play(keymap, "+a -a") == "+x -x"
 }
 
 test "a full backlog brings the deadline forward, and loses nothing" {
-  expect play(home_row(), "+f" + " +a -a".repeat(15)) == ""
-  expect play(home_row(), "+f" + " +a -a".repeat(40)) == "+shift" + " +a -a".repeat(40)
+  expect play(dual_role_keys(), "+f" + " +a -a".repeat(15)) == ""
+  expect play(dual_role_keys(), "+f" + " +a -a".repeat(40)) == "+shift" + " +a -a".repeat(40)
 }
 
 test "a layer isn't on until its reading has won" {
-  var machine = Machine(home_row())
+  var machine = Machine(dual_role_keys())
   machine.press(key('l'), 1000, _ => {})
   expect not machine.is_layer_on(1) and machine.next_tick() == 1150
   machine.tick(1150, _ => {})
@@ -71,7 +68,7 @@ test "a layer isn't on until its reading has won" {
 }
 
 test "a time that goes backward is refused, and the call can be made again" {
-  var machine = Machine(home_row()), sent = List<Keystroke>()
+  var machine = Machine(dual_role_keys()), sent = List<Keystroke>()
   machine.press(key('a'), 100, stroke => sent.push(stroke))
   expect machine.release(key('a'), 99, stroke => sent.push(stroke)) fails OutOfOrder {
     at: 99,

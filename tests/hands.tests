@@ -1,49 +1,47 @@
 import tryboth { Hand, Keymap, Routine, Trigger }
 import tryboth/codes
-import ./typing { key, play }
+import ./helpers { bind_letters, key, play, press }
 
 // Keys e and f are on the left hand, u is on the right, and s is on neither. Key f is x if it meets
 // the conditions.
-fn with_f(conditions: Routine) -> Keymap {
+fn two_hands(conditions: Routine) -> Keymap {
   var keymap = Keymap(delay: 200)
   keymap.set_hand([key('e'), key('f')], :left)
   keymap.set_hand([key('u')], :right)
-  keymap.bind_readings(0, key('f'), [conditions.press(codes.x), Routine().press(codes.f)])
-  keymap.bind(0, key('e'), Routine().press(codes.e))
-  keymap.bind(0, key('s'), Routine().press(codes.s))
-  keymap.bind(0, key('u'), Routine().press(codes.u))
+  keymap.bind_readings(0, key('f'), [conditions.press(codes.x), press(codes.f)])
+  bind_letters(edit keymap, "esu")
   keymap
 }
 
 fn waiting_for(trigger: Trigger) -> Routine { Routine().wait_for(trigger, 100) }
 
 test "a reading can wait for a key on its own hand" {
-  expect play(with_f(waiting_for(:same_hand_pressed)), "+f 10 +e 20 -e") == "10 +x +e 20 -e"
-  expect play(with_f(waiting_for(:same_hand_tapped)), "+f 10 +e 20 -e") == "20 +x +e -e"
+  expect play(two_hands(waiting_for(:same_hand_pressed)), "+f 10 +e 20 -e") == "10 +x +e 20 -e"
+  expect play(two_hands(waiting_for(:same_hand_tapped)), "+f 10 +e 20 -e") == "20 +x +e -e"
 }
 
 test "a key on its own hand can rule a reading out" {
-  expect play(with_f(Routine().unless(:same_hand_pressed)), "+f 10 +e 20 -e") == "10 +f +e 20 -e"
-  expect play(with_f(Routine().unless(:same_hand_tapped)), "+f 10 +e 20 -e") == "20 +f +e -e"
+  expect play(two_hands(Routine().unless(:same_hand_pressed)), "+f 10 +e 20 -e") == "10 +f +e 20 -e"
+  expect play(two_hands(Routine().unless(:same_hand_tapped)), "+f 10 +e 20 -e") == "20 +f +e -e"
 }
 
 test "a key on the other hand, or on neither, does neither" {
   trigger = each(Trigger.same_hand_pressed, Trigger.same_hand_tapped)
   tap = each("+u -u", "+s -s")
-  expect play(with_f(waiting_for(trigger)), "+f 10 {tap} 999") == "100 +f {tap}"
-  expect play(with_f(Routine().unless(trigger)), "+f 10 {tap} 999") == "200 +x {tap}"
+  expect play(two_hands(waiting_for(trigger)), "+f 10 {tap} 999") == "100 +f {tap}"
+  expect play(two_hands(Routine().unless(trigger)), "+f 10 {tap} 999") == "200 +x {tap}"
 }
 
 test "a key's own events, and a roll off an earlier key, aren't a tap on its hand" {
-  keymap = with_f(Routine().unless(:same_hand_tapped).unless(:same_hand_pressed))
+  keymap = two_hands(Routine().unless(:same_hand_tapped).unless(:same_hand_pressed))
   expect play(keymap, "+e 10 +f 20 -e 30 -f 40 +f 210") == "+e 20 -e 210 +x -x"
 }
 
 test "a key on the same hand is still another key" {
-  expect play(with_f(waiting_for(:other_pressed)), "+f 10 +e") == "10 +x +e"
-  expect play(with_f(waiting_for(:other_tapped)), "+f 10 +e 20 -e") == "20 +x +e -e"
-  expect play(with_f(Routine().unless(:other_pressed)), "+f 10 +e") == "10 +f +e"
-  expect play(with_f(Routine().unless(:other_tapped)), "+f 10 +e 20 -e") == "20 +f +e -e"
+  expect play(two_hands(waiting_for(:other_pressed)), "+f 10 +e") == "10 +x +e"
+  expect play(two_hands(waiting_for(:other_tapped)), "+f 10 +e 20 -e") == "20 +x +e -e"
+  expect play(two_hands(Routine().unless(:other_pressed)), "+f 10 +e") == "10 +f +e"
+  expect play(two_hands(Routine().unless(:other_tapped)), "+f 10 +e 20 -e") == "20 +f +e -e"
 }
 
 test "an event that both ends a wait and rules the reading out, rules it out" {
@@ -54,11 +52,11 @@ test "an event that both ends a wait and rules the reading out, rules it out" {
     (Trigger.other_tapped, Trigger.same_hand_tapped),
   )
 
-  expect play(with_f(Routine().unless(veto).wait_for(awaited, 100)), "+f +e -e") == "+f +e -e"
+  expect play(two_hands(Routine().unless(veto).wait_for(awaited, 100)), "+f +e -e") == "+f +e -e"
 }
 
 test "the latest setting counts, and keys on neither hand share none" {
-  var keymap = with_f(waiting_for(:same_hand_pressed))
+  var keymap = two_hands(waiting_for(:same_hand_pressed))
   (f_hand, e_hand) = (each(Hand.all), each(Hand.all))
   keymap.set_hand([key('f')], f_hand)
   keymap.set_hand([key('e')], e_hand)
@@ -67,15 +65,15 @@ test "the latest setting counts, and keys on neither hand share none" {
 }
 
 test "a key is on its hand on every layer" {
-  var keymap = with_f(Routine())
+  var keymap = two_hands(Routine())
   keymap.bind(0, key('l'), Routine().hold_layer(15))
   keymap.bind(15, key('f'), waiting_for(:same_hand_pressed).press(codes.y))
   expect play(keymap, "+l +f 10 +e") == "10 +y +e"
 }
 
 test "a chord is on a hand only if all of its keys are" {
-  var keymap = with_f(Routine())
-  readings = [waiting_for(:same_hand_pressed).press(codes.y), Routine().press(codes.z)]
+  var keymap = two_hands(Routine())
+  readings = [waiting_for(:same_hand_pressed).press(codes.y), press(codes.z)]
   keymap.bind_chord_readings(0, [key('f'), key('s')], 50, readings)
   hand = each(Hand.all)
   keymap.set_hand([key('s')], hand)
@@ -85,5 +83,5 @@ test "a chord is on a hand only if all of its keys are" {
 
 test "a wait for the same hand can't outlast the delay" {
   trigger = each(Trigger.same_hand_pressed, Trigger.same_hand_tapped)
-  expect with_f(Routine().wait_for(trigger, 201)) fails :outlasts_delay(_)
+  expect two_hands(Routine().wait_for(trigger, 201)) fails :outlasts_delay(_)
 }

@@ -1,21 +1,16 @@
 // When a ready-made key is its hold, if its tap can be ruled out.
 
 import random { Rng }
-import tryboth { Code, Keymap, Routine, Trigger }
+import tryboth { Keymap, Routine, Trigger }
 import tryboth/codes
 import tryboth/readings { Flavor, home_row, tap_hold }
-import ./typing { key, play }
-
-fn press(code: Code) -> Routine { Routine().press(code) }
+import ./helpers { bind_letters, key, play, press }
 
 // Key c has the readings, and the others are plain.
 fn with_c(readings: [Routine]) -> Keymap {
   var keymap = Keymap(delay: 200)
   keymap.bind_readings(0, key('c'), readings)
-  for letter in "ejkw".bytes {
-    keymap.bind(0, key(letter), press(codes.a + Code(key(letter))))
-  }
-
+  bind_letters(edit keymap, "ejkw")
   keymap
 }
 

@@ -2,12 +2,7 @@ import random
 import tryboth { Code, Keymap, Millis, Routine }
 import tryboth/codes
 import tryboth/readings { double_tap, home_row }
-import ./typing { key, play }
-
-// The scripts need a moment that's after the press and before the term.
-type Term = Millis where it > 1
-
-fn press(code: Code) -> Routine { Routine().press(code) }
+import ./helpers { Term, bind_letters, key, play, press }
 
 fn home(tap: Code, hold: Code, term: Millis = 200) -> List<Routine> {
   home_row(press(tap), press(hold), term, streak: 150, repeat: 250)
@@ -19,10 +14,7 @@ fn board(term: Millis = 200, delay: Millis = 200) -> Keymap {
   var keymap = Keymap(delay)
   keymap.set_hand("cdefv".bytes.map(key), :left)
   keymap.set_hand("jku".bytes.map(key), :right)
-  for letter in "cejkuv".bytes {
-    keymap.bind(0, key(letter), press(codes.a + Code(key(letter))))
-  }
-
+  bind_letters(edit keymap, "cejkuv")
   keymap.bind(0, key('s'), press(codes.space))
   keymap.bind(0, key('l'), Routine().hold_layer(1))
   keymap.bind_readings(0, key('d'), home(codes.d, codes.left_control, term))
@@ -67,10 +59,7 @@ test "a streak counts from the press, however late its letter is sent" {
 // twice, whatever comes between.
 fn with_longer_keys() -> Keymap {
   var keymap = Keymap(delay: 200)
-  for letter in "jkn".bytes {
-    keymap.bind(0, key(letter), press(codes.a + Code(key(letter))))
-  }
-
+  bind_letters(edit keymap, "jkn")
   twice = Routine().wait_for(:pressed_again, 200).press(codes.y)
   keymap.bind_readings(0, key('a'), home(codes.a, codes.left_gui))
   keymap.bind_readings(0, key('h'), [twice, press(codes.x)])

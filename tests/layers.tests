@@ -1,14 +1,14 @@
 import tryboth { Keymap, Routine }
 import tryboth/codes
-import ./typing { key, play }
+import ./helpers { bind_letters, key, play, press }
 
 // Keys l and m hold layer 1, n holds layer 2, and t toggles layer 1.
 fn layered() -> Keymap {
   var keymap = Keymap(delay: 200)
-  keymap.bind(1, key('a'), Routine().press(codes.x))
-  keymap.bind(0, key('a'), Routine().press(codes.a))
-  keymap.bind(2, key('a'), Routine().press(codes.y))
-  keymap.bind(0, key('b'), Routine().press(codes.b))
+  keymap.bind(1, key('a'), press(codes.x))
+  bind_letters(edit keymap, "a")
+  keymap.bind(2, key('a'), press(codes.y))
+  bind_letters(edit keymap, "b")
   keymap.bind(2, key('b'), Routine())
   keymap.bind(0, key('l'), Routine().hold_layer(1))
   keymap.bind(0, key('m'), Routine().hold_layer(1))
@@ -42,7 +42,7 @@ test "unbound keys, repeated presses and stray releases do nothing" {
 
 test "a macro types its keystrokes in order" {
   var keymap = Keymap(delay: 200)
-  capital_h = Routine().press(codes.left_shift).tap(codes.h).release(codes.left_shift)
+  capital_h = press(codes.left_shift).tap(codes.h).release(codes.left_shift)
   keymap.bind(0, key('a'), capital_h.press(codes.i))
   expect play(keymap, "+a -a") == "+shift +h -h -shift +i -i"
 }

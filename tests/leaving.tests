@@ -1,11 +1,9 @@
 // What becomes of an undecided key when the layer that its readings come from is left.
 
-import tryboth { Code, Keymap, Machine, Routine }
+import tryboth { Keymap, Machine, Routine }
 import tryboth/codes
 import tryboth/readings { double_tap, tap_hold }
-import ./typing { key, play }
-
-fn press(code: Code) -> Routine { Routine().press(code) }
+import ./helpers { bind_letters, key, play, press }
 
 // Keys l and m hold layer 1, t toggles it, and n holds layer 2. Key g has a double tap on layer 0.
 // On layer 1, f has a double tap, j and k are a chord, and s is a tap-hold.
@@ -15,9 +13,7 @@ fn layered(l_readings: [Routine] = [Routine().hold_layer(1)]) -> Keymap {
   keymap.bind(0, key('m'), Routine().hold_layer(1))
   keymap.bind(0, key('n'), Routine().hold_layer(2))
   keymap.bind(0, key('t'), Routine().toggle_layer(1))
-  keymap.bind(0, key('f'), press(codes.f))
-  keymap.bind(0, key('j'), press(codes.j))
-  keymap.bind(0, key('k'), press(codes.k))
+  bind_letters(edit keymap, "fjk")
   keymap.bind_readings(0, key('g'), double_tap(press(codes.g), press(codes.h), 200))
 
   keymap.bind_readings(1, key('f'), double_tap(press(codes.x), press(codes.y), 200))
@@ -31,7 +27,7 @@ fn layered(l_readings: [Routine] = [Routine().hold_layer(1)]) -> Keymap {
 // On layer 1, key a is y if it meets the conditions, and otherwise x.
 fn with_a(conditions: Routine) -> Keymap {
   var keymap = layered()
-  keymap.bind(0, key('a'), press(codes.a))
+  bind_letters(edit keymap, "a")
   keymap.bind_readings(1, key('a'), [conditions.press(codes.y), press(codes.x)])
   keymap
 }

@@ -3,18 +3,13 @@
 import tryboth { Code, Keymap, Keystroke, Machine, Routine }
 import tryboth/codes
 import tryboth/readings { double_tap, home_row }
-import ./typing { key, play }
-
-fn press(code: Code) -> Routine { Routine().press(code) }
+import ./helpers { bind_letters, key, play, press }
 
 // Key b is Backspace, s is Shift, and p is Shift and 1. Key f is a home-row key, x is a double tap,
 // and j and k together are Escape.
 fn board() -> Keymap {
   var keymap = Keymap(delay: 200)
-  for letter in "ejk".bytes {
-    keymap.bind(0, key(letter), press(codes.a + Code(key(letter))))
-  }
-
+  bind_letters(edit keymap, "ejk")
   keymap.bind(0, key('b'), press(codes.backspace))
   keymap.bind(0, key('s'), press(codes.left_shift))
   keymap.bind(0, key('p'), press(codes.left_shift).press(codes.digit_1))

@@ -2,6 +2,7 @@ import bytes
 import tryboth { Code, Key, Keymap, KeymapError, Keystroke, Machine, OutOfOrder, Routine, Time }
 import tryboth/codes
 import tryboth/readings { home_row }
+import ./helpers { press }
 
 test "a machine fits in 11 KiB, apart from its bindings" {
   expect bytes.memory_size(Machine(Keymap(delay: 200))) is some(size) and size <= 11 * 1024
@@ -11,8 +12,8 @@ test "every key can be down at once, each with the most readings, on the highest
   var keymap = Keymap(delay: 2047), sent = List<Keystroke>()
   for key in 0..128 {
     keymap.bind(0, key, Routine().toggle_layer(15))
-    readings = List.filled(15, Routine().press(255).wait_for(:let_go, 2047))
-    keymap.bind_readings(15, key, readings + [Routine().press(Code(key))])
+    readings = List.filled(15, press(255).wait_for(:let_go, 2047))
+    keymap.bind_readings(15, key, readings + [press(Code(key))])
   }
 
   var machine = Machine(keymap)
@@ -41,7 +42,7 @@ test "a reading can hold back a very long macro" {
 test "the deadline comes on time, however long the clock has run" {
   start: Time = each(0, (1 << 32) - 100, (1 << 56) - 200)
   var keymap = Keymap(delay: 200), sent = List<Keystroke>()
-  keymap.bind_readings(0, 0, [Routine().press(codes.a).unless(:let_go), Routine()])
+  keymap.bind_readings(0, 0, [press(codes.a).unless(:let_go), Routine()])
 
   var machine = Machine(keymap)
   machine.press(0, start, stroke => sent.push(stroke))
@@ -62,7 +63,7 @@ test "the highest layer is left by as many keys as fit, with the most readings w
   var keymap = Keymap(delay: 2047), sent = List<Keystroke>()
   for key in 98..128 { keymap.bind(0, key, Routine().hold_layer(15)) }
   twice = Routine().wait_for(:pressed_again, 2047).press(codes.y)
-  keymap.bind_readings(15, 0, List.filled(15, twice) + [Routine().press(codes.x)])
+  keymap.bind_readings(15, 0, List.filled(15, twice) + [press(codes.x)])
 
   // Key 0 and 30 releases are one short of a full backlog, which would decide the key anyway.
   var machine = Machine(keymap)
@@ -81,7 +82,7 @@ test "the largest chord is a home-row key, with the longest times and every key 
   keys = List.filled_by(128, key => Key(key))
   keymap.set_hand(keys, :right)
   for key in keys { keymap.bind(0, key, Routine().tap(codes.a)) }
-  readings = home_row(Routine().press(codes.x), Routine().press(codes.left_alt), 2047, 2047, 2047)
+  readings = home_row(press(codes.x), press(codes.left_alt), 2047, 2047, 2047)
   keymap.bind_chord_readings(0, keys[96..], 2047, readings)
 
   // Its own presses fill the backlog, so it's decided as soon as it's complete.
@@ -111,8 +112,8 @@ test "a change of keymap decides the longest backlog, with every key down, up to
   at: Time = each(0, Size.largest())
   var keymap = Keymap(delay: 2047), sent = List<Keystroke>()
   for key in 0..128 {
-    readings = List.filled(15, Routine().press(255).wait_for(:let_go, 2047))
-    keymap.bind_readings(0, key, readings + [Routine().press(Code(key))])
+    readings = List.filled(15, press(255).wait_for(:let_go, 2047))
+    keymap.bind_readings(0, key, readings + [press(Code(key))])
   }
 
   var machine = Machine(keymap)

@@ -1,26 +1,21 @@
 import tryboth { Keymap, Millis, Routine }
 import tryboth/codes
 import tryboth/readings { Flavor, double_tap, tap_hold }
-import ./typing { key, play }
-
-// The scripts need a moment that's after the press and before the term.
-type Term = Millis where it > 1
+import ./helpers { Term, bind_letters, key, play, press }
 
 // Key f has the readings, and key a is plain.
 fn with_f(readings: [Routine], delay: Millis = 300) -> Keymap {
   var keymap = Keymap(delay)
   keymap.bind_readings(0, key('f'), readings)
-  keymap.bind(0, key('a'), Routine().press(codes.a))
+  bind_letters(edit keymap, "a")
   keymap
 }
 
 fn shift_or_f(flavor: Flavor) -> Keymap {
-  with_f(tap_hold(Routine().press(codes.f), Routine().press(codes.left_shift), 200, flavor))
+  with_f(tap_hold(press(codes.f), press(codes.left_shift), 200, flavor))
 }
 
-fn escape_or_f() -> Keymap {
-  with_f(double_tap(Routine().press(codes.f), Routine().press(codes.escape), 250))
-}
+fn escape_or_f() -> Keymap { with_f(double_tap(press(codes.f), press(codes.escape), 250)) }
 
 test "every flavor has a tap and a hold" {
   keymap = shift_or_f(each(Flavor.all))
@@ -32,7 +27,7 @@ test "every flavor has a tap and a hold" {
 }
 
 test "a tap becomes a hold exactly at the term, whatever that is" (term: Term, flavor: Flavor) {
-  readings = tap_hold(Routine().press(codes.f), Routine().press(codes.left_shift), term, flavor)
+  readings = tap_hold(press(codes.f), press(codes.left_shift), term, flavor)
   keymap = with_f(readings, delay: 2047)
   expect play(keymap, "+f {term - 1} -f 2048") == "{term - 1} +f -f"
   expect play(keymap, "+f 2048 -f") == "{term} +shift 2048 -shift"
@@ -40,7 +35,7 @@ test "a tap becomes a hold exactly at the term, whatever that is" (term: Term, f
 
 test "another key makes it a hold right up to the term" (term: Term) {
   flavor = each(Flavor.balanced, Flavor.hold_preferred)
-  readings = tap_hold(Routine().press(codes.f), Routine().press(codes.left_shift), term, flavor)
+  readings = tap_hold(press(codes.f), press(codes.left_shift), term, flavor)
   expect play(with_f(readings, delay: 2047), "+f {term - 1} +a -a -f")
     == "{term - 1} +shift +a -a -shift"
 }
@@ -69,7 +64,7 @@ test "a second press that's late, or follows another key, is a single tap" {
 }
 
 test "a second press counts right up to the term, whatever that is" (term: Term) {
-  readings = double_tap(Routine().press(codes.f), Routine().press(codes.escape), term)
+  readings = double_tap(press(codes.f), press(codes.escape), term)
   keymap = with_f(readings, delay: 2047)
   expect play(keymap, "+f -f {term - 1} +f -f") == "{term - 1} +esc -esc"
   expect play(keymap, "+f -f {term} +f -f 4096") == "{term} +f -f {term * 2} +f -f"
@@ -78,7 +73,7 @@ test "a second press counts right up to the term, whatever that is" (term: Term)
 test "a triple tap swallows both extra presses, and keeps another key's release" {
   thrice = Routine().wait_for(:pressed_again, 100).wait_for(:pressed_again, 200).press(codes.x)
   var keymap = with_f([thrice])
-  keymap.bind(0, key('s'), Routine().press(codes.left_shift))
+  keymap.bind(0, key('s'), press(codes.left_shift))
   expect play(keymap, "+a +f -f 90 +f -a -f 190 +f 400 -f") == "+a 90 -a 190 +x 400 -x"
   expect play(keymap, "+s +f -f 90 +f -s -f 190 +f 400 -f") == "+shift 190 +x -shift 400 -x"
 }
@@ -88,7 +83,7 @@ test "a reading that waited for its key to be let go still releases what it pres
 }
 
 test "a reading can't win while it waits, even alone or at the deadline" {
-  keymap = with_f([Routine().press(codes.x).hold_layer(1).wait_for(:other_pressed, 300)])
+  keymap = with_f([press(codes.x).hold_layer(1).wait_for(:other_pressed, 300)])
   expect play(keymap, "+f 300 +a") == "300 +a"
   expect play(keymap, "+f 299 +a") == "299 +x +a"
 }
@@ -102,14 +97,13 @@ test "a full backlog rules out a reading that's still waiting, even the only one
 
 test "a veto ends with the wait that follows it" {
   reading = Routine().unless(:let_go).wait_for(:other_pressed, 100).wait_for(:other_tapped, 200)
-  keymap = with_f([reading.press(codes.x), Routine().press(codes.f)])
+  keymap = with_f([reading.press(codes.x), press(codes.f)])
   expect play(keymap, "+f 10 +a 20 -f 30 -a") == "30 +x +a -x -a"
   expect play(keymap, "+f 10 -f") == "10 +f -f"
 }
 
 test "a press that nothing waited for isn't swallowed" {
-  keymap =
-    with_f([Routine().wait_for(:other_pressed, 100).press(codes.x), Routine().press(codes.f)])
+  keymap = with_f([Routine().wait_for(:other_pressed, 100).press(codes.x), press(codes.f)])
   expect play(keymap, "+f 10 -f 20 +f 30 +a") == "20 +f -f 30 +x +a"
 }
 

@@ -1,10 +1,22 @@
-// Lets a test write what was typed, and what came of it, as text.
+// What the other files here share, for building a keymap and typing on it. It has no tests.
 
-import tryboth { Code, Key, Keymap, Keystroke, Machine, Time }
+import tryboth { Code, Key, Keymap, Keystroke, Machine, Millis, Routine, Time }
 import tryboth/codes
+
+// A time limit that leaves a script a moment that's after the press and before the limit.
+pub type Term = Millis where it > 1
 
 // Keys are named by letters.
 pub fn key(letter: u8) -> Key { Int(letter) - Int('a') }
+
+pub fn press(code: Code) -> Routine { Routine().press(code) }
+
+// Has each of these keys type its own letter on layer 0.
+pub fn bind_letters(edit keymap: Keymap, letters: Str) {
+  for letter in letters.bytes {
+    keymap.bind(0, key(letter), press(codes.a + Code(key(letter))))
+  }
+}
 
 // Plays a script such as "+a 30 -a", in which a number moves the clock to that many milliseconds,
 // a tick at a time. Returns the keystrokes in the same form, so "30 +x -x" was all sent at 30.
