@@ -1,7 +1,7 @@
-import tryboth { Code, Keymap, Keystroke, Machine, Millis, OutOfOrder, Routine }
+import tryboth { Code, Keymap, Machine, Millis, OutOfOrder, Routine }
 import tryboth/codes
 import tryboth/readings { double_tap, home_row }
-import ./helpers { bind_letters, key, play, press }
+import ./helpers { Recorder, bind_letters, key, play, press }
 
 // Key f is a home-row key and x is a double tap. Key t locks layer 1 and l holds it, and there e
 // is a digit.
@@ -74,32 +74,26 @@ test "what was last typed still counts, by the new keymap's times" {
 }
 
 test "a change first does what a tick would, by the old keymap" {
-  var machine = Machine(prose()), sent = List<Keystroke>()
-  machine.press(key('x'), 0, stroke => sent.push(stroke))
-  machine.release(key('x'), 50, stroke => sent.push(stroke))
-  expect sent.is_empty()
-  machine.change_keymap(game(), 200, stroke => sent.push(stroke))
-  expect sent == [:down(codes.x), :up(codes.x)] and machine.next_tick() is none
+  var recorder = Recorder(prose())
+  recorder.press(key('x'), 0)
+  recorder.release(key('x'), 50)
+  expect recorder.sent().is_empty()
+  recorder.change_keymap(game(), 200)
+  expect recorder.sent() == [:down(codes.x), :up(codes.x)] and recorder.machine.next_tick() is none
 }
 
 test "a change is refused if its time goes backward, and otherwise sets the clock" {
-  var machine = Machine(prose()), sent = List<Keystroke>()
-  machine.press(key('e'), 100, stroke => sent.push(stroke))
-  machine.release(key('e'), 140, stroke => sent.push(stroke))
-  expect machine.change_keymap(game(), 139, stroke => sent.push(stroke)) fails OutOfOrder {
-    at: 139,
-    latest: 140,
-  }
+  var recorder = Recorder(prose())
+  recorder.press(key('e'), 100)
+  recorder.release(key('e'), 140)
+  expect recorder.change_keymap(game(), 139) fails OutOfOrder { at: 139, latest: 140 }
 
-  machine.press(key('e'), 200, stroke => sent.push(stroke))
-  machine.release(key('e'), 240, stroke => sent.push(stroke))
-  machine.change_keymap(game(), 300, stroke => sent.push(stroke))
-  expect machine.press(key('e'), 299, stroke => sent.push(stroke)) fails OutOfOrder {
-    at: 299,
-    latest: 300,
-  }
+  recorder.press(key('e'), 200)
+  recorder.release(key('e'), 240)
+  recorder.change_keymap(game(), 300)
+  expect recorder.press(key('e'), 299) fails OutOfOrder { at: 299, latest: 300 }
 
-  expect sent == [:down(codes.e), :up(codes.e), :down(codes.e), :up(codes.e)]
+  expect recorder.sent() == [:down(codes.e), :up(codes.e), :down(codes.e), :up(codes.e)]
 }
 
 test "a code that's down stays down until its key is let go" {
@@ -153,9 +147,11 @@ test "its release is like any other" {
 }
 
 test "a change that's refused decides nothing, and ends no hold" {
-  var machine = Machine(prose()), sent = List<Keystroke>()
-  machine.press(key('l'), 100, stroke => sent.push(stroke))
-  machine.press(key('f'), 100, stroke => sent.push(stroke))
-  expect machine.change_keymap(game(), 99, stroke => sent.push(stroke)) fails OutOfOrder { .. }
-  expect sent.is_empty() and machine.is_layer_on(1) and machine.next_tick() == 300
+  var recorder = Recorder(prose())
+  recorder.press(key('l'), 100)
+  recorder.press(key('f'), 100)
+  expect recorder.change_keymap(game(), 99) fails OutOfOrder { .. }
+  expect recorder.sent().is_empty()
+    and recorder.machine.is_layer_on(1)
+    and recorder.machine.next_tick() == 300
 }

@@ -1,8 +1,8 @@
 // Which sizes and windows a chord can have.
 
-import tryboth { Code, Key, Keymap, Keystroke, Machine, Millis, Routine, Time }
+import tryboth { Code, Key, Keymap, Keystroke, Millis, Routine, Time }
 import tryboth/codes
-import ./helpers { press }
+import ./helpers { Recorder, press }
 
 fn first_keys(count: Size) -> List<Key> { List.filled_by(count, key => Key(key)) }
 
@@ -19,14 +19,10 @@ fn escape() -> Routine { press(codes.escape) }
 
 // Presses the keys `gap` milliseconds apart, and returns each keystroke with its time.
 fn sent_by(keymap: Keymap, keys: [Key], gap: Millis) -> List<(Time, Keystroke)> {
-  var machine = Machine(keymap), sent = List<(Time, Keystroke)>()
-  for at, key in keys {
-    machine.press(key, at * gap, stroke => sent.push((at * gap, stroke)))
-  }
-
-  end = machine.now + keymap.delay
-  machine.tick(end, stroke => sent.push((end, stroke)))
-  sent
+  var recorder = Recorder(keymap)
+  for at, key in keys { recorder.press(key, at * gap) }
+  recorder.tick(recorder.machine.now + keymap.delay)
+  recorder.timed
 }
 
 test "a window of 0 is refused, and one of 1 means the same scan" {

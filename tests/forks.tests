@@ -1,6 +1,6 @@
-import tryboth { Keymap, Keystroke, Machine, OutOfOrder, Routine }
+import tryboth { Keymap, Machine, OutOfOrder, Routine }
 import tryboth/codes
-import ./helpers { bind_letters, key, play, press }
+import ./helpers { Recorder, bind_letters, key, play, press }
 
 // Key f is Shift if it's held, and key l is layer 1, where a types x and f types y.
 fn dual_role_keys() -> Keymap {
@@ -68,15 +68,12 @@ test "a layer isn't on until its reading has won" {
 }
 
 test "a time that goes backward is refused, and the call can be made again" {
-  var machine = Machine(dual_role_keys()), sent = List<Keystroke>()
-  machine.press(key('a'), 100, stroke => sent.push(stroke))
-  expect machine.release(key('a'), 99, stroke => sent.push(stroke)) fails OutOfOrder {
-    at: 99,
-    latest: 100,
-  }
+  var recorder = Recorder(dual_role_keys())
+  recorder.press(key('a'), 100)
+  expect recorder.release(key('a'), 99) fails OutOfOrder { at: 99, latest: 100 }
 
-  machine.release(key('a'), machine.now, stroke => sent.push(stroke))
-  expect sent == [:down(codes.a), :up(codes.a)]
+  recorder.release(key('a'), recorder.machine.now)
+  expect recorder.sent() == [:down(codes.a), :up(codes.a)]
 }
 
 test "a keymap refuses what the machine has no room or time for" {

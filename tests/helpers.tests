@@ -18,28 +18,57 @@ pub fn bind_letters(edit keymap: Keymap, letters: Str) {
   }
 }
 
+// A machine, and the keystrokes that it has sent, even in a call that was refused.
+pub type Recorder {
+  pub readonly machine: Machine,
+  pub readonly timed: List<(Time, Keystroke)> = [],
+}
+
+pub fn Recorder.new(take keymap: Keymap) -> Recorder { Recorder { machine: Machine(keymap) } }
+
+pub fn Recorder.press(edit self, switch: Key, at: Time) {
+  @machine.press(switch, at, stroke => @timed.push((at, stroke)))
+}
+
+pub fn Recorder.release(edit self, switch: Key, at: Time) {
+  @machine.release(switch, at, stroke => @timed.push((at, stroke)))
+}
+
+pub fn Recorder.tick(edit self, at: Time) { @machine.tick(at, stroke => @timed.push((at, stroke))) }
+
+pub fn Recorder.change_keymap(edit self, take keymap: Keymap, at: Time) {
+  @machine.change_keymap(keymap, at, stroke => @timed.push((at, stroke)))
+}
+
+pub fn Recorder.sent(self) -> List<Keystroke> { @timed.map(((_, stroke)) => stroke) }
+
+// Returns what has been sent, and forgets it.
+pub fn Recorder.take_sent(edit self) -> List<Keystroke> {
+  sent = @sent()
+  @timed.clear()
+  sent
+}
+
 // Plays a script such as "+a 30 -a", in which a number moves the clock to that many milliseconds,
 // a tick at a time. Returns the keystrokes in the same form, so "30 +x -x" was all sent at 30.
 // A word that names one of the `others` changes to that keymap.
 pub fn play(keymap: Keymap, script: Str, others: Map<Text, Keymap> = Map()) -> Text {
-  var machine = Machine(keymap), sent = List<(Time, Keystroke)>(), now: Time = 0
+  var recorder = Recorder(keymap)
   for word in script.words() {
+    now = recorder.machine.now
     if word.to_int() is some(until) {
-      while now < until {
-        now += 1
-        machine.tick(now, stroke => sent.push((now, stroke)))
-      }
+      for at in now + 1..=until { recorder.tick(at) }
     } else if others.get(word) is some(other) {
-      machine.change_keymap(other, now, stroke => sent.push((now, stroke)))
+      recorder.change_keymap(other, now)
     } else if word[0] == '+' {
-      machine.press(key(word[1]), now, stroke => sent.push((now, stroke)))
+      recorder.press(key(word[1]), now)
     } else {
-      machine.release(key(word[1]), now, stroke => sent.push((now, stroke)))
+      recorder.release(key(word[1]), now)
     }
   }
 
   var words = List<Text>(), last_time = 0
-  for (time, stroke) in sent {
+  for (time, stroke) in recorder.timed {
     if time > last_time { words.push("{time}") }
     words.push(shown(stroke))
     last_time = time

@@ -1,9 +1,9 @@
 // What a release does while it's held back behind an undecided key.
 
-import tryboth { Code, Keymap, Keystroke, Machine, Routine }
+import tryboth { Code, Keymap, Keystroke, Routine }
 import tryboth/codes
 import tryboth/readings { double_tap, home_row }
-import ./helpers { bind_letters, key, play, press }
+import ./helpers { Recorder, bind_letters, key, play, press }
 
 // Key b is Backspace, s is Shift, and p is Shift and 1. Key f is a home-row key, x is a double tap,
 // and j and k together are Escape.
@@ -29,12 +29,13 @@ test "a key stops repeating when it's let go, though a later one is undecided" {
 }
 
 test "the call first does what a late tick would" {
-  var machine = Machine(board()), sent = List<Keystroke>()
-  machine.press(key('b'), 0, _ => {})
-  machine.press(key('f'), 590, stroke => sent.push(stroke))
-  expect sent.is_empty()
-  machine.release(key('b'), 790, stroke => sent.push(stroke))
-  expect sent == [:down(codes.left_shift), :up(codes.backspace)]
+  var recorder = Recorder(board())
+  recorder.press(key('b'), 0)
+  expect recorder.take_sent() == [:down(codes.backspace)]
+  recorder.press(key('f'), 590)
+  expect recorder.sent().is_empty()
+  recorder.release(key('b'), 790)
+  expect recorder.sent() == [:down(codes.left_shift), :up(codes.backspace)]
 }
 
 test "a modifier still waits its turn" {
@@ -73,24 +74,22 @@ test "a layer still waits its turn, and the release still rules readings out" {
 }
 
 test "every code but the eight modifiers goes up at once, lowest first" {
-  var keymap = board(), routine = Routine(), sent = List<Keystroke>()
+  var keymap = board(), routine = Routine()
   for code in reverse 0..256 { routine = routine.press(Code(code)) }
   keymap.bind(0, 127, routine)
 
   // These and the release are one short of a full backlog.
-  var machine = Machine(keymap)
-  machine.press(127, 0, _ => {})
-  machine.press(key('f'), 500, _ => {})
-  for unbound in 90..119 {
-    machine.press(unbound, 500, _ => {})
-  }
+  var recorder = Recorder(keymap)
+  recorder.press(127, 0)
+  recorder.press(key('f'), 500)
+  for unbound in 90..119 { recorder.press(unbound, 500) }
+  _ = recorder.take_sent()
 
-  machine.release(127, 500, stroke => sent.push(stroke))
+  recorder.release(127, 500)
   ups = List.filled_by(256, code => Keystroke.up(Code(code)))
-  expect sent == ups[..0xe0] + ups[0xe8..]
+  expect recorder.take_sent() == ups[..0xe0] + ups[0xe8..]
 
   // F becomes Shift, and so keeps that one down.
-  sent.clear()
-  machine.tick(700, stroke => sent.push(stroke))
-  expect sent == [ups[0xe0]] + ups[0xe2..0xe8]
+  recorder.tick(700)
+  expect recorder.sent() == [ups[0xe0]] + ups[0xe2..0xe8]
 }

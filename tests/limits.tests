@@ -2,28 +2,28 @@ import bytes
 import tryboth { Code, Key, Keymap, KeymapError, Keystroke, Machine, OutOfOrder, Routine, Time }
 import tryboth/codes
 import tryboth/readings { home_row }
-import ./helpers { press }
+import ./helpers { Recorder, press }
 
 test "a machine fits in 11 KiB, apart from its bindings" {
   expect bytes.memory_size(Machine(Keymap(delay: 200))) is some(size) and size <= 11 * 1024
 }
 
 test "every key can be down at once, each with the most readings, on the highest layer" {
-  var keymap = Keymap(delay: 2047), sent = List<Keystroke>()
+  var keymap = Keymap(delay: 2047)
   for key in 0..128 {
     keymap.bind(0, key, Routine().toggle_layer(15))
     readings = List.filled(15, press(255).wait_for(:let_go, 2047))
     keymap.bind_readings(15, key, readings + [press(Code(key))])
   }
 
-  var machine = Machine(keymap)
-  machine.press(0, 0, stroke => sent.push(stroke))
-  machine.release(0, 0, stroke => sent.push(stroke))
-  for key in 0..128 { machine.press(key, key, stroke => sent.push(stroke)) }
-  for key in 0..128 { machine.release(key, 3000, stroke => sent.push(stroke)) }
+  var recorder = Recorder(keymap)
+  recorder.press(0, 0)
+  recorder.release(0, 0)
+  for key in 0..128 { recorder.press(key, key) }
+  for key in 0..128 { recorder.release(key, 3000) }
 
   all_codes = List.filled_by(128, key => Code(key))
-  expect sent
+  expect recorder.sent()
     == all_codes.map(code => Keystroke.down(code)) + all_codes.map(code => Keystroke.up(code))
 }
 
@@ -41,15 +41,15 @@ test "a reading can hold back a very long macro" {
 
 test "the deadline comes on time, however long the clock has run" {
   start: Time = each(0, (1 << 32) - 100, (1 << 56) - 200)
-  var keymap = Keymap(delay: 200), sent = List<Keystroke>()
+  var keymap = Keymap(delay: 200)
   keymap.bind_readings(0, 0, [press(codes.a).unless(:let_go), Routine()])
 
-  var machine = Machine(keymap)
-  machine.press(0, start, stroke => sent.push(stroke))
-  machine.tick(start + 199, stroke => sent.push(stroke))
-  expect sent.is_empty() and machine.next_tick() == start + 200
-  machine.tick(start + 200, stroke => sent.push(stroke))
-  expect sent == [:down(codes.a)]
+  var recorder = Recorder(keymap)
+  recorder.press(0, start)
+  recorder.tick(start + 199)
+  expect recorder.sent().is_empty() and recorder.machine.next_tick() == start + 200
+  recorder.tick(start + 200)
+  expect recorder.sent() == [:down(codes.a)]
 }
 
 test "a refusal says what was wrong" {
@@ -60,25 +60,25 @@ test "a refusal says what was wrong" {
 }
 
 test "the highest layer is left by as many keys as fit, with the most readings waiting" {
-  var keymap = Keymap(delay: 2047), sent = List<Keystroke>()
+  var keymap = Keymap(delay: 2047)
   for key in 98..128 { keymap.bind(0, key, Routine().hold_layer(15)) }
   twice = Routine().wait_for(:pressed_again, 2047).press(codes.y)
   keymap.bind_readings(15, 0, List.filled(15, twice) + [press(codes.x)])
 
   // Key 0 and 30 releases are one short of a full backlog, which would decide the key anyway.
-  var machine = Machine(keymap)
-  for key in 98..128 { machine.press(key, 0, stroke => sent.push(stroke)) }
-  machine.press(0, 0, stroke => sent.push(stroke))
+  var recorder = Recorder(keymap)
+  for key in 98..128 { recorder.press(key, 0) }
+  recorder.press(0, 0)
   for key in 98..128 {
-    expect sent.is_empty()
-    machine.release(key, 0, stroke => sent.push(stroke))
+    expect recorder.sent().is_empty()
+    recorder.release(key, 0)
   }
 
-  expect sent == [:down(codes.x)] and not machine.is_layer_on(15)
+  expect recorder.sent() == [:down(codes.x)] and not recorder.machine.is_layer_on(15)
 }
 
 test "the largest chord is a home-row key, with the longest times and every key on its hand" {
-  var keymap = Keymap(delay: 2047), sent = List<Keystroke>()
+  var keymap = Keymap(delay: 2047)
   keys = List.filled_by(128, key => Key(key))
   keymap.set_hand(keys, :right)
   for key in keys { keymap.bind(0, key, Routine().tap(codes.a)) }
@@ -87,10 +87,11 @@ test "the largest chord is a home-row key, with the longest times and every key 
 
   // Its own presses fill the backlog, so it's decided as soon as it's complete.
   (at, code) = each((2046, codes.x), (2047, codes.left_alt))
-  var machine = Machine(keymap)
-  machine.press(0, 0, _ => {})
-  for key in keys[96..] { machine.press(key, at, stroke => sent.push(stroke)) }
-  expect sent == [:down(code)]
+  var recorder = Recorder(keymap)
+  recorder.press(0, 0)
+  expect recorder.take_sent() == [:down(codes.a), :up(codes.a)]
+  for key in keys[96..] { recorder.press(key, at) }
+  expect recorder.sent() == [:down(code)]
 }
 
 test "a condition at the end of a very long macro applies, and doesn't slow a press" {
@@ -110,40 +111,41 @@ test "a condition at the end of a very long macro applies, and doesn't slow a pr
 
 test "a change of keymap decides the longest backlog, with every key down, up to the last time" {
   at: Time = each(0, Size.largest())
-  var keymap = Keymap(delay: 2047), sent = List<Keystroke>()
+  var keymap = Keymap(delay: 2047)
   for key in 0..128 {
     readings = List.filled(15, press(255).wait_for(:let_go, 2047))
     keymap.bind_readings(0, key, readings + [press(Code(key))])
   }
 
-  var machine = Machine(keymap)
-  for key in 0..128 { machine.press(key, at, stroke => sent.push(stroke)) }
-  expect sent.size == 128 - 31
-  machine.change_keymap(Keymap(delay: 0), at, stroke => sent.push(stroke))
-  expect sent == List.filled_by(128, key => Keystroke.down(Code(key)))
+  var recorder = Recorder(keymap)
+  for key in 0..128 { recorder.press(key, at) }
+  expect recorder.sent().size == 128 - 31
+  recorder.change_keymap(Keymap(delay: 0), at)
+  expect recorder.take_sent() == List.filled_by(128, key => Keystroke.down(Code(key)))
 
-  sent.clear()
   for key in 0..128 {
-    machine.change_keymap(keymap, at, stroke => sent.push(stroke))
-    machine.release(key, at, stroke => sent.push(stroke))
+    recorder.change_keymap(keymap, at)
+    recorder.release(key, at)
   }
 
-  expect sent == List.filled_by(128, key => Keystroke.up(Code(key)))
+  expect recorder.sent() == List.filled_by(128, key => Keystroke.up(Code(key)))
 }
 
 test "the largest chord is dated at its last press, at the end of the longest window" {
-  var keymap = Keymap(delay: 2047), sent = List<Keystroke>()
+  var keymap = Keymap(delay: 2047)
   keys = List.filled_by(32, at => Key(96 + at))
   for key in keys { keymap.bind(0, key, Routine()) }
   keymap.bind_chord(0, keys, 2047, Routine().tap(codes.x))
   keymap.bind(0, 0, Routine().not_in_streak(2047).press(codes.a))
 
   (gap, is_typed) = each((2046, false), (2047, true))
-  var machine = Machine(keymap)
+  var recorder = Recorder(keymap)
   for key in keys {
-    machine.press(key, if key < 127 { 0 } else { 2046 }, _ => {})
+    recorder.press(key, if key < 127 { 0 } else { 2046 })
   }
 
-  machine.press(0, 2046 + gap, stroke => sent.push(stroke))
-  expect sent.has(:down(codes.a)) == is_typed
+  expect recorder.take_sent() == [:down(codes.x), :up(codes.x)]
+
+  recorder.press(0, 2046 + gap)
+  expect recorder.sent().has(:down(codes.a)) == is_typed
 }

@@ -1,9 +1,9 @@
 // Readings that look back at what was typed just before them.
 
-import tryboth { Code, Keymap, Keystroke, Machine, Millis, Routine, Time }
+import tryboth { Code, Keymap, Millis, Routine, Time }
 import tryboth/codes
 import tryboth/readings { double_tap, tap_hold }
-import ./helpers { Term, bind_letters, key, play, press }
+import ./helpers { Recorder, Term, bind_letters, key, play, press }
 
 // Key f is x if it meets the conditions. Key a has the readings, b and j are plain, and l holds
 // layer 1, on which f is y.
@@ -73,12 +73,9 @@ test "a key whose only reading is ruled out does nothing, and doesn't prolong th
 
 test "a key types if it presses any code but a modifier" {
   code = Code(each(0..256))
-  var machine = Machine(x_or_f(streak(), [Routine().tap(code)])), last: Keystroke? = none
-  for letter in "af".bytes {
-    machine.press(key(letter), 0, stroke => { last = stroke })
-  }
-
-  expect last == :down(if 0xe0 <= code <= 0xe7 { codes.x } else { codes.f })
+  var recorder = Recorder(x_or_f(streak(), [Routine().tap(code)]))
+  for letter in "af".bytes { recorder.press(key(letter), 0) }
+  expect recorder.sent().last() == :down(if 0xe0 <= code <= 0xe7 { codes.x } else { codes.f })
 }
 
 test "a shifted letter types" {
@@ -161,13 +158,10 @@ test "a chord only repeats the same chord, in any order, and a key only itself" 
 test "a late tick changes no streak, however long the clock has run" {
   start: Time = each(0, (1 << 32) - 100, (1 << 56) - 2000)
   (gap, code) = each((999, codes.f), (1000, codes.x))
-  var machine = Machine(x_or_f(streak(1000), double_tap(press(codes.a), Routine(), 200)))
-  var sent = List<Keystroke>()
-  machine.press(key('a'), start, stroke => sent.push(stroke))
-  if each(true, false) {
-    machine.tick(start + each(200, 999), stroke => sent.push(stroke))
-  }
+  var recorder = Recorder(x_or_f(streak(1000), double_tap(press(codes.a), Routine(), 200)))
+  recorder.press(key('a'), start)
+  if each(true, false) { recorder.tick(start + each(200, 999)) }
 
-  machine.press(key('f'), start + gap, stroke => sent.push(stroke))
-  expect sent == [:down(codes.a), :down(code)]
+  recorder.press(key('f'), start + gap)
+  expect recorder.sent() == [:down(codes.a), :down(code)]
 }
