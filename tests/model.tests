@@ -1,5 +1,8 @@
 // A slow, plain version of the machine, which shares none of its code. It has no bytecode and keeps
 // no threads: on each call, it works out every reading's fate from the start.
+//
+// It spells out the modifiers' range and the 32 events that can be held back, so that a slip in the
+// machine's own numbers shows up as a difference.
 
 import tryboth { Code, Hand, Key, Keystroke, Layer, Millis, Time, Trigger }
 

@@ -1,9 +1,8 @@
 // Types at random on random keymaps. There are few keys, codes and times, so that they collide.
 
 import random { Rng }
-import tryboth {
-  Code, Hand, Key, Keymap, Keystroke, Layer, Machine, Millis, Routine, Time, Trigger,
-}
+import tryboth { Code, Hand, Key, Keymap, Keystroke, Layer, Millis, Routine, Time, Trigger }
+import ./helpers { Recorder }
 import ./model { Event, Model, Rule, Setting, Step }
 
 // What one run draws from.
@@ -137,6 +136,18 @@ fn keymap_of(delay: Millis, rules: [Rule], settings: [Setting]) -> Keymap {
   keymap
 }
 
+// A keymap, and a new model with the same rules and hands.
+data Setup { keymap: Keymap, model: Model }
+
+fn random_setup(edit rng: Rng, board: Board) -> Setup {
+  rules = random_rules(edit rng, board)
+  settings = random_settings(edit rng, board)
+  Setup {
+    keymap: keymap_of(board.delay, rules, settings),
+    model: Model(board.delay, rules, settings),
+  }
+}
+
 // Returns typing that ends with every key let go. Some events are repeats, and some typing has long
 // bursts in which no time passes, to fill the backlog.
 fn random_events(edit rng: Rng, board: Board) -> List<Event> {
@@ -155,129 +166,131 @@ fn random_events(edit rng: Rng, board: Board) -> List<Event> {
   events + board.keys.map(key => Event { key, is_press: false, at })
 }
 
-fn feed(edit machine: Machine, event: Event?, now: Time) -> List<Keystroke> {
-  var sent = List<Keystroke>()
+// With no event, it's a tick.
+fn feed(edit recorder: Recorder, event: Event?, now: Time) {
   match event {
-    none => machine.tick(now, stroke => sent.push(stroke))
-    some(change) if change.is_press => machine.press(change.key, now, stroke => sent.push(stroke))
-    some(change) => machine.release(change.key, now, stroke => sent.push(stroke))
+    none => recorder.tick(now)
+    some(change) if change.is_press => recorder.press(change.key, now)
+    some(change) => recorder.release(change.key, now)
   }
-
-  sent
-}
-
-fn change_to(edit machine: Machine, take keymap: Keymap, now: Time) -> List<Keystroke> {
-  var sent = List<Keystroke>()
-  machine.change_keymap(keymap, now, stroke => sent.push(stroke))
-  sent
 }
 
 type Ticking = every_millisecond | when_asked | only_at_the_end
 
 // Returns each keystroke with the time at which it was sent.
 fn run(keymap: Keymap, events: [Event], ticking: Ticking) -> List<(Time, Keystroke)> {
-  var machine = Machine(keymap), sent = List<(Time, Keystroke)>()
+  var recorder = Recorder(keymap)
   end = events[events.size - 1].at + keymap.delay
   for at in 0..=events.size {
     until = events.get(at)?.at else end
     loop {
       tick_at = match ticking {
-        :every_millisecond => machine.now + 1
-        :when_asked => machine.next_tick() else break
+        :every_millisecond => recorder.machine.now + 1
+        :when_asked => recorder.machine.next_tick() else break
         :only_at_the_end => break
       }
 
-      expect tick_at > machine.now
+      expect tick_at > recorder.machine.now
       if tick_at > until { break }
-      sent.append(feed(edit machine, none, tick_at).map(stroke => (machine.now, stroke)))
+      recorder.tick(tick_at)
     }
 
-    sent.append(feed(edit machine, events.get(at), until).map(stroke => (until, stroke)))
+    feed(edit recorder, events.get(at), until)
   }
 
-  sent
+  recorder.timed
 }
 
-test "the machine sends what the plain version does, at the same times" (seed: u32) {
+// A machine and a model, which are given the same calls, and have to agree after each one.
+type Comparison { recorder: Recorder, model: Model, layers: List<Layer> }
+
+fn Comparison.new(board: Board, take setup: Setup) -> Comparison {
+  Comparison { recorder: Recorder(setup.keymap), model: setup.model, layers: board.layers }
+}
+
+fn Comparison.now(self) -> Time { @recorder.machine.now }
+
+fn Comparison.next_tick(self) -> Int? { @recorder.machine.next_tick() }
+
+fn Comparison.feed(edit self, event: Event?, now: Time) {
+  feed(edit @recorder, event, now)
+  expect @recorder.take_sent() == @model.feed(event, now)
+  @expect_same_state()
+}
+
+fn Comparison.change_to(edit self, take setup: Setup, now: Time) {
+  @recorder.change_keymap(setup.keymap, now)
+  expect @recorder.take_sent() == @model.change_to(setup.model, now)
+  @expect_same_state()
+}
+
+fn Comparison.expect_same_state(self) {
+  expect @layers.all(layer => @recorder.machine.is_layer_on(layer) == @model.is_layer_on(layer))
+  expect (@next_tick() is none) == @model.is_idle()
+}
+
+test "the machine agrees with the model, on edge values and with ticks at random" (seed: u32) {
   set_time_limit(120s)
   var rng = random.new(seed)
   for _ in 0..5 {
     board = edge_board(edit rng)
-    rules = random_rules(edit rng, board)
-    settings = random_settings(edit rng, board)
-    var machine = Machine(keymap_of(board.delay, rules, settings))
-    var model = Model(board.delay, rules, settings)
+    var both = Comparison(board, random_setup(edit rng, board))
     for event in random_events(edit rng, board) {
-      for now in machine.now + 1..event.at {
-        if rng.below(2) == 0 {
-          expect feed(edit machine, none, now) == model.feed(none, now)
-        }
+      for now in both.now() + 1..event.at {
+        if rng.below(2) == 0 { both.feed(none, now) }
       }
 
-      expect feed(edit machine, event, event.at) == model.feed(event, event.at)
-      expect board.layers.all(layer => machine.is_layer_on(layer) == model.is_layer_on(layer))
-      expect (machine.next_tick() is none) == model.is_idle()
+      both.feed(event, event.at)
     }
   }
 }
 
 // The tick just before the machine's own time would show that it's late, and the next that it's
 // early.
-test "it does so for any delay, keys, layers and codes" (seed: u32) {
+test "the machine agrees with the model, for any delay, keys, layers and codes" (seed: u32) {
   set_time_limit(120s)
   var rng = random.new(seed)
   for _ in 0..3 {
     board = any_board(edit rng)
-    rules = random_rules(edit rng, board)
-    settings = random_settings(edit rng, board)
-    var machine = Machine(keymap_of(board.delay, rules, settings))
-    var model = Model(board.delay, rules, settings)
+    var both = Comparison(board, random_setup(edit rng, board))
     for event in random_events(edit rng, board) {
-      while machine.next_tick() is some(due) and due <= event.at {
-        for now in [due - 1, due] {
-          expect feed(edit machine, none, now) == model.feed(none, now)
-        }
+      while both.next_tick() is some(due) and due <= event.at {
+        for now in [due - 1, due] { both.feed(none, now) }
       }
 
-      expect feed(edit machine, event, event.at) == model.feed(event, event.at)
-      expect board.layers.all(layer => machine.is_layer_on(layer) == model.is_layer_on(layer))
-      expect (machine.next_tick() is none) == model.is_idle()
+      both.feed(event, event.at)
     }
   }
 }
 
-test "it does so while the keymap keeps changing" (seed: u32) {
+test "the machine agrees with the model, while the keymap keeps changing" (seed: u32) {
   set_time_limit(120s)
   var rng = random.new(seed)
   board = if rng.below(2) == 0 { edge_board(edit rng) } else { any_board(edit rng) }
-  var choices = List<(Keymap, Model)>()
+  var setups = List<Setup>()
   for delay in [board.delay, rng.below(board.delay + 1), rng.below(13)] {
-    rules = random_rules(edit rng, Board { ..board, delay })
-    settings = random_settings(edit rng, board)
-    choices.push((keymap_of(delay, rules, settings), Model(delay, rules, settings)))
+    setups.push(random_setup(edit rng, Board { ..board, delay }))
   }
 
-  choices.push((Keymap(delay: 0), Model(0, [], [])))
-  var machine = Machine(choices[0].0), model = copy choices[0].1
+  setups.push(Setup { keymap: Keymap(delay: 0), model: Model(0, [], []) })
+  var both = Comparison(board, setups[0])
   change_odds = pick(edit rng, [2, 8, 40])
   for event in random_events(edit rng, board) {
     while rng.below(change_odds) == 0 {
-      (keymap, fresh) = pick(edit rng, choices)
-      now = machine.now + rng.below(event.at - machine.now + 1)
-      expect change_to(edit machine, keymap, now) == model.change_to(fresh, now)
-      expect machine.now == now and machine.next_tick() is none
+      setup = pick(edit rng, setups)
+      now = both.now() + rng.below(event.at - both.now() + 1)
+      both.change_to(setup, now)
+      expect both.now() == now and both.next_tick() is none
     }
 
-    expect feed(edit machine, event, event.at) == model.feed(event, event.at)
-    expect board.layers.all(layer => machine.is_layer_on(layer) == model.is_layer_on(layer))
-    expect (machine.next_tick() is none) == model.is_idle()
+    both.feed(event, event.at)
   }
 }
 
 test "each press gets one release, by one delay after the last key is let go" (seed: u32) {
   var rng = random.new(seed), down = Set<Code>()
   board = edge_board(edit rng)
-  keymap = keymap_of(board.delay, random_rules(edit rng, board), random_settings(edit rng, board))
+  keymap = random_setup(edit rng, board).keymap
   for (_, stroke) in run(keymap, random_events(edit rng, board), :when_asked) {
     match stroke {
       :down(code) => {
@@ -294,7 +307,7 @@ test "each press gets one release, by one delay after the last key is let go" (s
 test "ticking when asked is enough, and late ticks change only the timing" (seed: u32) {
   var rng = random.new(seed)
   board = edge_board(edit rng)
-  keymap = keymap_of(board.delay, random_rules(edit rng, board), random_settings(edit rng, board))
+  keymap = random_setup(edit rng, board).keymap
   events = random_events(edit rng, board)
   on_time = run(keymap, events, :every_millisecond)
   expect run(keymap, events, :when_asked) == on_time
@@ -349,22 +362,21 @@ test "every press takes effect once, in order, and within the delay" (seed: u32)
 }
 
 test "no change of keymap loses, repeats, reorders or cuts short a press" (seed: u32) {
-  var rng = random.new(seed), sent = List<Keystroke>()
+  var rng = random.new(seed)
   board = edge_board(edit rng)
-  var machine = Machine(echoing_keymap(edit rng, board, modifier_of))
+  var recorder = Recorder(echoing_keymap(edit rng, board, modifier_of))
   events = random_events(edit rng, board)
   for event in events {
     if rng.below(10) == 0 {
       next_board = edge_board(edit rng)
-      keymap = echoing_keymap(edit rng, next_board, modifier_of)
-      sent.append(change_to(edit machine, keymap, event.at))
+      recorder.change_keymap(echoing_keymap(edit rng, next_board, modifier_of), event.at)
     }
 
-    sent.append(feed(edit machine, event, event.at))
+    feed(edit recorder, event, event.at)
   }
 
-  sent.append(change_to(edit machine, Keymap(delay: 0), machine.now))
-  expect sent == without_repeats(events).map(event => echo_of(event, modifier_of))
+  recorder.change_keymap(Keymap(delay: 0), recorder.machine.now)
+  expect recorder.sent() == without_repeats(events).map(event => echo_of(event, modifier_of))
 }
 
 test "a letter goes up as its key does, unless its press is held back, and all else is in order" (
@@ -372,14 +384,14 @@ test "a letter goes up as its key does, unless its press is held back, and all e
 ) {
   var rng = random.new(seed), owed = List<Event>()
   board = edge_board(edit rng)
-  var machine = Machine(echoing_keymap(edit rng, board, letter_of))
+  var recorder = Recorder(echoing_keymap(edit rng, board, letter_of))
   for change in without_repeats(random_events(edit rng, board)) {
-    var sent = List<Keystroke>()
     if rng.below(20) == 0 {
-      sent = change_to(edit machine, echoing_keymap(edit rng, board, letter_of), change.at)
+      recorder.change_keymap(echoing_keymap(edit rng, board, letter_of), change.at)
     }
 
-    sent.append(feed(edit machine, change, change.at))
+    feed(edit recorder, change, change.at)
+    var sent = recorder.take_sent()
     owed.push(change)
     while owed.first() is some(oldest) and sent.first() == echo_of(oldest, letter_of) {
       _ = owed.remove(0)
@@ -396,6 +408,6 @@ test "a letter goes up as its key does, unless its press is held back, and all e
     expect owed.all(event => change.at - event.at < board.delay)
   }
 
-  expect feed(edit machine, none, machine.now + board.delay)
-    == owed.map(event => echo_of(event, letter_of))
+  recorder.tick(recorder.machine.now + board.delay)
+  expect recorder.sent() == owed.map(event => echo_of(event, letter_of))
 }
