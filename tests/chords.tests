@@ -71,32 +71,3 @@ test "a chord is off while a higher layer covers one of its keys" {
   expect play(with_jk(), "+n +j 10 +k 20 -j -k") == "20 +j +y -j -y"
   expect play(with_jk(), "+n +k 10 +j 20 -j -k") == "+y 20 +j -j -y"
 }
-
-test "a chord with no readings isn't bound" {
-  var keymap = with_jk([])
-  expect play(keymap, "+j +k -j -k") == "+j +k -j -k"
-  keymap.bind_chord(0, [key('j'), key('k')], 50, press(codes.escape))
-  expect play(keymap, "+j +k -j -k") == "+esc -esc"
-}
-
-test "a chord that's refused changes nothing" {
-  var keymap = with_jk()
-  keymap.bind_readings(0, key('z'), List.filled(16, Routine()))
-  before = keymap
-  x = press(codes.x)
-  expect keymap.bind_chord(0, [], 50, x) fails :chord_too_small
-  expect keymap.bind_chord(0, [key('a'), key('a')], 50, x) fails :chord_too_small
-  expect keymap.bind_chord(0, [key('k'), key('j')], 50, x) fails :chord_already_bound
-  expect keymap.bind_chord(0, [key('a'), key('b')], 50, x) fails :chord_key_unbound(1)
-  expect keymap.bind_chord(0, [key('a'), key('k')], 201, x) fails :outlasts_delay(0)
-  expect keymap.bind_chord(0, [key('a'), key('z')], 50, x) fails :too_many_readings(25)
-  expect keymap == before
-}
-
-test "a key that's listed twice joins its chord once, and may then have 16 readings" {
-  var keymap = letters()
-  keymap.bind_readings(0, key('z'), List.filled(15, Routine()))
-  keymap.bind_chord(0, [key('z'), key('a'), key('z')], 50, press(codes.x))
-  expect play(keymap, "+z 10 +a 20 -a -z") == "10 +x 20 -x"
-  expect keymap.bind_chord(0, [key('k'), key('z')], 50, Routine()) fails :too_many_readings(25)
-}

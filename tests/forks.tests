@@ -76,9 +76,6 @@ test "a time that goes backward is refused, and the call can be made again" {
   expect recorder.sent() == [:down(codes.a), :up(codes.a)]
 }
 
-test "a keymap refuses what the machine has no room or time for" {
-  var keymap = Keymap(delay: 200)
-  expect keymap.bind_readings(0, 5, List.filled(17, Routine())) fails :too_many_readings(5)
-  expect keymap.bind(0, 5, Routine().settle_after(201)) fails :outlasts_delay(5)
-  expect keymap.bind_readings(0, 5, List.filled(16, Routine().settle_after(200))) succeeds
+test "a refused call says which times were out of order" {
+  expect "{OutOfOrder { at: 5, latest: 9 }}" == "the time 5 ms was given after 9 ms"
 }

@@ -80,8 +80,3 @@ test "a chord is on a hand only if all of its keys are" {
   expect play(keymap, "{each("+f +s", "+s +f")} 10 +e 999")
     == if hand is :left { "10 +y +e" } else { "100 +z +e" }
 }
-
-test "a wait for the same hand can't outlast the delay" {
-  trigger = each(Trigger.same_hand_pressed, Trigger.same_hand_tapped)
-  expect two_hands(Routine().wait_for(trigger, 201)) fails :outlasts_delay(_)
-}

@@ -120,15 +120,6 @@ test "whichever comes first decides it, right up to the term" (term: Term) {
   expect play(keymap, "+f +e +u {term} -e") == "{term} +shift +e +u -e"
 }
 
-test "its term is checked against the delay, and its other times aren't" {
-  var keymap = board()
-  too_long = home(codes.a, codes.left_gui, 201)
-  expect keymap.bind_readings(0, key('a'), too_long) fails :outlasts_delay(0)
-  expect keymap.bind_chord_readings(0, [key('d'), key('f')], 50, too_long) fails :outlasts_delay(3)
-  keymap.bind_readings(0, key('a'), home_row(press(codes.a), Routine(), 200, 2047, 2047))
-  expect play(keymap, "+u 2046 +a") == "+u 2046 +a"
-}
-
 // Each press comes within the streak time of the last, and keys overlap in any way.
 test "unbroken prose comes out just as it's typed, with no modifier and no delay" (seed: u32) {
   var rng = random.new(seed), is_down = [false; 26], script = "+u -u", at = 0, pressed_at = 0

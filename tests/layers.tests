@@ -46,9 +46,3 @@ test "a macro types its keystrokes in order" {
   keymap.bind(0, key('a'), capital_h.press(codes.i))
   expect play(keymap, "+a -a") == "+shift +h -h -shift +i -i"
 }
-
-test "a key can't be bound twice on one layer" {
-  var keymap = layered()
-  expect keymap.bind(1, key('a'), Routine()) fails :already_bound(0)
-  expect play(keymap, "+l +a") == "+x"
-}

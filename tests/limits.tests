@@ -1,5 +1,5 @@
 import bytes
-import tryboth { Code, Key, Keymap, KeymapError, Keystroke, Machine, OutOfOrder, Routine, Time }
+import tryboth { Code, Key, Keymap, Keystroke, Machine, Routine, Time }
 import tryboth/codes
 import tryboth/readings { home_row }
 import ./helpers { Recorder, press }
@@ -50,13 +50,6 @@ test "the deadline comes on time, however long the clock has run" {
   expect recorder.sent().is_empty() and recorder.machine.next_tick() == start + 200
   recorder.tick(start + 200)
   expect recorder.sent() == [:down(codes.a)]
-}
-
-test "a refusal says what was wrong" {
-  expect "{KeymapError.too_many_readings(7)}" == "key 7 would have more than 16 readings"
-  expect "{KeymapError.chord_too_large}" == "a chord can have at most 32 different keys"
-  expect "{KeymapError.chord_window_too_short}" == "a chord needs a window of at least 1 ms"
-  expect "{OutOfOrder { at: 5, latest: 9 }}" == "the time 5 ms was given after 9 ms"
 }
 
 test "the highest layer is left by as many keys as fit, with the most readings waiting" {

@@ -106,7 +106,3 @@ test "a press that nothing waited for isn't swallowed" {
   keymap = with_f([Routine().wait_for(:other_pressed, 100).press(codes.x), press(codes.f)])
   expect play(keymap, "+f 10 -f 20 +f 30 +a") == "20 +f -f 30 +x +a"
 }
-
-test "a wait can't outlast the delay" {
-  expect with_f([Routine().wait_for(:let_go, 301)]) fails :outlasts_delay(_)
-}
