@@ -18,6 +18,14 @@ pub fn bind_letters(edit keymap: Keymap, letters: Str) {
   }
 }
 
+// One key has the readings, and keys a, e, j, k and w type themselves.
+pub fn keymap_with(letter: u8, readings: [Routine], delay: Millis = 300) -> Keymap {
+  var keymap = Keymap(delay)
+  keymap.bind_readings(0, key(letter), readings)
+  bind_letters(edit keymap, "aejkw")
+  keymap
+}
+
 // A machine, and the keystrokes that it has sent, even in a call that was refused.
 pub type Recorder {
   pub readonly machine: Machine,
