@@ -2,6 +2,7 @@
 
 import tryboth { Code, Key, Keymap, Keystroke, Machine, Millis, Routine, Time }
 import tryboth/codes
+import tryboth/readings { home_row }
 
 // A time limit that leaves a script a moment that's after the press and before the limit.
 pub type Term = Millis where it > 1
@@ -10,6 +11,11 @@ pub type Term = Millis where it > 1
 pub fn key(letter: u8) -> Key { Int(letter) - Int('a') }
 
 pub fn press(code: Code) -> Routine { Routine().press(code) }
+
+// A home-row key with a streak time of 150 and a repeat time of 250.
+pub fn home(tap: Code, hold: Code, term: Millis = 200) -> List<Routine> {
+  home_row(press(tap), press(hold), term, streak: 150, repeat: 250)
+}
 
 // Has each of these keys type its own letter on layer 0.
 pub fn bind_letters(edit keymap: Keymap, letters: Str) {

@@ -1,12 +1,9 @@
-import random
-import tryboth { Code, Keymap, Millis, Routine }
-import tryboth/codes
-import tryboth/readings { double_tap, home_row }
-import ./helpers { Term, bind_letters, key, play, press }
+// When a home-row key or chord is its tap, and when it's its hold.
 
-fn home(tap: Code, hold: Code, term: Millis = 200) -> List<Routine> {
-  home_row(press(tap), press(hold), term, streak: 150, repeat: 250)
-}
+import random
+import tryboth { Keymap, Millis, Routine }
+import tryboth/codes
+import ./helpers { Term, bind_letters, home, key, play, press }
 
 // Keys c, d, e, f and v are on the left hand, j, k and u are on the right, and l and s, which is
 // Space, are on neither. Keys d and f, and the chord of c and v, are home-row keys.
@@ -31,71 +28,23 @@ test "in a streak, a home-row key is its letter at once" {
     == "+u 40 -u 200 +shift +u -u 220 -shift"
 }
 
-test "a tap on its own hand makes it the letter, and any other tap the modifier" {
+test "a tap on a home-row key's hand makes it the letter, and any other tap the modifier" {
   expect play(board(), "+f 40 +e 90 -e 120 -f") == "90 +f +e -e 120 -f"
   expect play(board(), "+f 40 +u 90 -u 120 -f") == "90 +shift +u -u 120 -shift"
   expect play(board(), "+f 40 +s 90 -s 120 -f") == "90 +shift +space -space 120 -shift"
   expect play(board(), "+f 40 +e 200 -e 220 -f") == "200 +shift +e -e 220 -shift"
 }
 
-test "two modifiers stack on one hand" {
+test "two home-row modifiers stack on one hand" {
   expect play(board(), "+d 30 +f 80 +u 130 -u 160 -f 170 -d")
     == "130 +ctrl +shift +u -u 160 -shift 170 -ctrl"
 }
 
-test "tapping and then holding repeats the letter" {
+test "tapping a home-row key and then holding it repeats the letter" {
   expect play(board(), "+f 60 -f 249 +f 900 -f") == "60 +f -f 249 +f 900 -f"
   expect play(board(), "+f 60 -f 250 +f 900 -f") == "60 +f -f 450 +shift 900 -shift"
   expect play(board(), "+f 60 -f 70 +u 80 -u 249 +f 900 -f")
     == "60 +f -f 70 +u 80 -u 449 +shift 900 -shift"
-}
-
-test "a streak counts from the press, however late its letter is sent" {
-  expect play(board(), "+f 140 -f 160 +d 400 -d") == "140 +f -f 360 +ctrl 400 -ctrl"
-  expect play(board(), "+f 100 +d 180 -f 400 -d") == "180 +f +d -f 400 -d"
-}
-
-// Key a is a home-row key, x is a double tap, and j and k are Escape. Key h is y if it's pressed
-// twice, whatever comes between.
-fn with_longer_keys() -> Keymap {
-  var keymap = Keymap(delay: 200)
-  bind_letters(edit keymap, "jkn")
-  twice = Routine().wait_for(:pressed_again, 200).press(codes.y)
-  keymap.bind_readings(0, key('a'), home(codes.a, codes.left_gui))
-  keymap.bind_readings(0, key('h'), [twice, press(codes.x)])
-  keymap.bind_readings(0, key('x'), double_tap(press(codes.x), press(codes.y), 200))
-  keymap.bind_chord(0, [key('j'), key('k')], 50, press(codes.escape))
-  keymap
-}
-
-test "a streak counts from a double tap's second press" {
-  keymap = with_longer_keys()
-  (typed, sent) = ("+x 40 -x 120 +x 150 -x", "120 +y 150 -y")
-  expect play(keymap, "{typed} 170 +a 200 +n 240 -n 250 -a") == "{sent} 170 +a 200 +n 240 -n 250 -a"
-  expect play(keymap, "{typed} 269 +a 600 -a") == "{sent} 269 +a 600 -a"
-  expect play(keymap, "{typed} 270 +a 600 -a") == "{sent} 470 +gui 600 -gui"
-}
-
-test "it counts from the press that completes a chord" {
-  keymap = with_longer_keys()
-  expect play(keymap, "+j 40 +k 80 -j 90 -k 189 +a 600 -a") == "40 +esc 90 -esc 189 +a 600 -a"
-  expect play(keymap, "+j 40 +k 80 -j 90 -k 190 +a 600 -a") == "40 +esc 90 -esc 390 +gui 600 -gui"
-}
-
-test "a home-row key between the two presses is in the streak" {
-  expect play(with_longer_keys(), "+h 40 -h 160 +a 180 +h 220 -h 500 -a")
-    == "180 +y +a 220 -y 500 -a"
-}
-
-test "a layer key neither starts nor ends a streak" {
-  expect play(board(), "40 +l 100 +f 400 -f") == "300 +shift 400 -shift"
-  expect play(board(), "+u 20 -u 40 +l 100 +f 400 -f") == "+u 20 -u 100 +f 400 -f"
-}
-
-test "a chord that a streak rules out holds nothing back" {
-  expect play(board(), "+j 20 +k 60 -j 70 -k") == "20 +esc 70 -esc"
-  expect play(board(), "+u 30 -u 100 +j 120 +k 160 -j 170 -k")
-    == "+u 30 -u 100 +j 120 +k 160 -j 170 -k"
 }
 
 test "a home-row chord goes by the hand that all of its keys are on" {
@@ -112,7 +61,7 @@ test "in a streak or on a repeat, a home-row chord is its tap as soon as it's co
   expect play(board(), "+c +v 60 -c -v 250 +v 260 +c 999") == "60 +tab -tab 450 +alt"
 }
 
-test "whichever comes first decides it, right up to the term" (term: Term) {
+test "whichever comes first decides a home-row key, right up to its term" (term: Term) {
   keymap = board(term, delay: 2047)
   expect play(keymap, "+f +e +u {term - 1} -f -u") == "{term - 1} +f +e +u -f -u"
   expect play(keymap, "+f +e +u {term - 1} -e -u") == "{term - 1} +f +e +u -e -u"

@@ -124,7 +124,7 @@ test "a change of keymap decides the longest backlog, with every key down, up to
   expect recorder.sent() == List.filled_by(128, key => Keystroke.up(Code(key)))
 }
 
-test "the largest chord is dated at its last press, at the end of the longest window" {
+test "a streak counts from the largest chord's last press, at the end of the longest window" {
   var keymap = Keymap(delay: 2047)
   keys = List.filled_by(32, at => Key(96 + at))
   for key in keys { keymap.bind(0, key, Routine()) }
