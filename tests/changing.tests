@@ -1,3 +1,5 @@
+// What a change of keymap decides, keeps and replaces.
+
 import tryboth { Code, Keymap, Machine, Millis, OutOfOrder, Routine }
 import tryboth/codes
 import tryboth/readings { double_tap, home_row }
@@ -45,17 +47,17 @@ test "keys take the new keymap's bindings, and do nothing if it has none" {
     == "+e 40 -e 100 +w 140 -w 500 +g 900 -g"
 }
 
-test "they take its delay and its chords" {
+test "keys take the new keymap's delay and chords" {
   expect run("slow 100 +f 500 -f 600 +j 610 +k 650 -j 660 -k")
     == "400 +shift 500 -shift 600 +j 610 +k 650 -j 660 -k"
 }
 
-test "they take its hands" {
+test "keys take the new keymap's hands" {
   expect run("slow 100 +f 140 +e 190 -e 220 -f") == "190 +shift +e -e 220 -shift"
   expect run("prose 100 +f 140 +e 190 -e 220 -f") == "190 +f +e -e 220 -f"
 }
 
-test "a locked layer stays locked, even while nothing is bound on it" {
+test "a locked layer stays locked through a change, even while nothing is bound on it" {
   expect run("+t 30 -t 100 game 200 +e 240 -e 300 slow 400 +e 440 -e 500 +t 530 -t 600 +e 640 -e")
     == "200 +w 240 -w 400 +2 440 -2 600 +e 640 -e"
 
@@ -96,7 +98,7 @@ test "a change is refused if its time goes backward, and otherwise sets the cloc
   expect recorder.sent() == [:down(codes.e), :up(codes.e), :down(codes.e), :up(codes.e)]
 }
 
-test "a code that's down stays down until its key is let go" {
+test "a code that's down at a change stays down until its key is let go" {
   keymap = each("prose", "slow", "game", "game slow game")
   expect run("+e 100 {keymap} 150 -e") == "+e 150 -e"
   expect run("+f 250 {keymap} 300 -f") == "200 +shift 300 -shift"
@@ -110,14 +112,14 @@ test "the old keymap decides an undecided key at once, as at its deadline" {
   expect run("+x 30 -x 50 {keymap} 999") == "50 +x -x"
 }
 
-test "keys that are held back take effect in order, and mean what they would have" {
+test "keys that are held back at a change take effect in order, and mean what they would have" {
   expect run("+f 10 +j 20 +k 30 +e 40 game 50 -e -j -k -f") == "40 +shift +esc +e 50 -e -esc -shift"
   expect run("+f 10 +l 20 +e 30 game 50 -e -l -f") == "30 +shift +1 50 -1 -shift"
   expect run("+e 200 +f 210 -e 220 game 230 -f") == "+e 210 -e 220 +shift 230 -shift"
   expect run("+f 200 +j 210 -f 220 game 230 -j") == "200 +shift 220 +j -shift 230 -j"
 }
 
-test "a key that's held back still locks its layer, and still counts as typing" {
+test "a key that a change decides locks its layer, and counts as typing" {
   expect run("+f 10 +t 20 slow 30 -f -t 40 +e") == "20 +shift 30 -shift 40 +2"
   expect run("+x 10 -x 50 slow 99 +f 999") == "50 +x -x 99 +f"
   expect run("+x 10 -x 50 slow 100 +f 999") == "50 +x -x 400 +shift"
@@ -131,7 +133,7 @@ test "a press after a change joins no earlier double tap or chord" {
   expect run("+j 10 prose 20 +k 100 -j -k") == "10 +j 70 +k 100 -j -k"
 }
 
-test "a layer that's only held goes off, until its key is pressed again" {
+test "a layer that's only held goes off at a change, until its key is pressed again" {
   expect run("+l 10 prose 20 +e 30 -e 40 -l 50 +l 60 +e") == "20 +e 30 -e 60 +1"
   expect run("+l +t -t 10 slow 20 -l 30 +e") == "30 +2"
 }
@@ -141,7 +143,7 @@ test "a key that's down at a change takes its new meaning only once it's been le
   expect run("+t 10 slow 20 +t 30 -t 40 +e") == "40 +2"
 }
 
-test "its release is like any other" {
+test "the release of a key that was down at a change waits its turn, and rules out its chord" {
   expect run("+f 200 slow 210 +x 220 -f -x 999") == "200 +shift 410 +x -shift -x"
   expect run("slow +j 10 prose 20 +k 30 -j 999") == "+j 30 +k -j"
 }

@@ -1,3 +1,5 @@
+// When a chord fires, and how it ranks. binding.tests has which chords are accepted.
+
 import tryboth { Keymap, Routine }
 import tryboth/codes
 import tryboth/readings { double_tap, tap_hold }

@@ -1,3 +1,5 @@
+// Which keys share a hand, and the triggers that ask.
+
 import tryboth { Hand, Keymap, Routine, Trigger }
 import tryboth/codes
 import ./helpers { bind_letters, key, play, press }
@@ -20,12 +22,12 @@ test "a reading can wait for a key on its own hand" {
   expect play(two_hands(waiting_for(:same_hand_tapped)), "+f 10 +e 20 -e") == "20 +x +e -e"
 }
 
-test "a key on its own hand can rule a reading out" {
+test "a key on a reading's own hand can rule it out" {
   expect play(two_hands(Routine().unless(:same_hand_pressed)), "+f 10 +e 20 -e") == "10 +f +e 20 -e"
   expect play(two_hands(Routine().unless(:same_hand_tapped)), "+f 10 +e 20 -e") == "20 +f +e -e"
 }
 
-test "a key on the other hand, or on neither, does neither" {
+test "a key on the other hand, or on neither, is no same-hand trigger" {
   trigger = each(Trigger.same_hand_pressed, Trigger.same_hand_tapped)
   tap = each("+u -u", "+s -s")
   expect play(two_hands(waiting_for(trigger)), "+f 10 {tap} 999") == "100 +f {tap}"
@@ -55,7 +57,7 @@ test "an event that both ends a wait and rules the reading out, rules it out" {
   expect play(two_hands(Routine().unless(veto).wait_for(awaited, 100)), "+f +e -e") == "+f +e -e"
 }
 
-test "the latest setting counts, and keys on neither hand share none" {
+test "a key is on the hand that it was last given, and keys on neither hand share none" {
   var keymap = two_hands(waiting_for(:same_hand_pressed))
   (f_hand, e_hand) = (each(Hand.all), each(Hand.all))
   keymap.set_hand([key('f')], f_hand)

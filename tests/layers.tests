@@ -1,3 +1,5 @@
+// Which layers are on, and what a key means on them.
+
 import tryboth { Keymap, Routine }
 import tryboth/codes
 import ./helpers { bind_letters, key, play, press }
@@ -34,15 +36,4 @@ test "a layer on two keys stays on until both are let go" {
 
 test "a toggled layer stays on until it's toggled again" {
   expect play(layered(), "+t -t +l -l +a -a +t -t +a") == "+x -x +a"
-}
-
-test "unbound keys, repeated presses and stray releases do nothing" {
-  expect play(layered(), "+z -z -a +a +a -a -a") == "+a -a"
-}
-
-test "a macro types its keystrokes in order" {
-  var keymap = Keymap(delay: 200)
-  capital_h = press(codes.left_shift).tap(codes.h).release(codes.left_shift)
-  keymap.bind(0, key('a'), capital_h.press(codes.i))
-  expect play(keymap, "+a -a") == "+shift +h -h -shift +i -i"
 }

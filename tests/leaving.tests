@@ -36,7 +36,7 @@ test "leaving a layer rules out its double tap" {
   expect play(layered(), "+l 100 +f 150 -f 170 -l 240 +f 300 -f 999") == "170 +x -x 240 +f 300 -f"
 }
 
-test "the layer is then off, and nothing is held back" {
+test "a layer that's left during its double tap goes off, and nothing is held back" {
   var machine = Machine(layered())
   machine.press(key('l'), 0, _ => {})
   machine.press(key('f'), 100, _ => {})
@@ -59,7 +59,7 @@ test "a second press or a whole chord that came before the layer was left still 
   expect play(keymap, "+l +j 10 +k 20 -l 30 -j -k 999") == "20 +esc 30 -esc"
 }
 
-test "events with the same time count in the order of their calls" {
+test "leaving a layer and a press at the same time count in the order of their calls" {
   expect play(layered(), "+l +f -f 50 -l +f -f 999") == "50 +x -x +f -f"
   expect play(layered(), "+l +f -f 50 +f -l -f 999") == "50 +y -y"
 }
@@ -73,7 +73,7 @@ test "a layer is left with the last key that held it" {
   expect play(layered(), "+l +m +f -f 10 -l 20 -m 30 +f -f 999") == "20 +x -x 30 +f -f"
 }
 
-test "leaving any other layer rules nothing out" {
+test "leaving a layer that a key's readings don't come from rules nothing out" {
   expect play(layered(), "+l 100 +g 150 -g 170 -l 240 +g 300 -g 999") == "240 +h 300 -h"
   expect play(layered(), "+l +n +f -f 10 -n 20 +f -f 999") == "20 +y -y"
 }
@@ -88,18 +88,18 @@ test "a tap-hold keeps its meaning from a layer that was left" {
   expect play(layered(), "+l 100 +s 150 -l 160 +f 170 -f 180 -s") == "170 +shift +f -f 180 -shift"
 }
 
-test "a layer that a tap-hold turned on is left in the same way" {
+test "leaving a layer that a tap-hold turned on rules out its double tap" {
   keymap = layered(tap_hold(press(codes.space), Routine().hold_layer(1), 200))
   expect play(keymap, "+l 100 +f 150 -f 170 -l 240 +f 300 -f 999") == "170 +x -x 240 +f 300 -f"
 }
 
-test "a key that was held back goes by the order of the events behind it" {
+test "a held-back key's double tap counts only if its second press came before the layer was left" {
   keymap = with_a(Routine().unless(:let_go))
   expect play(keymap, "+l +a 10 +f -f 20 -l 30 +f -f 40 -a 999") == "40 +x -x +x +f -f -x"
   expect play(keymap, "+l +a 10 +f -f 20 +f 30 -l -f 40 -a 999") == "40 +x +y -y -x"
 }
 
-test "a hand-written reading is ruled out when it comes to wait for a press" {
+test "once its layer is left, a reading is ruled out when it comes to wait for a press" {
   keymap = with_a(Routine().wait_for(:let_go, 200).wait_for(:pressed_again, 200))
   expect play(keymap, "+l +a 10 -l 20 -a 30 +a -a 999") == "20 +x -x 30 +a -a"
 }
@@ -110,7 +110,7 @@ test "a layer key that's pressed after the key's turn came doesn't keep the laye
   expect play(keymap, "{typing} 20 -a 30 +a -a 999") == "20 +x -x 230 +x -x"
 }
 
-test "the layer key's release still waits its turn" {
+test "the release that leaves a layer waits its turn to free a modifier or turn the layer off" {
   keymap = layered([press(codes.left_shift).hold_layer(1)])
   expect play(keymap, "+l +f -f 10 -l 999") == "+shift 10 +x -x -shift"
   expect play(keymap, "+l +s 10 -l 20 -s 999") == "+shift 20 +s -shift -s"

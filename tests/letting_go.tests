@@ -28,7 +28,7 @@ test "a key stops repeating when it's let go, though a later one is undecided" {
     == "+backspace 600 -backspace 790 +shift 900 -shift"
 }
 
-test "the call first does what a late tick would" {
+test "a release first does what a late tick would" {
   var recorder = Recorder(board())
   recorder.press(key('b'), 0)
   expect recorder.take_sent() == [:down(codes.backspace)]
@@ -38,7 +38,7 @@ test "the call first does what a late tick would" {
   expect recorder.sent() == [:down(codes.left_shift), :up(codes.backspace)]
 }
 
-test "a modifier still waits its turn" {
+test "a modifier's release waits its turn behind an undecided key" {
   expect play(board(), "+s 100 +f 120 -s 160 -f") == "+shift 160 +f -shift -f"
   expect play(board(), "+p 300 +f 320 -p 360 -f") == "+shift +1 320 -1 360 +f -shift -f"
 }
@@ -48,12 +48,12 @@ test "a code stays down while another key holds it" {
     == "10 +esc 420 -esc 600 +shift 700 -shift"
 }
 
-test "a key that's pressed again is held back as usual" {
+test "a key that's let go and pressed again behind an undecided key is held back" {
   expect play(board(), "+b 590 +f 600 -b 620 +b 640 -b 700 -f")
     == "+backspace 600 -backspace 640 +shift +backspace -backspace 700 -shift"
 }
 
-test "a press that takes effect in the same call counts" {
+test "a key's letter goes up at once if its press takes effect in the call that lets it go" {
   expect play(board(), "+f 10 +e 20 +x 30 -e 300 -f 310 -x")
     == "30 +shift +e -e 220 +x 300 -shift 310 -x"
 }
@@ -64,7 +64,7 @@ test "the whole release waits if its press is still held back, and a second one 
   expect play(keymap, "+h 10 +e 20 +x 30 -e 210 -e 999") == "200 +ctrl +e 220 +x -e"
 }
 
-test "a layer still waits its turn, and the release still rules readings out" {
+test "a release that frees a letter early keeps its layer until its turn, and rules readings out" {
   var keymap = board()
   keymap.bind(0, key('l'), press(codes.l).hold_layer(1))
   keymap.bind(1, key('e'), press(codes.digit_2))

@@ -1,3 +1,5 @@
+// The largest keymaps, routines and backlogs, and the size of a machine.
+
 import bytes
 import tryboth { Code, Key, Keymap, Keystroke, Machine, Routine, Time }
 import tryboth/codes
@@ -37,19 +39,6 @@ test "a reading can hold back a very long macro" {
   expect sent == 0
   machine.tick(200, _ => { sent += 1 })
   expect sent == 100_000
-}
-
-test "the deadline comes on time, however long the clock has run" {
-  start: Time = each(0, (1 << 32) - 100, (1 << 56) - 200)
-  var keymap = Keymap(delay: 200)
-  keymap.bind_readings(0, 0, [press(codes.a).unless(:let_go), Routine()])
-
-  var recorder = Recorder(keymap)
-  recorder.press(0, start)
-  recorder.tick(start + 199)
-  expect recorder.sent().is_empty() and recorder.machine.next_tick() == start + 200
-  recorder.tick(start + 200)
-  expect recorder.sent() == [:down(codes.a)]
 }
 
 test "the highest layer is left by as many keys as fit, with the most readings waiting" {

@@ -1,6 +1,8 @@
-import tryboth { Keymap, Machine, OutOfOrder, Routine }
+// Which of a key's readings wins, and what becomes of the keys that are held back behind it.
+
+import tryboth { Keymap, Machine, Routine }
 import tryboth/codes
-import ./helpers { Recorder, bind_letters, key, play, press }
+import ./helpers { bind_letters, key, play, press }
 
 // Key f is Shift if it's held, and key l is layer 1, where a types x and f types y.
 fn dual_role_keys() -> Keymap {
@@ -65,17 +67,4 @@ test "a layer isn't on until its reading has won" {
   expect not machine.is_layer_on(1) and machine.next_tick() == 1150
   machine.tick(1150, _ => {})
   expect machine.is_layer_on(1) and machine.next_tick() is none
-}
-
-test "a time that goes backward is refused, and the call can be made again" {
-  var recorder = Recorder(dual_role_keys())
-  recorder.press(key('a'), 100)
-  expect recorder.release(key('a'), 99) fails OutOfOrder { at: 99, latest: 100 }
-
-  recorder.release(key('a'), recorder.machine.now)
-  expect recorder.sent() == [:down(codes.a), :up(codes.a)]
-}
-
-test "a refused call says which times were out of order" {
-  expect "{OutOfOrder { at: 5, latest: 9 }}" == "the time 5 ms was given after 9 ms"
 }
