@@ -3,7 +3,7 @@
 import tryboth { Code, Key, Keymap, KeymapError, Keystroke, Millis, Routine, Time, Trigger }
 import tryboth/codes
 import tryboth/readings { home_row, tap_hold }
-import ./helpers { Recorder, bind_letters, key, play, press }
+import ./helpers { Recorder, bind_letters, everyday_keymap, key, play, press }
 
 fn first_keys(count: Size) -> List<Key> { List.filled_by(count, key => Key(key)) }
 
@@ -99,6 +99,15 @@ test "a key that's listed twice joins its chord once, and may then have 16 readi
   expect keymap.bind_chord(0, [key('k'), key('z')], 50, Routine()) fails :too_many_readings(25)
 }
 
+test "a tap-preferred key takes three readings, which leaves 13 for its chords" {
+  var keymap = everyday_keymap()
+  readings = tap_hold(press(codes.c), press(codes.left_control), 200, :tap_preferred)
+  keymap.bind_readings(0, key('c'), readings)
+  (chord, too_many) = ([key('c'), key('e')], List.filled(14, escape()))
+  expect keymap.bind_chord_readings(0, chord, 50, too_many) fails :too_many_readings(2)
+  expect keymap.bind_chord_readings(0, chord, 50, too_many[..13]) succeeds
+}
+
 test "a chord's window of 0 is refused, and one of 1 means the same scan" {
   var keymap = keymap_of(first_keys(33))
   expect keymap.bind_chord(0, [0, 1], 0, escape()) fails :chord_window_too_short
@@ -159,4 +168,25 @@ test "a refusal for a limit names that limit" {
   expect "{KeymapError.too_many_readings(7)}" == "key 7 would have more than 16 readings"
   expect "{KeymapError.chord_too_large}" == "a chord can have at most 32 different keys"
   expect "{KeymapError.chord_window_too_short}" == "a chord needs a window of at least 1 ms"
+}
+
+fn refusal_of(bind: fn() fails KeymapError) -> Text {
+  bind() catch error { return "{error}" }
+  "accepted"
+}
+
+test "a refusal says what was wrong with the binding" {
+  var keymap = keymap_of([5])
+  expect refusal_of(() => keymap.bind(0, 5, escape())) == "key 5 is already bound on that layer"
+  expect refusal_of(() => keymap.bind(0, 6, escape().wait_for(:let_go, 201)))
+    == "a reading of key 6 names a time that's past the keymap's delay"
+  expect refusal_of(() => keymap.bind_chord(0, [5], 50, escape()))
+    == "a chord needs at least two different keys"
+  expect refusal_of(() => keymap.bind_chord(0, [5, 6], 50, escape()))
+    == "key 6 has to be bound on that layer before it joins a chord"
+
+  keymap.bind(0, 6, escape())
+  keymap.bind_chord(0, [5, 6], 50, escape())
+  expect refusal_of(() => keymap.bind_chord(0, [5, 6], 50, escape()))
+    == "that chord is already bound on that layer"
 }

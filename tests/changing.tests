@@ -3,7 +3,7 @@
 import tryboth { Code, Keymap, Machine, Millis, OutOfOrder, Routine }
 import tryboth/codes
 import tryboth/readings { double_tap, home_row }
-import ./helpers { Recorder, bind_letters, key, play, press }
+import ./helpers { Recorder, bind_letters, everyday_keymap, key, play, press }
 
 // Key f is a home-row key and x is a double tap. Key t locks layer 1 and l holds it, and there e
 // is a digit.
@@ -112,6 +112,13 @@ test "the old keymap decides an undecided key at once, as at its deadline" {
   expect run("+x 30 -x 50 {keymap} 999") == "50 +x -x"
 }
 
+test "a change drops a key whose only reading is still waiting" {
+  var keymap = everyday_keymap()
+  keymap.bind(0, key('o'), Routine().wait_for(:let_go, 200).tap(codes.o))
+  expect play(keymap, "+o 40 -o 999") == "40 +o -o"
+  expect play(keymap, "+o 20 same 40 -o 999", Map.of_pairs([("same", keymap)])) == ""
+}
+
 test "keys that are held back at a change take effect in order, and mean what they would have" {
   expect run("+f 10 +j 20 +k 30 +e 40 game 50 -e -j -k -f") == "40 +shift +esc +e 50 -e -esc -shift"
   expect run("+f 10 +l 20 +e 30 game 50 -e -l -f") == "30 +shift +1 50 -1 -shift"
@@ -146,6 +153,12 @@ test "a key that's down at a change takes its new meaning only once it's been le
 test "the release of a key that was down at a change waits its turn, and rules out its chord" {
   expect run("+f 200 slow 210 +x 220 -f -x 999") == "200 +shift 410 +x -shift -x"
   expect run("slow +j 10 prose 20 +k 30 -j 999") == "+j 30 +k -j"
+}
+
+test "a key that was down at a change stops repeating when it's let go behind an undecided key" {
+  keymap = everyday_keymap()
+  expect play(keymap, "+b 100 same 590 +f 600 -b 900 -f", Map.of_pairs([("same", keymap)]))
+    == "+backspace 600 -backspace 790 +shift 900 -shift"
 }
 
 test "a change that's refused decides nothing, and ends no hold" {

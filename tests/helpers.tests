@@ -32,6 +32,18 @@ pub fn keymap_with(letter: u8, readings: [Routine], delay: Millis = 300) -> Keym
   keymap
 }
 
+// Keys e, j and k type themselves, b is Backspace, s is Space and q is =. Key f is a home-row key.
+pub fn everyday_keymap(streak: Millis = 150) -> Keymap {
+  readings = home_row(press(codes.f), press(codes.left_shift), 200, streak, repeat: 250)
+  var keymap = Keymap(delay: 200)
+  bind_letters(edit keymap, "ejk")
+  keymap.bind(0, key('b'), press(codes.backspace))
+  keymap.bind(0, key('s'), press(codes.space))
+  keymap.bind(0, key('q'), press(codes.equals))
+  keymap.bind_readings(0, key('f'), readings)
+  keymap
+}
+
 // A machine, and the keystrokes that it has sent, even in a call that was refused.
 pub type Recorder {
   pub readonly machine: Machine,
@@ -63,10 +75,9 @@ pub fn Recorder.take_sent(edit self) -> List<Keystroke> {
   sent
 }
 
-// Plays a script such as "+a 30 -a", in which a number moves the clock to that many milliseconds,
-// a tick at a time. Returns the keystrokes in the same form, so "30 +x -x" was all sent at 30.
-// A word that names one of the `others` changes to that keymap.
-pub fn play(keymap: Keymap, script: Str, others: Map<Text, Keymap> = Map()) -> Text {
+// Runs a script such as "+a 30 -a", in which a number moves the clock to that many milliseconds,
+// a tick at a time. A word that names one of the `others` changes to that keymap.
+pub fn record(keymap: Keymap, script: Str, others: Map<Text, Keymap> = Map()) -> Recorder {
   var recorder = Recorder(keymap)
   for word in script.words() {
     now = recorder.machine.now
@@ -81,8 +92,13 @@ pub fn play(keymap: Keymap, script: Str, others: Map<Text, Keymap> = Map()) -> T
     }
   }
 
+  recorder
+}
+
+// Runs a script, and returns the keystrokes in the same form, so "30 +x -x" was all sent at 30.
+pub fn play(keymap: Keymap, script: Str, others: Map<Text, Keymap> = Map()) -> Text {
   var words = List<Text>(), last_time = 0
-  for (time, stroke) in recorder.timed {
+  for (time, stroke) in record(keymap, script, others).timed {
     if time > last_time { words.push("{time}") }
     words.push(shown(stroke))
     last_time = time
@@ -107,6 +123,7 @@ fn name(code: Code) -> Text {
   if code == codes.escape { return "esc" }
   if code == codes.backspace { return "backspace" }
   if code == codes.space { return "space" }
+  if code == codes.equals { return "=" }
   if codes.digit_1 <= code <= codes.digit_9 { return "{Int(code - codes.digit_1) + 1}" }
   "{Char(u8(code - codes.a) + 'a')}"
 }

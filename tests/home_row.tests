@@ -1,19 +1,18 @@
 // When a home-row key or chord is its tap, and when it's its hold.
 
 import random
-import tryboth { Keymap, Millis, Routine }
+import tryboth { Keymap, Millis }
 import tryboth/codes
 import ./helpers { Term, bind_letters, home, key, play, press }
 
-// Keys c, d, e, f and v are on the left hand, j, k and u are on the right, and l and s, which is
-// Space, are on neither. Keys d and f, and the chord of c and v, are home-row keys.
+// Keys c, d, e, f and v are on the left hand, j, k and u are on the right, and s, which is
+// Space, is on neither. Keys d and f, and the chord of c and v, are home-row keys.
 fn board(term: Millis = 200, delay: Millis = 200) -> Keymap {
   var keymap = Keymap(delay)
   keymap.set_hand("cdefv".bytes.map(key), :left)
   keymap.set_hand("jku".bytes.map(key), :right)
   bind_letters(edit keymap, "cejkuv")
   keymap.bind(0, key('s'), press(codes.space))
-  keymap.bind(0, key('l'), Routine().hold_layer(1))
   keymap.bind_readings(0, key('d'), home(codes.d, codes.left_control, term))
   keymap.bind_readings(0, key('f'), home(codes.f, codes.left_shift, term))
   keymap.bind_chord(0, [key('j'), key('k')], 50, press(codes.escape).not_in_streak(150))

@@ -2,7 +2,7 @@
 
 import tryboth { Keymap, Routine }
 import tryboth/codes
-import ./helpers { bind_letters, key, play, press }
+import ./helpers { bind_letters, everyday_keymap, key, play, press }
 
 // Keys l and m hold layer 1, n holds layer 2, and t toggles layer 1.
 fn layered() -> Keymap {
@@ -36,4 +36,13 @@ test "a layer on two keys stays on until both are let go" {
 
 test "a toggled layer stays on until it's toggled again" {
   expect play(layered(), "+t -t +l -l +a -a +t -t +a") == "+x -x +a"
+}
+
+test "a chord holds a layer until its last key is up, where a key with no readings is silent" {
+  var keymap = everyday_keymap()
+  keymap.bind_chord(0, [key('j'), key('k')], 50, Routine().hold_layer(1))
+  keymap.bind(1, key('e'), press(codes.digit_1))
+  keymap.bind_readings(1, key('q'), [])
+  expect play(keymap, "+j 10 +k 50 -j 60 +e 70 -e 80 +q 90 -q 100 -k 110 +e 120 -e 999")
+    == "60 +1 70 -1 110 +e 120 -e"
 }

@@ -3,7 +3,7 @@
 import tryboth { Keymap, Machine, Routine }
 import tryboth/codes
 import tryboth/readings { double_tap, tap_hold }
-import ./helpers { bind_letters, key, play, press }
+import ./helpers { bind_letters, everyday_keymap, key, play, press, record }
 
 // Keys l and m hold layer 1, t toggles it, and n holds layer 2. Key g has a double tap on layer 0.
 // On layer 1, f has a double tap, j and k are a chord, and s is a tap-hold.
@@ -67,6 +67,17 @@ test "leaving a layer and a press at the same time count in the order of their c
 test "a layer isn't left while another key holds it, or while it's locked" {
   other = each("50 +m", "30 +t 60 -t")
   expect play(layered(), "+l {other} 100 +f 150 -f 170 -l 240 +f 300 -f 999") == "240 +y 300 -y"
+}
+
+test "unlocking a layer doesn't count as leaving it" {
+  var keymap = everyday_keymap()
+  twice = Routine().wait_for(:pressed_again, 200).press(codes.q)
+  keymap.bind(0, key('t'), Routine().toggle_layer(1))
+  keymap.bind_readings(1, key('w'), [twice, press(codes.r)])
+
+  recorder = record(keymap, "+t 5 -t 10 +w 15 -w 30 +t 35 -t 40 +w 45 -w 999")
+  expect recorder.timed == [(40, :down(codes.q)), (45, :up(codes.q))]
+  expect not recorder.machine.is_layer_on(1)
 }
 
 test "a layer is left with the last key that held it" {

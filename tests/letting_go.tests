@@ -2,22 +2,15 @@
 
 import tryboth { Code, Keymap, Keystroke, Routine }
 import tryboth/codes
-import tryboth/readings { double_tap, home_row }
-import ./helpers { Recorder, bind_letters, key, play, press }
+import tryboth/readings { double_tap }
+import ./helpers { Recorder, everyday_keymap, key, play, press }
 
-// Key b is Backspace, s is Shift, and p is Shift and 1. Key f is a home-row key, x is a double tap,
-// and j and k together are Escape.
+// Besides the everyday keys, m is Shift, p is Shift and 1, x is a double tap, and j and k together
+// are Escape.
 fn board() -> Keymap {
-  var keymap = Keymap(delay: 200)
-  bind_letters(edit keymap, "ejk")
-  keymap.bind(0, key('b'), press(codes.backspace))
-  keymap.bind(0, key('s'), press(codes.left_shift))
+  var keymap = everyday_keymap()
+  keymap.bind(0, key('m'), press(codes.left_shift))
   keymap.bind(0, key('p'), press(codes.left_shift).press(codes.digit_1))
-  keymap.bind_readings(
-    0,
-    key('f'),
-    home_row(press(codes.f), press(codes.left_shift), 200, 150, 250),
-  )
   keymap.bind_readings(0, key('x'), double_tap(press(codes.x), press(codes.y), 200))
   keymap.bind_chord(0, [key('j'), key('k')], 50, press(codes.escape))
   keymap
@@ -39,7 +32,7 @@ test "a release first does what a late tick would" {
 }
 
 test "a modifier's release waits its turn behind an undecided key" {
-  expect play(board(), "+s 100 +f 120 -s 160 -f") == "+shift 160 +f -shift -f"
+  expect play(board(), "+m 100 +f 120 -m 160 -f") == "+shift 160 +f -shift -f"
   expect play(board(), "+p 300 +f 320 -p 360 -f") == "+shift +1 320 -1 360 +f -shift -f"
 }
 

@@ -3,7 +3,7 @@
 import tryboth { Code, Keymap, Millis, Routine, Time }
 import tryboth/codes
 import tryboth/readings { double_tap, tap_hold }
-import ./helpers { Recorder, Term, bind_letters, home, key, play, press }
+import ./helpers { Recorder, Term, bind_letters, everyday_keymap, home, key, play, press }
 
 // Key f is x if it meets the conditions. Key a has the readings, b and j are plain, and l holds
 // layer 1, on which f is y.
@@ -108,6 +108,12 @@ test "a key types if it presses any code but a modifier" {
 test "a shifted letter counts as typing" {
   keymap = x_or_f(streak(), [press(codes.left_shift).press(codes.a).press(codes.left_shift)])
   expect play(keymap, "+a +f") == "+shift +a +f"
+}
+
+test "Space starts a streak, so a home-row Shift misses a quick capital unless its time is 0" {
+  script = "+s 40 -s 100 +f 130 +e 160 -e 190 -f"
+  expect play(everyday_keymap(), script) == "+space 40 -space 100 +f 130 +e 160 -e 190 -f"
+  expect play(everyday_keymap(streak: 0), script) == "+space 40 -space 160 +shift +e -e 190 -shift"
 }
 
 test "a key that doesn't type neither starts nor ends a streak" {
