@@ -8,7 +8,7 @@
 import ./backlog { Backlog, Event, Horizon, Time }
 import ./bytecode { Code, Layer, Word, decode, is_modifier }
 import ./computer { Keystroke }
-import ./keymap { Keymap }
+import ./keymap { Keymap, Reading }
 import ./keys { Key, KeySet }
 import ./layers { Layers }
 import ./output { Output }
@@ -100,6 +100,7 @@ internal fn Sequencer.release_early(edit self, key: Key, emit: fn(Keystroke)) {
 }
 
 // Has the oldest event take effect. Returns false if there's none, or if it's still undecided.
+// The next three functions are inline so that these claims are proved of them too.
 fn Sequencer.take_turn(edit self, now: Horizon, emit: fn(Keystroke)) -> Bool {
   proved require @is_ready_for(now)
   claim @is_ready_for(now) and identical(@keymap, old @keymap)
@@ -120,43 +121,80 @@ fn Sequencer.take_turn(edit self, now: Horizon, emit: fn(Keystroke)) -> Bool {
   }
 
   first = @backlog.events().first() else return false
-  is_new = not replace(edit @is_racing, false)
-  if not first.is_press {
-    @layers.let_go(first.key)
-    @output.let_go(first.key, :all_codes, emit)
-  } else if @keymap.binding(first.key, @layers) is some(binding) {
-    // The layers can't change during a race, so this is the binding that it began with.
-    contest: ProofOnly<Contest> = proof_only(Contest.of(binding, @keymap, @layers, @last_typed))
-    if is_new {
-      covered_keys = @keymap.covered_keys(binding.layer, @layers)
-      @race.fork(first, binding, covered_keys, @layers.anchor(binding.layer), @last_typed)
+  if first.is_press { return @try_to_decide(first, now, emit) }
+  @apply_release(first.key, emit)
+  true
+}
 
-      // A new race follows its contest, and `is_ready_for` says that an older one still does.
-      proof starts(@race, contest, @backlog.events(), now)
-    }
+// Takes the turn of a release, which ends all of its key's holds.
+inline fn Sequencer.apply_release(edit self, key: Key, emit: fn(Keystroke)) {
+  proved require @backlog.size > 0 and not @is_racing
 
-    match @race.run(binding, @keymap.hands, @backlog, @keymap.delay, now, contest) {
-      :undecided => {
-        @is_racing = true
-        return false
-      }
-      :winner(winner) => {
-        reading = binding.readings[winner.reading]
-        if reading.summary.is_typing {
-          at = @backlog.last_press_time(reading.keys, winner.events_used)
-          @last_typed = Typed { keys: reading.keys, at }
-        }
+  @layers.let_go(key)
+  @output.let_go(key, :all_codes, emit)
+  @backlog.remove(0)
+}
 
-        keys = @backlog.swallow(reading.keys, winner.events_used)
-        commit(reading.words, keys, edit @layers, edit @output, emit)
-        return true
-      }
-      :no_survivor => {}
+// Takes the turn of a press, unless its race is still undecided, and returns whether it did.
+inline fn Sequencer.try_to_decide(
+  edit self,
+  press: Event,
+  now: Horizon,
+  emit: fn(Keystroke),
+) -> Bool {
+  proved require @is_ready_for(now) and @backlog.events().first() == press and press.is_press
+
+  // The layers can't change during a race, so this is the binding that it began with.
+  binding = @keymap.binding(press.key, @layers) else {
+    @backlog.remove(0)
+    return true
+  }
+
+  // An undecided race is kept from call to call, so that no thread is shown an event twice.
+  contest: ProofOnly<Contest> = proof_only(Contest.of(binding, @keymap, @layers, @last_typed))
+  if not @is_racing {
+    covered_keys = @keymap.covered_keys(binding.layer, @layers)
+    @race.fork(press, binding, covered_keys, @layers.anchor(binding.layer), @last_typed)
+
+    // A new race follows its contest, and `is_ready_for` says that an older one still does.
+    proof starts(@race, contest, @backlog.events(), now)
+  }
+
+  verdict = @race.run(binding, @keymap.hands, @backlog, @keymap.delay, now, contest)
+  @is_racing = verdict is :undecided
+  match verdict {
+    :undecided => {}
+    :no_survivor => @backlog.remove(0)
+    :winner(winner) => {
+      reading = binding.readings[winner.reading]
+      keys = use_up_events(reading, winner.events_used, edit @backlog, edit @last_typed)
+      commit(reading.words, keys, edit @layers, edit @output, emit)
     }
   }
 
-  @backlog.remove(0)
-  true
+  not @is_racing
+}
+
+// Takes a winner's presses out of the backlog, and notes when it typed. Returns the keys that are
+// to hold its codes and layers.
+//
+// This and `commit` aren't methods, since a reading is part of the keymap, and passing one to a
+// method that edits the sequencer would copy it to the heap.
+inline fn use_up_events(
+  reading: Reading,
+  events_used: Size,
+  edit backlog: Backlog,
+  edit last_typed: Typed?,
+) -> KeySet {
+  require 0 < backlog.size, events_used <= backlog.size, backlog.events()[0].is_press
+
+  // This has to come before `swallow`, which removes the presses that it looks at.
+  if reading.summary.is_typing {
+    at = backlog.last_press_time(reading.keys, events_used)
+    last_typed = Typed { keys: reading.keys, at }
+  }
+
+  backlog.swallow(reading.keys, events_used)
 }
 
 // Carries out the effects that a winner held back.
@@ -267,6 +305,7 @@ pub spec fn Sequencer.is_released(self, key: Key) -> Bool {
 
 spec fn is_race_for_front(race: Race, backlog: Backlog, keymap: Keymap, layers: Layers) -> Bool {
   backlog.size > 0
+    and backlog.events()[0].is_press
     and race.events_seen <= backlog.size
     and keymap.binding(backlog.events()[0].key, layers) is some(binding)
     and race.thread_count == binding.readings.size
