@@ -148,23 +148,26 @@ fn Machine.advance(edit self, change: Change?, at: Time, emit: fn(Keystroke)) fa
   claim if succeeds { @is_after(old self, change, at) } else { @has_refused(old self, at) }
 
   if at < @now { fail OutOfOrder { at, latest: @now } }
+  coming = @event_of(change, at)
   proof stays_ready(@sequencer, @now, at)
   @now = at
 
-  var let_go: Key? = none
-  if change is some(Change { key, is_press }) and is_press != @keys_down.has(key) {
-    if is_press {
-      @keys_down.add(key)
-    } else {
-      @keys_down.remove(key)
-      let_go = key
-    }
-
-    @sequencer.add(Event { key, is_press, at })
+  if coming is some(event) {
+    if event.is_press { @keys_down.add(event.key) } else { @keys_down.remove(event.key) }
+    @sequencer.add(event)
   }
 
   @sequencer.take_turns(at, emit)
-  if let_go is some(key) { @sequencer.release_early(key, emit) }
+
+  // This comes last, since the key's own press may have just had its turn.
+  if coming is some(event) and not event.is_press { @sequencer.release_early(event.key, emit) }
+}
+
+// Returns the event that a call brings. A tick has none, and nor does a press of a key that's down,
+// or a release of one that's up. The proofs about `emit` take minutes longer if this isn't inline.
+inline fn Machine.event_of(self, change: Change?, at: Time) -> Event? {
+  Change { key, is_press } = try change
+  if is_press == @keys_down.has(key) { none } else { Event { key, is_press, at } }
 }
 
 // Whether a call did just what plain/turns.stet says, with an event only if a key really changed.
