@@ -59,18 +59,18 @@ pub fn Layers.let_go_of_all(edit self) {
   @holders = [KeySet(); layer_count]
 }
 
-// What keeps one layer on. A race follows a copy of this, since the layers themselves can't change
-// until it's over.
-pub type Anchor = fixed | held_by(KeySet)
+// The keys that have to be let go to leave one layer. A race follows a copy of this, since the
+// layers themselves can't change until it's over.
+pub type LayerHolders = never_left | held_by(KeySet)
 
-pub fn Layers.anchor(self, layer: Layer) -> Anchor {
-  if layer == 0 or @is_locked[layer] { :fixed } else { :held_by(@holders[layer]) }
+pub fn Layers.holders_of(self, layer: Layer) -> LayerHolders {
+  if layer == 0 or @is_locked[layer] { :never_left } else { :held_by(@holders[layer]) }
 }
 
-pub fn Anchor.without(self, key: Key) -> Anchor {
+pub fn LayerHolders.without(self, key: Key) -> LayerHolders {
   :held_by(keys) = self else return self
   :held_by(keys.difference(KeySet.only(key)))
 }
 
 // Whether every key that held the layer has been let go.
-pub fn Anchor.is_left(self) -> Bool { self is :held_by(keys) and keys.is_empty() }
+pub fn LayerHolders.have_left(self) -> Bool { self is :held_by(keys) and keys.is_empty() }

@@ -7,8 +7,10 @@ import ./bytecode { Millis, max_millis }
 import ./hands { Hands }
 import ./keymap { Binding, max_readings }
 import ./keys { KeySet }
-import ./layers { Anchor }
-import ./plain/contest { Contest, aged, anchored, forked, keys_down_after, shown, stranded }
+import ./layers { LayerHolders }
+import ./plain/contest {
+  Contest, after_any_leaving, after_leaving_layer, aged, forked, keys_down_after, shown,
+}
 import ./streaks { Typed }
 import ./thread { Thread }
 
@@ -23,7 +25,8 @@ pub type Race {
   pub readonly thread_count: Size = 0,
   pub readonly events_seen: Size = 0,
   keys_down: KeySet = KeySet(),  // This has only keys that were pressed during the race.
-  anchor: Anchor = :fixed,       // This is for the readings' layer, less the keys that were let go.
+  // These are for the readings' layer, less the keys that were let go.
+  layer_holders: LayerHolders = :never_left,
 } where thread_count <= max_readings
   claim every at in 0..@thread_count { @threads[at].events_used <= @events_seen }
 
@@ -37,10 +40,10 @@ pub fn Race.fork(
   press: Event,
   binding: Binding,
   covered_keys: KeySet,
-  anchor: Anchor,
+  layer_holders: LayerHolders,
   last_typed: Typed?,
 ) {
-  claim @is_forked(press, binding, covered_keys, anchor, last_typed)
+  claim @is_forked(press, binding, covered_keys, layer_holders, last_typed)
 
   for at, reading in binding.readings {
     is_too_soon = reading.summary.rules_out(reading.keys, press.at, last_typed)
@@ -54,7 +57,7 @@ pub fn Race.fork(
   @thread_count = binding.readings.size
   @events_seen = 1
   @keys_down = KeySet.only(press.key)
-  @anchor = anchor
+  @layer_holders = layer_holders
 }
 
 // Shows the threads whatever they haven't seen, up to the present, and stops once there's a
@@ -185,15 +188,15 @@ fn Race.show(edit self, binding: Binding, hands: Hands, event: Event) {
     @keys_down.add(event.key)
   } else {
     @keys_down.remove(event.key)
-    @anchor = @anchor.without(event.key)
+    @layer_holders = @layer_holders.without(event.key)
   }
 
   // Once isn't enough, since a later event may bring a thread to a wait for a press.
-  if @anchor.is_left() { leave_layer(edit @threads[..binding.readings.size]) }
+  if @layer_holders.have_left() { leave_layer(edit @threads[..binding.readings.size]) }
 }
 
 fn leave_layer(edit threads: [Thread]) {
-  claim every at in 0..threads.size { threads[at] == stranded((old threads)[at]) }
+  claim every at in 0..threads.size { threads[at] == after_leaving_layer((old threads)[at]) }
 
   for edit thread in threads { thread.leave_layer() }
 }

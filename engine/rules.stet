@@ -40,7 +40,7 @@ pub proof fn only_the_winner_is_heard(state: State, next: State, keymap: Keymap,
 
   if key_let_go(state) is some(key) { letting_go_frees(before, key, :all_codes, 256) }
   if winner_of(state, keymap, now) is some(reading) {
-    routine_sends(state.world, reading.words, holders_of(state, keymap, now))
+    routine_sends(state.world, reading.words, keys_of_winner(state, keymap, now))
   }
 }
 
@@ -87,7 +87,7 @@ pub proof fn only_a_press_takes_a_code(
   }
 
   if winner_of(state, keymap, now) is some(reading) {
-    routine_keeps(state.world, reading.words, holders_of(state, keymap, now), key, code)
+    routine_keeps(state.world, reading.words, keys_of_winner(state, keymap, now), key, code)
   }
 }
 
@@ -108,7 +108,7 @@ pub proof fn only_the_winner_changes_layers(
   }
 
   if winner_of(state, keymap, now) is some(reading) {
-    routine_keeps_layer(state.world, reading.words, holders_of(state, keymap, now), layer)
+    routine_keeps_layer(state.world, reading.words, keys_of_winner(state, keymap, now), layer)
   }
 }
 
@@ -126,7 +126,7 @@ pub proof fn only_the_winner_changes_locks(
     and has_effect(reading.words, :toggle_layer(layer))
 
   if winner_of(state, keymap, now) is some(reading) {
-    routine_keeps_lock(state.world, reading.words, holders_of(state, keymap, now), layer)
+    routine_keeps_lock(state.world, reading.words, keys_of_winner(state, keymap, now), layer)
   }
 }
 
@@ -362,7 +362,7 @@ pub proof fn a_code_stays_down(
   }
 
   if winner_of(state, keymap, now) is some(reading) {
-    routine_keeps(state.world, reading.words, holders_of(state, keymap, now), key, code)
+    routine_keeps(state.world, reading.words, keys_of_winner(state, keymap, now), key, code)
   }
 }
 
@@ -385,7 +385,7 @@ pub proof fn the_winner_is_heard(
     routine_keeps(
       state.world,
       reading.words,
-      holders_of(state, keymap, now),
+      keys_of_winner(state, keymap, now),
       state.waiting[0].key,
       code,
     )
@@ -418,7 +418,7 @@ pub proof fn only_what_is_sent_counts_as_typing(
 
   only_the_winner_is_heard(state, next, keymap, now)
   if winner_of(state, keymap, now) is some(reading) {
-    routine_types(state.world, reading.words, holders_of(state, keymap, now))
+    routine_types(state.world, reading.words, keys_of_winner(state, keymap, now))
     dating_press_is_last(state.waiting, reading.keys, events_used(state, keymap, now))
   }
 }

@@ -154,7 +154,7 @@ inline fn Sequencer.try_to_decide(
   contest: ProofOnly<Contest> = proof_only(Contest.of(binding, @keymap, @layers, @last_typed))
   if not @is_racing {
     covered_keys = @keymap.covered_keys(binding.layer, @layers)
-    @race.fork(press, binding, covered_keys, @layers.anchor(binding.layer), @last_typed)
+    @race.fork(press, binding, covered_keys, @layers.holders_of(binding.layer), @last_typed)
 
     // A new race follows its contest, and `is_ready_for` says that an older one still does.
     proof starts(@race, contest, @backlog.events(), now)

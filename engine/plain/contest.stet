@@ -8,7 +8,7 @@ import ../bytecode { Millis, max_millis }
 import ../hands { Hands }
 import ../keymap { Binding, Keymap, Reading }
 import ../keys { KeySet }
-import ../layers { Anchor, Layers }
+import ../layers { LayerHolders, Layers }
 import ../race { Verdict, judge }
 import ../streaks { Typed }
 import ../thread { Thread }
@@ -17,7 +17,7 @@ import ./typing { is_too_soon }
 pub spec data Contest {
   binding: Binding,
   covered_keys: KeySet,
-  anchor: Anchor,
+  layer_holders: LayerHolders,
   hands: Hands,
   last_typed: Typed?,
   delay: Millis,
@@ -32,7 +32,7 @@ pub spec fn Contest.of(
   Contest {
     binding,
     covered_keys: keymap.covered_keys(binding.layer, layers),
-    anchor: layers.anchor(binding.layer),
+    layer_holders: layers.holders_of(binding.layer),
     hands: keymap.hands,
     last_typed,
     delay: keymap.delay,
@@ -86,17 +86,17 @@ pub spec fn Contest.progress(self, reading: Reading, events: [Event]) -> Thread 
   last = events[events.size - 1]
   thread = aged(@progress(reading, earlier), last.at - events[0].at)
   same_hand = @hands.keys_beside(last.key)
-  anchored(
+  after_any_leaving(
     shown(thread, reading, last, keys_down_after(earlier), same_hand, events.size),
-    @anchor_after(events),
+    @layer_holders_after(events),
   )
 }
 
-// What still keeps the readings' layer on. A key that was let go doesn't count, even if it's down
-// again.
-pub spec fn Contest.anchor_after(self, events: [Event]) -> Anchor {
-  last = events.last() else return @anchor
-  earlier = @anchor_after(events[..events.size - 1])
+// The keys that still hold the readings' layer. One that was let go doesn't count, even if it's
+// down again.
+pub spec fn Contest.layer_holders_after(self, events: [Event]) -> LayerHolders {
+  last = events.last() else return @layer_holders
+  earlier = @layer_holders_after(events[..events.size - 1])
   if last.is_press { earlier } else { earlier.without(last.key) }
 }
 
@@ -126,11 +126,11 @@ pub spec fn aged(thread: Thread, elapsed: Int) -> Thread {
   older
 }
 
-pub spec fn anchored(thread: Thread, anchor: Anchor) -> Thread {
-  if anchor.is_left() { stranded(thread) } else { thread }
+pub spec fn after_any_leaving(thread: Thread, layer_holders: LayerHolders) -> Thread {
+  if layer_holders.have_left() { after_leaving_layer(thread) } else { thread }
 }
 
-pub spec fn stranded(thread: Thread) -> Thread {
+pub spec fn after_leaving_layer(thread: Thread) -> Thread {
   var next = thread
   next.leave_layer()
   next

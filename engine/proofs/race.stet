@@ -13,7 +13,7 @@ pub spec fn Race.follows(self, contest: Contest, events: [Event], now: Horizon) 
   elapsed = @until(events, now) - events[0].at
   @thread_count == readings.size
     and @keys_down == keys_down_after(seen)
-    and @anchor == contest.anchor_after(seen)
+    and @layer_holders == contest.layer_holders_after(seen)
     and was_undecided(contest, seen)
     and every at, reading in readings {
       aged(@threads[at], elapsed) == aged(contest.progress(reading, seen), elapsed)
@@ -36,13 +36,13 @@ pub spec fn Race.is_forked(
   press: Event,
   binding: Binding,
   covered_keys: KeySet,
-  anchor: Anchor,
+  layer_holders: LayerHolders,
   last_typed: Typed?,
 ) -> Bool {
   @thread_count == binding.readings.size
     and @events_seen == 1
     and @keys_down == KeySet.only(press.key)
-    and @anchor == anchor
+    and @layer_holders == layer_holders
     and every at, reading in binding.readings {
       @threads[at] == forked(reading, covered_keys, press.at, last_typed)
     }
@@ -66,11 +66,16 @@ spec fn Race.is_after_event(
   @events_seen == earlier.events_seen + 1
     and @thread_count == earlier.thread_count
     and @keys_down == (if event.is_press { was_down.union(key) } else { was_down.difference(key) })
-    and @anchor == (if event.is_press { earlier.anchor } else { earlier.anchor.without(event.key) })
+    and @layer_holders
+      == (if event.is_press {
+        earlier.layer_holders
+      } else {
+        earlier.layer_holders.without(event.key)
+      })
     and every at, reading in binding.readings {
-      @threads[at] == anchored(
+      @threads[at] == after_any_leaving(
         shown(earlier.threads[at], reading, event, was_down, same_hand, @events_seen),
-        @anchor,
+        @layer_holders,
       )
     }
 }
@@ -82,7 +87,7 @@ pub proof fn starts(race: Race, contest: Contest, events: [Event], now: Horizon)
     events[0],
     contest.binding,
     contest.covered_keys,
-    contest.anchor,
+    contest.layer_holders,
     contest.last_typed,
   )
   claim race.follows(contest, events, now)

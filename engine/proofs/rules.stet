@@ -10,7 +10,7 @@ spec fn events_used(state: State, keymap: Keymap, now: Horizon) -> Int {
   if contest.verdict(state.waiting, now) is :winner(winner) { winner.events_used } else { 0 }
 }
 
-spec fn holders_of(state: State, keymap: Keymap, now: Horizon) -> KeySet {
+spec fn keys_of_winner(state: State, keymap: Keymap, now: Horizon) -> KeySet {
   reading = winner_of(state, keymap, now) else return KeySet()
   holding_keys(state.waiting, reading.keys, events_used(state, keymap, now))
 }
@@ -287,22 +287,22 @@ proof fn waits_are_written(contest: Contest, reading: Reading, events: [Event]) 
 
 proof fn leaving_is_noticed(state: State, keymap: Keymap, contest: Contest, count: Int) {
   require state.contest(keymap) == contest, 0 < count <= state.waiting.size
-  claim contest.anchor_after(state.waiting[..count]).is_left()
+  claim contest.layer_holders_after(state.waiting[..count]).have_left()
     == is_layer_left(state, keymap, count)
 
-  anchor_loses_keys_let_go(contest, state.waiting[..count])
+  holders_lose_keys_let_go(contest, state.waiting[..count])
 }
 
-proof fn anchor_loses_keys_let_go(contest: Contest, events: [Event]) {
+proof fn holders_lose_keys_let_go(contest: Contest, events: [Event]) {
   decreases events.size
-  claim match contest.anchor {
-    :fixed => contest.anchor_after(events) is :fixed
-    :held_by(keys) => contest.anchor_after(events) is :held_by(rest) and every key: Key {
+  claim match contest.layer_holders {
+    :never_left => contest.layer_holders_after(events) is :never_left
+    :held_by(keys) => contest.layer_holders_after(events) is :held_by(rest) and every key: Key {
       rest.has(key) == (keys.has(key) and not lets_go_of(events, key))
     }
   }
 
-  if events.size > 0 { anchor_loses_keys_let_go(contest, events[..events.size - 1]) }
+  if events.size > 0 { holders_lose_keys_let_go(contest, events[..events.size - 1]) }
 }
 
 proof fn no_press_is_awaited(
