@@ -164,7 +164,7 @@ fn Machine.advance(edit self, change: Change?, at: Time, emit: fn(Keystroke)) fa
 }
 
 // Returns the event that a call brings. A tick has none, and nor does a press of a key that's down,
-// or a release of one that's up. The proofs about `emit` take minutes longer if this isn't inline.
+// or a release of one that's up. The proofs about `emit` are slower if this isn't inline.
 inline fn Machine.event_of(self, change: Change?, at: Time) -> Event? {
   Change { key, is_press } = try change
   if is_press == @keys_down.has(key) { none } else { Event { key, is_press, at } }

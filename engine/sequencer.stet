@@ -71,7 +71,7 @@ internal fn Sequencer.take_turns(edit self, now: Horizon, emit: fn(Keystroke)) {
     if (old @backlog).has_nothing_after(time) { @backlog.has_nothing_after(time) }
   }
 
-  while @take_turn(now, emit) {
+  loop {
     decreases @backlog.size
     invariant @state().after_turns(@keymap, now) == (old self).state().after_turns(@keymap, now)
     invariant every time: Time {
@@ -82,6 +82,13 @@ internal fn Sequencer.take_turns(edit self, now: Horizon, emit: fn(Keystroke)) {
     invariant every key: Key {
       if (old self).is_released(key) { @is_released(key) }
     }
+
+    spec before = @state()
+    if not @take_turn(now, emit) { return }
+
+    // The proof about `emit` in a change of keymap takes minutes longer without these two steps.
+    prove before.after_turn(@keymap, now) == @state()
+    prove @state().after_turns(@keymap, now) == before.after_turns(@keymap, now)
   }
 }
 
