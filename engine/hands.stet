@@ -29,7 +29,7 @@ pub fn Hands.set(edit self, keys: KeySet, hand: Hand) {
 }
 
 // Returns all the keys on a key's hand. A key on neither hand shares one with nothing.
-pub fn Hands.keys_beside(self, key: Key) -> KeySet {
+pub fn Hands.keys_on_hand_of(self, key: Key) -> KeySet {
   claim every other: Key {
     result.has(other) == (@hand_of(key) is not :neither and @hand_of(other) == @hand_of(key))
   }

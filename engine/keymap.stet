@@ -9,7 +9,7 @@ import ./hands { Hand, Hands }
 import ./keys { Key, KeySet, key_count }
 import ./layers { Layers }
 import ./routine { Routine }
-import ./streaks { Summary }
+import ./streaks { StreakSummary }
 
 // The machine has this many threads.
 pub const max_readings = 16
@@ -46,12 +46,12 @@ internal type Binding { internal readonly layer: Layer, internal readonly readin
 internal type Reading {
   internal readonly keys: KeySet,
   internal readonly words: List<Word>,
-  internal readonly summary: Summary,
+  internal readonly streak_summary: StreakSummary,
 }
-  claim @summary.describes(@words)
+  claim @streak_summary.describes(@words)
 
 fn Reading.new(keys: KeySet, routine: Routine) -> Reading {
-  Reading { keys, words: routine.words, summary: Summary.of(routine.words) }
+  Reading { keys, words: routine.words, streak_summary: StreakSummary.of(routine.words) }
 }
 
 // Why a keymap refused a change, which then left it as it was.
@@ -217,7 +217,8 @@ pub fn Keymap.bind_chord_readings(
     if binding.readings.size + routines.size > max_readings { fail :too_many_readings(key) }
   }
 
-  // Any of the keys may be pressed first, so each gets the readings.
+  // Any of the keys may be pressed first, so each gets the readings. This goes through all the
+  // keys there are, and not through `keys`, where one that's listed twice would get them twice.
   for key in 0..key_count {
     invariant every done: Key {
       if done < key and chord.has(done) {

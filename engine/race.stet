@@ -46,7 +46,7 @@ pub fn Race.fork(
   claim @is_forked(press, binding, covered_keys, layer_holders, last_typed)
 
   for at, reading in binding.readings {
-    is_too_soon = reading.summary.rules_out(reading.keys, press.at, last_typed)
+    is_too_soon = reading.streak_summary.rules_out(reading.keys, press.at, last_typed)
     @threads[at] = if is_too_soon or reading.keys.has_any(covered_keys) {
       Thread()
     } else {
@@ -179,7 +179,7 @@ fn Race.show(edit self, binding: Binding, hands: Hands, event: Event) {
   }
 
   @events_seen += 1
-  same_hand = hands.keys_beside(event.key)
+  same_hand = hands.keys_on_hand_of(event.key)
   for at, reading in binding.readings {
     @threads[at].observe(reading, event, @keys_down, same_hand, @events_seen)
   }

@@ -327,7 +327,7 @@ pub proof fn leaving_ends_just_the_waits_for_a_press(
 
   spec events = state.waiting
   spec before = aged(contest.progress(reading, events[..at]), events[at].at - events[0].at)
-  spec same_hand = keymap.hands.keys_beside(events[at].key)
+  spec same_hand = keymap.hands.keys_on_hand_of(events[at].key)
   spec by_itself =
     shown(before, reading, events[at], keys_down_after(events[..at]), same_hand, at + 1)
   spec after = contest.progress(reading, events[..at + 1])
@@ -448,7 +448,7 @@ pub proof fn a_reading_that_is_too_soon_holds_nothing_back(
   claim contest.verdict(state.waiting, now)
     == renumbered(Contest { ..contest, binding: without }.verdict(state.waiting, now), at)
 
-  is_as_if_unbound(contest, state.waiting, now, at, without)
+  a_too_soon_reading_changes_no_verdict(contest, state.waiting, now, at, without)
 }
 
 // Nothing else rules a reading out from the start, apart from a layer that covers its chord.

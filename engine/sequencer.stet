@@ -15,7 +15,7 @@ import ./output { Output }
 import ./plain/contest { Contest }
 import ./plain/effects { World }
 import ./plain/turns { State }
-import ./race { Race, is_joined, starts, stays_undecided }
+import ./race { Race, a_race_follows_a_longer_backlog, starts, stays_undecided }
 import ./streaks { Typed }
 
 pub type Sequencer {
@@ -43,7 +43,7 @@ internal fn Sequencer.add(edit self, event: Event) {
   }
 
   proof if @is_racing and @state().contest(@keymap) is some(contest) {
-    is_joined(@race, contest, @backlog.events(), event)
+    a_race_follows_a_longer_backlog(@race, contest, @backlog.events(), event)
   }
 
   @backlog.push(event)
@@ -196,7 +196,7 @@ inline fn use_up_events(
   require 0 < backlog.size, events_used <= backlog.size, backlog.events()[0].is_press
 
   // This has to come before `swallow`, which removes the presses that it looks at.
-  if reading.summary.is_typing {
+  if reading.streak_summary.is_typing {
     at = backlog.last_press_time(reading.keys, events_used)
     last_typed = Typed { keys: reading.keys, at }
   }

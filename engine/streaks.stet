@@ -12,13 +12,13 @@ pub data Typed { keys: KeySet, at: Time }
 
 // What a routine has to do with streaks: the longest time that it gives for each condition, and
 // whether it types. It's worked out when it's bound, so that no press has to search a long routine.
-pub data Summary { streak_time: Millis = 0, repeat_time: Millis = 0, is_typing: Bool = false }
+pub data StreakSummary { streak_time: Millis = 0, repeat_time: Millis = 0, is_typing: Bool = false }
 
-pub fn Summary.of(words: [Word]) -> Summary {
+pub fn StreakSummary.of(words: [Word]) -> StreakSummary {
   claim terminates
   claim result.describes(words)
 
-  var summary = Summary {}
+  var summary = StreakSummary {}
   for word in words {
     match decode(word) {
       :not_in_streak(millis) => summary.streak_time = max(summary.streak_time, millis)
@@ -33,13 +33,13 @@ pub fn Summary.of(words: [Word]) -> Summary {
 
 // Whether the routine is ruled out from the start, for these keys and a press at this time. A
 // press that came in the middle of a double tap is before its date, and counts as coming just then.
-pub fn Summary.rules_out(self, keys: KeySet, at: Time, last_typed: Typed?) -> Bool {
+pub fn StreakSummary.rules_out(self, keys: KeySet, at: Time, last_typed: Typed?) -> Bool {
   typed = last_typed else return false
   gap = max(at - typed.at, 0)
   gap < @streak_time or (gap < @repeat_time and typed.keys == keys)
 }
 
-pub spec fn Summary.describes(self, words: [Word]) -> Bool {
+pub spec fn StreakSummary.describes(self, words: [Word]) -> Bool {
   @is_typing == types(words) and every gap: Millis {
     (gap < @streak_time) == has_streak_over(words, gap)
       and (gap < @repeat_time) == has_repeat_over(words, gap)

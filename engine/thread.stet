@@ -240,9 +240,12 @@ spec fn Thread.has_read(self, words: [Word], earlier: Thread) -> Bool {
     @vetoes_on(trigger) == any at in start..end { decode(words[at]) == :unless(trigger) }
   }
 
+  // Only the six triggers' bits are ever set, so `vetoes` is 0 just when no `unless` is in force.
+  has_no_stray_bit = @vetoes < 64
+
   stops_at_wait
     and has_vetoes
-    and @vetoes < 64
+    and has_no_stray_bit
     and (@stage is :finished or (start < end and decode(words[end - 1]) is :wait_for(_, _)))
     and @settles_at == (last_settle_after(words, start, end) else earlier.settles_at)
 }
@@ -287,7 +290,7 @@ spec fn is_trigger(
 // Another key's press or tap is on the same hand just when that key has a hand, and all of the
 // reading's keys are on it.
 pub proof fn only_the_same_hand_counts(event: Event, keys: KeySet, was_down: KeySet, hands: Hands) {
-  spec same_hand = hands.keys_beside(event.key)
+  spec same_hand = hands.keys_on_hand_of(event.key)
   spec hand = hands.hand_of(event.key)
   spec is_shared = hand is not :neither and every key: Key {
     if keys.has(key) { hands.hand_of(key) == hand }

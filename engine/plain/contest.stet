@@ -85,7 +85,7 @@ pub spec fn Contest.progress(self, reading: Reading, events: [Event]) -> Thread 
   earlier = events[..events.size - 1]
   last = events[events.size - 1]
   thread = aged(@progress(reading, earlier), last.at - events[0].at)
-  same_hand = @hands.keys_beside(last.key)
+  same_hand = @hands.keys_on_hand_of(last.key)
   after_any_leaving(
     shown(thread, reading, last, keys_down_after(earlier), same_hand, events.size),
     @layer_holders_after(events),

@@ -62,7 +62,7 @@ spec fn Race.is_after_event(
 ) -> Bool {
   key = KeySet.only(event.key)
   was_down = earlier.keys_down
-  same_hand = hands.keys_beside(event.key)
+  same_hand = hands.keys_on_hand_of(event.key)
   @events_seen == earlier.events_seen + 1
     and @thread_count == earlier.thread_count
     and @keys_down == (if event.is_press { was_down.union(key) } else { was_down.difference(key) })
@@ -93,8 +93,13 @@ pub proof fn starts(race: Race, contest: Contest, events: [Event], now: Horizon)
   claim race.follows(contest, events, now)
 }
 
-// It still does when another event joins the backlog.
-pub proof fn is_joined(race: Race, contest: Contest, events: [Event], event: Event) {
+// A race goes on following its contest when another event joins the backlog.
+pub proof fn a_race_follows_a_longer_backlog(
+  race: Race,
+  contest: Contest,
+  events: [Event],
+  event: Event,
+) {
   require race.follows(contest, events, event.at), events.size < backlog_capacity
   claim race.follows(contest, events + [event], event.at)
 }

@@ -385,7 +385,7 @@ proof fn winner_began_alive(contest: Contest, events: [Event], now: Horizon) {
   }
 }
 
-proof fn is_as_if_unbound(
+proof fn a_too_soon_reading_changes_no_verdict(
   contest: Contest,
   events: [Event],
   now: Horizon,
@@ -402,7 +402,13 @@ proof fn is_as_if_unbound(
   claim contest.verdict(events, now) == renumbered(other.verdict(events, now), at)
 
   if events.size > 1 {
-    is_as_if_unbound(contest, events[..events.size - 1], events[events.size - 1].at, at, without)
+    a_too_soon_reading_changes_no_verdict(
+      contest,
+      events[..events.size - 1],
+      events[events.size - 1].at,
+      at,
+      without,
+    )
   }
 
   never_starts(contest, contest.binding.readings[at], events)
@@ -445,7 +451,7 @@ proof fn fallback_wins(contest: Contest, events: [Event], now: Horizon, fallback
 }
 
 // Whether a routine ends, from a position on, with an `unless` that lapses at `term`, and effects.
-spec fn settles_at(words: [Word], ending: Int, term: Millis) -> Bool {
+spec fn ends_with_timed_unless(words: [Word], ending: Int, term: Millis) -> Bool {
   0 <= ending <= words.size - 2
     and decode(words[ending]) == :unless(:let_go)
     and decode(words[ending + 1]) == :settle_after(term)
@@ -469,7 +475,7 @@ proof fn stays_in_doubt(
   ending: Int,
   term: Millis,
 ) {
-  require 0 < events.size <= backlog_capacity, settles_at(reading.words, ending, term)
+  require 0 < events.size <= backlog_capacity, ends_with_timed_unless(reading.words, ending, term)
   require every event in events { event.at - events[0].at < term }
   decreases events.size
   claim is_in_doubt(contest.progress(reading, events), ending, term)
@@ -479,7 +485,7 @@ proof fn stays_in_doubt(
     last = events[events.size - 1]
     stays_in_doubt(contest, reading, earlier, ending, term)
     thread = aged(contest.progress(reading, earlier), last.at - events[0].at)
-    same_hand = contest.hands.keys_beside(last.key)
+    same_hand = contest.hands.keys_on_hand_of(last.key)
     prove is_in_doubt(thread, ending, term)
     next = shown(thread, reading, last, keys_down_after(earlier), same_hand, events.size)
     prove is_in_doubt(next, ending, term)
@@ -502,7 +508,7 @@ proof fn twins_wait_to_settle(
   spec twin = contest.binding.readings[first + 1]
 
   require twin.keys == reading.keys, twin.words == reading.words
-  require settles_at(reading.words, ending, term)
+  require ends_with_timed_unless(reading.words, ending, term)
   decreases events.size
 
   claim contest.progress(twin, events) == contest.progress(reading, events)
