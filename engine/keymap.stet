@@ -236,6 +236,7 @@ fn Keymap.binding_on(self, layer: Layer, key: Key) -> edit Binding? {
   @bindings[key].first_where(binding => binding.layer == layer)
 }
 
+// The limits on size and window are written out, so that a slip in the constants breaks the claims.
 spec fn Keymap.accepts_chord(
   self,
   layer: Layer,

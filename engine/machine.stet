@@ -61,7 +61,8 @@ pub fn Machine.release(edit self, key: Key, at: Time, emit: fn(Keystroke)) fails
   claim if succeeds { not @keys_down.has(key) }
 
   // Whatever else is undecided, the key is left with nothing that the computer would repeat, unless
-  // its own press is still held back.
+  // its own press is still held back. The modifiers are written out, so that this doesn't share a
+  // slip in `is_modifier`.
   claim if succeeds and (old @keys_down).has(key) {
     (every code: Code {
       0xe0 <= code <= 0xe7 or not @sequencer.output.holds(key, code)

@@ -1,8 +1,13 @@
-// The harms that must never happen, for the proofs. Each is ruled out for any one turn of plain/,
-// and every call is proved to be a run of such turns. So a mistake that the code shares with its
-// plain version is still refused here. After its turns, a release also frees some codes early, and
-// a change of keymap ends the holds on layers.
+// The harms that must never happen, for the proofs.
+//
+// Each call of a machine is proved to do what plain/ says, and these rules are proved of plain/. So
+// a mistake that the code shares with its plain version is still refused here. A call has up to
+// three parts:
+// - Every call takes turns. Most of these rules are about any one turn, or one key's contest.
+// - A release then frees some codes early, which has a rule of its own here.
+// - A change of keymap then ends the holds on layers, which `Machine.change_keymap` claims itself.
 
+part rules/codes, proofs/rules/codes
 part proofs/rules
 
 import ../readings { home_row, tap_hold }
@@ -21,75 +26,6 @@ import ./plain/typing { dating_press, is_too_soon, types }
 import ./race { Verdict, Winner, judge }
 import ./routine { Routine }
 import ./thread { Thread }
-
-// Each keystroke is one that the winner asked for, or else releases a code for a key that's let go.
-pub proof fn only_the_winner_is_heard(state: State, next: State, keymap: Keymap, now: Horizon) {
-  require state.after_turn(keymap, now) == next
-
-  spec before = state.world.codes
-  spec sent = next.world.codes.sent
-
-  claim before.sent.is_prefix_of(sent)
-  claim every at in before.sent.size..sent.size {
-    if winner_of(state, keymap, now) is some(reading) {
-      asks_for(reading.words, sent[at])
-    } else {
-      key_let_go(state) is some(key) and sent[at] is :up(code) and before.holds(key, code)
-    }
-  }
-
-  if key_let_go(state) is some(key) { letting_go_frees(before, key, :all_codes, 256) }
-  if winner_of(state, keymap, now) is some(reading) {
-    routine_sends(state.world, reading.words, keys_of_winner(state, keymap, now))
-  }
-}
-
-// A release that acts ahead of its turn only ends its own key's hold on codes other than modifiers,
-// and only sends the releases of those that no other key holds. No undecided key can tell.
-pub proof fn an_early_release_does_nothing_else(state: State, key: Key) {
-  spec next = state.after_early_release(key)
-  spec before = state.world.codes
-  spec after = next.world.codes
-
-  claim next.waiting == state.waiting and next.last_typed == state.last_typed
-  claim next.world.layers == state.world.layers
-  claim every other: Key, code: Code {
-    after.holds(other, code) == before.holds(other, code)
-      or (other == key and before.holds(key, code) and not (0xe0 <= code <= 0xe7))
-  }
-
-  claim before.sent.is_prefix_of(after.sent)
-  claim every at in before.sent.size..after.sent.size {
-    after.sent[at] is :up(code)
-      and before.holds(key, code)
-      and every other: Key { not after.holds(other, code) }
-  }
-
-  letting_go_frees(before, key, :all_but_modifiers, 256)
-}
-
-// A key only comes to hold a code while one of its presses is held back. So what it gives up early
-// stays given up until it's pressed again.
-pub proof fn only_a_press_takes_a_code(
-  state: State,
-  next: State,
-  keymap: Keymap,
-  now: Horizon,
-  key: Key,
-  code: Code,
-) {
-  require state.after_turn(keymap, now) == next
-  require next.world.codes.holds(key, code), not state.world.codes.holds(key, code)
-  claim any event in state.waiting { event.key == key and event.is_press }
-
-  if key_let_go(state) is some(other) {
-    letting_go_frees(state.world.codes, other, :all_codes, 256)
-  }
-
-  if winner_of(state, keymap, now) is some(reading) {
-    routine_keeps(state.world, reading.words, keys_of_winner(state, keymap, now), key, code)
-  }
-}
 
 // A layer only goes on or off if the winner names it, or a key that holds it is let go.
 pub proof fn only_the_winner_changes_layers(
@@ -142,7 +78,7 @@ pub proof fn a_rejected_reading_never_wins(
 
   spec until = events.get(count)?.at else now
 
-  require count == 1 or contest.verdict(events[..count - 1], events[count - 1].at) is :undecided
+  require was_undecided_until(contest, events, count)
   require contest.fates(events[..count], until)[reading].stage is :ruled_out
   decreases events.size
 
@@ -161,7 +97,7 @@ pub proof fn an_early_winner_could_not_have_lost(
 ) {
   require 0 < count < events.size <= backlog_capacity
   require now <= events[count].at, now - events[0].at < contest.delay
-  require count == 1 or contest.verdict(events[..count - 1], events[count - 1].at) is :undecided
+  require was_undecided_until(contest, events, count)
 
   spec fates = contest.fates(events[..count], now)
 
@@ -179,7 +115,7 @@ pub proof fn an_early_winner_could_not_have_lost(
 
 // Before the deadline, a wait gets all of its time, unless 32 events are held back.
 pub proof fn a_wait_is_not_cut_short(contest: Contest, events: [Event], now: Horizon, at: Size) {
-  require 0 < events.size < 32, at < contest.binding.readings.size
+  require 0 < events.size < promised_capacity, at < contest.binding.readings.size
 
   spec thread = contest.progress(contest.binding.readings[at], events)
 
@@ -195,8 +131,7 @@ pub proof fn the_deadline_goes_to_the_highest_priority(
   now: Horizon,
 ) {
   require 0 < events.size <= backlog_capacity, now - events[0].at >= contest.delay
-  require events.size == 1
-    or contest.verdict(events[..events.size - 1], events[events.size - 1].at) is :undecided
+  require was_undecided_until(contest, events, events.size)
 
   spec readings = contest.binding.readings
 
@@ -341,57 +276,6 @@ pub proof fn leaving_ends_just_the_waits_for_a_press(
   leaving_is_noticed(state, keymap, contest, at + 1)
 }
 
-// A key keeps a code down until it's let go, unless a routine of that same key releases it.
-pub proof fn a_code_stays_down(
-  state: State,
-  next: State,
-  keymap: Keymap,
-  now: Horizon,
-  key: Key,
-  code: Code,
-) {
-  require state.after_turn(keymap, now) == next, state.world.codes.holds(key, code)
-  claim next.world.codes.holds(key, code)
-    or key_let_go(state) == key
-    or (winner_of(state, keymap, now) is some(reading)
-      and (reading.keys.has(key) or state.waiting[0].key == key)
-      and has_effect(reading.words, :release(code)))
-
-  if key_let_go(state) is some(other) {
-    letting_go_frees(state.world.codes, other, :all_codes, 256)
-  }
-
-  if winner_of(state, keymap, now) is some(reading) {
-    routine_keeps(state.world, reading.words, keys_of_winner(state, keymap, now), key, code)
-  }
-}
-
-// A code that the winner presses, and doesn't release, is then held by the key that was pressed.
-pub proof fn the_winner_is_heard(
-  state: State,
-  next: State,
-  keymap: Keymap,
-  now: Horizon,
-  code: Code,
-) {
-  require state.after_turn(keymap, now) == next
-  claim if winner_of(state, keymap, now) is some(reading)
-      and has_effect(reading.words, :press(code))
-      and not has_effect(reading.words, :release(code)) {
-    next.world.codes.holds(state.waiting[0].key, code)
-  }
-
-  if winner_of(state, keymap, now) is some(reading) {
-    routine_keeps(
-      state.world,
-      reading.words,
-      keys_of_winner(state, keymap, now),
-      state.waiting[0].key,
-      code,
-    )
-  }
-}
-
 // Only what's really typed counts. A turn is remembered just when it sends the computer a press of
 // something other than a modifier, and then as the winner's keys, at the last press that it used
 // up.
@@ -533,7 +417,7 @@ pub proof fn a_tap_preferred_key_is_never_its_hold_early(
   prefix: [Word],
   start: Size,
 ) {
-  require 0 < events.size < 32, every event in events { event.at <= now }
+  require 0 < events.size < promised_capacity, every event in events { event.at <= now }
   require now - events[0].at < term <= contest.delay, has_only_effects(hold.words)
 
   spec routines = tap_hold(tap, hold, term, :tap_preferred)
@@ -598,7 +482,7 @@ spec fn is_time_of_last_press(time: Int, events: [Event], keys: KeySet, count: I
 
 spec fn has_typed_since(before: Codes, after: Codes) -> Bool {
   any at in before.sent.size..after.sent.size {
-    after.sent[at] is :down(code) and not (0xe0 <= code <= 0xe7)
+    after.sent[at] is :down(code) and not is_modifier_code(code)
   }
 }
 
@@ -617,6 +501,14 @@ spec fn winner_of(state: State, keymap: Keymap, now: Horizon) -> Reading? {
   contest = try state.contest(keymap)
   :winner(winner) = contest.verdict(state.waiting, now) else return none
   contest.binding.readings[winner.reading]
+}
+
+// How many events this turn's winner waited through.
+spec fn events_used(state: State, keymap: Keymap, now: Horizon) -> Int {
+  claim 0 <= result <= state.waiting.size
+
+  contest = state.contest(keymap) else return 0
+  if contest.verdict(state.waiting, now) is :winner(winner) { winner.events_used } else { 0 }
 }
 
 // Whether the first `count` events let go of every key that holds the layer which the oldest
@@ -641,14 +533,6 @@ spec fn key_let_go(state: State) -> Key? {
   if first.is_press { none } else { first.key }
 }
 
-// Pressing a letter that's already down releases it first.
-spec fn asks_for(words: [Word], keystroke: Keystroke) -> Bool {
-  match keystroke {
-    :down(code) => has_effect(words, :press(code))
-    :up(code) => has_effect(words, :release(code)) or has_effect(words, :press(code))
-  }
-}
-
 spec fn names_layer(words: [Word], layer: Layer) -> Bool {
   has_effect(words, :hold_layer(layer)) or has_effect(words, :toggle_layer(layer))
 }
@@ -670,3 +554,18 @@ spec fn is_press_of(event: Event, keys: KeySet) -> Bool { event.is_press and key
 spec fn of_other_keys(events: [Event], keys: KeySet) -> [Event] {
   events.filter(event => not keys.has(event.key))
 }
+
+// Whether the key was still undecided when the last of the first `count` events came.
+spec fn was_undecided_until(contest: Contest, events: [Event], count: Int) -> Bool {
+  require 0 < count <= events.size <= backlog_capacity
+
+  count == 1 or contest.verdict(events[..count - 1], events[count - 1].at) is :undecided
+}
+
+// The eight modifiers. It's written out here, and not taken from the code or from plain/, so that a
+// slip in their range breaks a rule.
+spec fn is_modifier_code(code: Code) -> Bool { 0xe0 <= code <= 0xe7 }
+
+// README.md says that a deadline only comes early when this many events are held back. It isn't
+// `backlog_capacity`, so that a smaller backlog breaks the rules that rest on that.
+const promised_capacity = 32

@@ -5,6 +5,7 @@ import ../computer { Keystroke }
 import ../keys { Key, KeySet }
 import ../layers { Layers }
 import ../output { Reach }
+import ./typing { is_modifier_code }
 
 // The keys that hold each code down, and every keystroke so far.
 pub spec data Codes { holders: [KeySet; 256], sent: List<Keystroke> }
@@ -19,7 +20,7 @@ pub spec fn Codes.after_press(self, code: Code, keys: KeySet) -> Codes {
   next.holders[Int(code)] = @holders[Int(code)].union(keys)
   if @holders[Int(code)].is_empty() {
     next.sent = @sent + [Keystroke.down(code)]
-  } else if code < 0xe0 or code > 0xe7 {
+  } else if not is_modifier_code(code) {
     next.sent = @sent + [Keystroke.up(code)] + [Keystroke.down(code)]
   }
 
@@ -41,7 +42,7 @@ pub spec fn Codes.after_letting_go(self, key: Key, reach: Reach, end: Int) -> Co
   if end == 0 { return self }
   code = Code(end - 1)
   earlier = @after_letting_go(key, reach, end - 1)
-  if reach is :all_but_modifiers and 0xe0 <= code <= 0xe7 { return earlier }
+  if reach is :all_but_modifiers and is_modifier_code(code) { return earlier }
   if @holds(key, code) { earlier.after_release(code, KeySet.only(key)) } else { earlier }
 }
 

@@ -1,15 +1,18 @@
 // What counts as typing, and which readings it rules out, for the proofs. It's never built.
 
 import ../backlog { Event, Time }
-import ../bytecode { Word, decode }
+import ../bytecode { Code, Word, decode }
 import ../keymap { Reading }
 import ../keys { KeySet }
 import ../streaks { Typed }
 
+// The eight modifiers. If this called the code's `is_modifier`, a slip would be in both.
+pub spec fn is_modifier_code(code: Code) -> Bool { 0xe0 <= code <= 0xe7 }
+
 // Whether a routine presses any code other than a modifier.
 pub spec fn types(words: [Word]) -> Bool {
   any word in words {
-    decode(word) is :effect(:press(code)) and (code < 0xe0 or code > 0xe7)
+    decode(word) is :effect(:press(code)) and not is_modifier_code(code)
   }
 }
 
