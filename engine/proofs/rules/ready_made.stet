@@ -1,4 +1,4 @@
-// The lemmas behind rules.stet.
+// The lemmas behind rules/ready_made.stet.
 
 part of rules
 
