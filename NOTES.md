@@ -27,18 +27,17 @@
 - A code other than a modifier that's pressed while it's down goes up and straight back down. A modifier just stays down.
 
 ### Readings
-- A hand-written key that should only act when it's held needs an empty reading below that one, since a reading that's the only one left doesn't wait out its last `unless`.
+- Nothing rules a reading out but an `unless`, a streak or a repeat, a wait that runs out of time, leaving its layer, or the rules here on second presses and chords.
 - An event that both ends a reading's wait and rules it out, rules it out.
-- A second press that a winner waited for belongs to that winner, whose output is held until that press is let go. A second press rules out a reading that's waiting for anything else.
+- A second press that a winner waited for belongs to that winner, as does the release before it, so its output is held until that press is let go. A second press rules out a reading that's waiting for anything else.
 
 ### Layers
-- Layer 0 is always on, and any other is on while it's locked or a key holds it. A key that's bound on no layer that's on does nothing.
 - An undecided key's layer is left once every key that held it, when the undecided key's turn came, has been let go. No later press undoes that, and unlocking a layer isn't leaving it.
 - Leaving that layer also rules out a reading that only later comes to wait for a press of its own keys. Leaving any other layer rules nothing out.
 
 ### Chords
 - A key or a chord can be bound only once on each layer. A chord that's given no readings doesn't count as bound.
-- A chord's size is reported first, then its window, and then any other error. The first two are checked even when it's given no readings. Only a window can't be 0.
+- A chord's size is reported first, then its window, and then any other error. The first two are checked even when it's given no readings. A window is the only time that can't be 0.
 - A chord's keys have to be bound on its layer first. A chord is off while a higher layer covers any of them.
 - A chord is ruled out if one of its keys is let go, or another key is pressed, before it's complete. That includes a key that was already down, even from before a change of keymap.
 - A larger chord outranks a smaller one, and both outrank a key's own readings. Among chords of one size, the first to be bound ranks higher.

@@ -1,7 +1,18 @@
 # tryboth
-A small keyboard script machine, as a Stet package. Give a key several readings, such as a tap, a hold and a chord. When it's pressed, the machine runs them side by side, holds back what each would do, and sends only the output of the one that survives.
+tryboth is a Stet package for people who write keyboard software. It lets one key have several meanings, such as a letter when it's tapped, Shift when it's held, and Escape when it's pressed along with another key. You tell it when each key goes down and up, and it tells you which keystrokes to send to the computer.
 
-Add it with `stet add PATH/TO/THIS/FOLDER keyboard/tryboth`.
+Each meaning is called a *reading*. When a key is pressed, the machine tries all of its readings side by side, and holds back their output until what you do next shows which one you meant. It never waits past the key's *deadline*, which comes a set *delay* after the press.
+
+## Getting started
+Make a program, and add this package to it:
+
+```sh
+stet new my-keyboard tool empty
+cd my-keyboard
+stet add PATH/TO/THIS/FOLDER keyboard/tryboth
+```
+
+Replace src/main.stet with this:
 
 ```stet
 import keyboard/tryboth { Keymap, Keystroke, Machine, Routine }
@@ -28,12 +39,63 @@ fn main() {
 
   var machine = Machine(keymap)
   machine.press(f_key, 1000, send)    // Nothing is sent, since it may be a tap, a hold or a chord.
-  machine.tick(1200, send)            // down 225, which is Shift
-  machine.release(f_key, 1300, send)  // up 225
+  machine.tick(1200, send)            // F has been held for 200 ms, so Shift goes down.
+  machine.release(f_key, 1300, send)  // Shift goes up.
+
+  machine.press(f_key, 2000, send)
+  machine.release(f_key, 2080, send)  // F was let go in time, so f goes down and up.
 }
 ```
 
-Times are in milliseconds, and codes are USB HID keyboard usages. The machine has no clock, so **call `tick`** on every scan of the keys, or set a timer for `next_tick()`. To see five timelines, build the demo with `stet build demo/main.stet -o tmp/demo`, and run `tmp/demo`.
+`stet run` then prints these lines. The numbers are *codes*, which are USB HID keyboard usages, so 225 is left Shift and 9 is f.
+
+```text
+down 225
+up 225
+down 9
+up 9
+```
+
+Times are in milliseconds. The machine has no clock, so **call `tick`** on every scan of the keys, or set a timer for `next_tick()`, which is none while nothing is held back. A call whose time is earlier than the last one's is refused, and changes nothing. Repeat it with `machine.now`, since a lost release would leave its key down.
+
+For five longer examples, run `stet run demo/main.stet` in this folder.
+
+## What's proved
+Stet proves these promises for any keymap and any typing.
+- **Only the winning reading takes effect.** Nothing from a rejected reading reaches the computer or changes a layer.
+- **The right reading wins.** At the deadline, that's the highest priority among those that are left and aren't still waiting for something. One only wins sooner if it's the last one left, or can no longer lose.
+- **No key sticks.** Each code's presses and releases alternate. When every key is up and nothing is held back, the computer has no code down.
+- **The delay is kept.** After any call, nothing that's as old as the delay is still held back, and `next_tick()` is never later than that. A late tick changes when keystrokes are sent, but not which, or their order.
+- **Presses take effect in order, and none is lost,** so long as each key has a reading with no conditions. The presses of a chord or a double tap count as one.
+- **A machine's calls never allocate, panic or hang,** unless the function that you give them does, or they have to copy a keymap that you go on using.
+
+These narrower promises are proved too.
+- A key that you let go keeps nothing but modifiers down, unless its own press is still held back.
+- A home-row key or chord is never its hold in a streak or on a repeat, and only what was really sent to the computer starts one.
+- A tap-preferred key or chord whose hold has no conditions is never that hold before its term, unless its deadline comes early.
+- Once you leave a layer, no later press joins one of its double taps or chords.
+- At a change of keymap, the old one decides all that's held back, and later presses go by the new one alone.
+- Binding never panics or hangs, and a binding that's refused changes nothing.
+
+The proofs start from a reading's bytecode, and go by the times that you give, so ticking on time is up to you. They rule out a hang, but not a slow call. They're checked with this package's own functions in the place of `send`, and say nothing of what yours does, or of a machine after yours has panicked. For the exact statements, and the finer rules that are also proved, read engine/rules/ or run `stet prove --list-claims`.
+
+## What's only tested
+- Each call on a `Routine` adds the right instruction, and `tap_hold` and `double_tap` build the right readings.
+- A ready-made key or chord becomes its hold just at its term or its flavor's trigger, whatever its tap, and not if it's let go sooner. Only the tap-preferred flavor is proved not to be early.
+- Outside a streak or a repeat, a home-row key is decided as described below. Inside one, a home-row chord is its tap as soon as it's complete.
+- The check against the delay finds every time that a routine names, and leaves out a streak's and a repeat's.
+- A chord that's accepted, of any size, fires when its keys are pressed together.
+- A machine fits in 11 KiB.
+
+Besides worked examples, the tests type at random on random keymaps, and compare each keystroke and its time with a slow model that shares no code with the machine. The numbers in `tryboth/codes` aren't checked against the USB standard. To check the package yourself, run `stet prove` and `stet test`.
+
+## Limits
+- **A shifted symbol's Shift reaches the next key of a roll,** in which you press one key before you let go of the last. So "!=" can type "!+". To avoid that, tap the digit and then release Shift, as in `Routine().press(codes.left_shift).tap(codes.digit_1).release(codes.left_shift)`.
+- **Space starts a streak,** so a home-row Shift misses a capital that follows it quickly. A streak time of 0 for that key avoids this, but gives up its guard against a stray Shift in fast typing.
+- **A one-shot modifier or layer can't be written.** That's one that you tap, and that then applies to just the next key.
+- **A 32-bit clock has to be widened before it wraps,** since time can't go backward. Times must also stay a delay short of 2^56.
+- **The deadline comes early in two cases:** for the oldest key when 32 events are held back, and for every key when the keymap is changed. The promises above still hold, but the winner may not be the one that you meant. A key that you were about to let go becomes its hold, even one that locks a layer, and a reading that's still waiting is ruled out.
+- **A program that says `must not panic` can't call a machine yet,** since `stet prove` reports guards in this package. `claim never panics` on the function that makes the calls does work, and covers your `send` too.
 
 ## Letting go
 When you let go of a key, its codes go up in that call, even if a later key is still undecided, so Backspace stops deleting. A code that another key also holds stays down. Its modifiers and layers wait their turn, since they still apply to the keys that you pressed before you let go.
@@ -41,7 +103,7 @@ When you let go of a key, its codes go up in that call, even if a later key is s
 **If the key's own press is still held back, its whole release waits.** Its code can then be down from the press's turn until the release's, which is at most the delay after you let go.
 
 ## Home-row modifiers
-`home_row` is a tap-hold that you can type prose on, for a key or a chord. Tell the keymap which hand presses each key, before or after you bind it, and leave your thumbs on neither.
+`home_row` is a tap-hold that you can type prose on, for a key or a chord. It stays a letter during a *streak*, which is a run of quick typing. Tell the keymap which hand presses each key, before or after you bind it, and leave your thumbs on neither.
 
 ```stet
 import keyboard/tryboth { Code, Key, Keymap, Routine }
@@ -78,12 +140,14 @@ fn add_home_row(edit keymap: Keymap) {
 ## Changing the keymap
 `change_keymap` gives a running machine any other keymap, or the same one again. Like the other calls, it may send keystrokes, and is refused only if its time goes backward.
 
+For example, add these lines to the end of the first example's `main`:
+
 ```stet
 var game = Keymap(delay: 0)
 game.bind(0, f_key, Routine().press(codes.g))
 
-machine.change_keymap(game, 2000, send)
-machine.press(f_key, 2100, send)  // down 10, which is g
+machine.change_keymap(game, 3000, send)
+machine.press(f_key, 3100, send)  // This prints "down 10", which is g.
 ```
 
 It first does what a tick would, and then starts afresh with the new bindings, chords, hands and delay. Locked layers stay locked, and what you last typed still counts for a streak or a repeat, by the new times. If you're in the middle of typing:
@@ -92,7 +156,9 @@ It first does what a tick would, and then starts afresh with the new bindings, c
 - **A layer that's only held goes off.**
 
 ## Writing a reading
-`tryboth/readings` has `tap_hold`, in three flavors, `home_row` and `double_tap`. The first two take three of a key's 16 readings. Whatever conditions you give their tap, a hold that has none waits for its term, its flavor's trigger or an early deadline. If you let go sooner, and the tap is ruled out, a key does nothing, and a chord's keys take their own meanings.
+`tryboth/readings` has ready-made readings: `tap_hold`, `home_row` and `double_tap`. A tap-hold is its hold once it has been down for its *term*. Its flavor says what else makes it the hold: nothing for `:tap_preferred`, another key's tap for `:balanced`, which is the default, and another key's press for `:hold_preferred`.
+
+`tap_hold` and `home_row` each take three of a key's 16 readings. Whatever conditions you give their tap, a hold that has none waits for its term, its flavor's trigger or an early deadline. If you let go sooner, and the tap is ruled out, a key does nothing, and a chord's keys take their own meanings.
 
 For anything else, chain calls on `Routine()`. They build bytecode, with 16 bits for each instruction.
 
@@ -120,60 +186,16 @@ keymap.bind_readings(0, 2, [
 
 The best reading that's alive wins as soon as it has met its waits, and it's either alone or can no longer be ruled out. At the deadline, any that's still waiting is ruled out, and the best of the rest wins. Keys that were pressed in the meantime then take effect, on the layers that it left.
 
+If all of a key's readings are ruled out, it does nothing, so the last one should usually have no conditions. A key that should only act when it's held needs an empty `Routine()` there, or its hold would be alone and win at once.
+
+## Layers
+The first argument of each `bind` call is a layer. Layer 0 is always on, and any other is on while it's locked or a key holds it. A key means what it was bound to on the highest layer that's on and binds it, and does nothing if there's none.
+
 If you let go of the keys that hold a layer while one of its keys is undecided, you've left that layer, unless it's locked or is layer 0. That key's readings can then no longer wait for `:pressed_again` or for the rest of a chord, so your next press is a new one. The others, such as a tap-hold's, carry on. NOTES.md has the fine points.
 
 ## Size and speed
-There are 128 keys, 16 layers, 16 readings for a key (counting its chords), and a delay of up to 2,047 ms. A chord has 2 to 32 different keys and a window of at least 1 ms, which takes presses that have the same time. A streak or a repeat can last up to 2,047 ms, whatever the delay. A routine can be any length. A machine takes about 10 KiB, plus its bindings. It only ever keeps one keymap, so a change frees the old one. If you go on using a keymap that you pass in, Stet copies it for the call, which allocates.
+There are 128 keys, 16 layers, 16 readings for a key (counting its chords), and a delay of up to 2,047 ms. A chord has 2 to 32 different keys and a window of at least 1 ms, which takes presses that have the same time. A streak or a repeat can last up to 2,047 ms, whatever the delay, but a binding is refused if a window, a wait or a `settle_after` is longer than the delay. A routine can be any length.
+
+A machine takes about 10 KiB, plus its bindings. It only ever keeps one keymap, so a change frees the old one. If you go on using a keymap that you pass in, Stet copies it for the call, which allocates.
 
 On ten million events, bench/main.stet measured about 30 ns an event for plain keys, 55 ns when each key is a tap, a hold and a chord, and 0.6 µs with all 16 threads running and the backlog full.
-
-## What's proved
-These hold for any keymap and any typing.
-- **Nothing from a rejected reading reaches the computer, or changes a layer.** Each keystroke is one that the winner's routine asks for, or the release of a code whose key was let go. A reading that's ruled out never comes back or wins.
-- **The right reading wins.** A winner has met its waits, and every reading that outranks it is ruled out. At the deadline, it's the highest priority that has met its waits. Before then, it's the last one alive, or no typing could have ruled it out.
-- **A reading is only ruled out by one of these,** even if the same event also ends its wait:
-  - an `unless`, a streak or a repeat
-  - a wait that runs out of time, or reaches the deadline
-  - a second press of its key while it's waiting for something else
-  - a key of its chord being let go too soon, or covered by a higher layer
-  - waiting for a press of its own keys once you've left its layer
-- **A layer that you've left takes no more presses.** Once you let go of the keys that hold it, no later press joins one of its double taps or chords. Only that layer's readings which wait for such a press are ruled out. Layer 0 and a locked layer are never left, and unlocking one doesn't count.
-- **A reading that a streak or a repeat rules out never wins, and holds nothing back.** Its key is decided just as it would be without that reading, and at the same time. It's ruled out just when one of its conditions says so, wherever that stands in its routine.
-- **A home-row key or chord is never its hold in a streak or on a repeat.** A key is then its tap at once, if it's in no chord and its tap has no conditions.
-- **A tap-preferred key or chord is never its hold before its term,** whatever its tap, if the hold has no conditions and the deadline doesn't come early.
-- **Only what you really typed counts as typing.** A key or a chord counts just when its winner sends the computer a press of a code other than a modifier, and is dated at the last of its own presses that the winner used up. A press from before that date counts as 0 ms after it. A new machine has typed nothing, and a late tick changes no streak.
-- **Another key is on the same hand** just when it has a hand, and all of the reading's keys are on it. A key's latest setting counts. Binding changes no hand, and setting a hand changes no binding.
-- **No key sticks.** Each code's presses and releases alternate. Once a key's release has taken effect, it holds no code or layer, and when every key is up and nothing is held back, the computer has no code down. A release that's refused doesn't count, so repeat it with `machine.now`.
-- **A key that you let go keeps no code but a modifier down,** from the end of that call, unless its press is still held back then. Ahead of its turn, a release does nothing else, and a code that another key holds stays down.
-- **A code stays down until its key is let go,** unless that key's routine releases it. If it isn't a modifier and is pressed again meanwhile, it goes up and straight back down.
-- **Keys take effect in order,** except that a code other than a modifier can go up ahead of its turn. The further presses of a chord or a double tap become part of its first, and so does a release between two presses of one of its keys.
-- **No press is lost if its key has a reading with no conditions.** Without one, all of its readings may be ruled out, and it then does nothing.
-- **The delay is kept.** After any call, no event that's as old as the delay is still held back. `next_tick` is never later than that, is always later than `machine.now`, and an earlier tick would have nothing to do. A late tick changes when keystrokes are sent, but not which, or their order.
-- **A change of keymap first decides all that's held back,** by the old keymap, as if you typed nothing more until its deadline. It sends nothing else.
-- **After a change, presses go by the new keymap alone.** Nothing is held back, no layer is held, and the clock is at the call's time. The codes that are down, the locked layers and what you last typed carry over.
-- **Only a winner's `toggle_layer` locks or unlocks a layer.**
-- **A key means what it was bound to** on the highest layer that's on and binds it. `bind_readings` keeps the order that it's given, and a larger chord outranks a smaller one.
-- **A chord is accepted** just when it has 2 to 32 different keys and a window of at least 1 ms, it's new on its layer, each key is bound there and would have at most 16 readings, and neither its window nor any wait or `settle_after` is longer than the delay. Each key keeps its readings and gains the chord's, behind any earlier chord of that size.
-- **Binding never panics or hangs,** and a binding that's refused changes nothing.
-- **A machine's calls never allocate, panic or hang,** unless your `emit` does. Copying a keymap that you pass in and go on using does allocate.
-- **A call is refused just when its time goes backward,** and then changes nothing.
-
-**The deadline comes early in just two cases:** when 32 events are held back, and when the keymap is changed. The rules above still hold, but the winner may not be the one that you meant. A key that you were about to let go becomes its hold, even one that locks a layer, and a reading that's still waiting is ruled out.
-
-Each call is proved to do exactly what the plain version in engine/plain/ says with each event, and engine/rules.stet proves the rules on typing from that. proved.stet shows that `emit` is given just those keystrokes.
-
-The proofs stop here:
-- They're checked with the `emit` functions in this package, and say nothing of what yours does with a keystroke, or of a machine whose `emit` has panicked.
-- A program that says `must not panic` can't call a machine yet, since `stet prove` reports guards in this package. `claim never panics` on the function that makes the calls does work, and covers your `emit` too.
-- They go by the times that you give. Ticking on time is up to you.
-- They start from a reading's bytecode, and rule out a hang, but not a slow call.
-
-## What's only tested
-- That each call on a `Routine` adds the right instruction, and that `tap_hold` and `double_tap` build the right readings.
-- That a ready-made key or chord becomes its hold just at its term or its flavor's trigger, whatever its tap, and not if it's let go sooner. Only the tap-preferred flavor is proved not to be early.
-- What a home-row key is when it's neither in a streak nor on a repeat, and that a home-row chord in one is its tap as soon as it's complete.
-- Finding the times that a routine names, when it's checked against the delay, and leaving out a streak's and a repeat's.
-- That a chord that's accepted, of any size, fires when its keys are pressed together.
-- That a machine fits in 11 KiB.
-
-Besides worked examples, the tests type at random on random keymaps, with any delay and hands, and compare each keystroke and its time with a slow model that shares no code with the machine (tests/model.tests). The numbers in `tryboth/codes` aren't checked against the USB standard.

@@ -50,7 +50,7 @@ pub fn Routine.settle_after(take self, millis: Millis) -> Routine {
 
 // Rules this reading out from the start, wherever this stands in it, if the last key or chord that
 // typed was pressed less than this long before. To type is to press any code but a modifier. A
-// double tap or a chord that typed is dated at the last press that it waited for.
+// double tap or a chord that typed counts from the last press that it waited for.
 pub fn Routine.not_in_streak(take self, millis: Millis) -> Routine {
   @followed_by(:not_in_streak(millis))
 }
