@@ -86,8 +86,10 @@ internal fn Sequencer.take_turns(edit self, now: Horizon, emit: fn(Keystroke)) {
     spec before = @state()
     if not @take_turn(now, emit) { return }
 
-    // The proof about `emit` in a change of keymap takes minutes longer without these two steps.
+    // The proof about `emit` in a change of keymap takes minutes longer without this step.
     prove before.after_turn(@keymap, now) == @state()
+
+    // So the turns that remain end in the same state.
     prove @state().after_turns(@keymap, now) == before.after_turns(@keymap, now)
   }
 }

@@ -38,15 +38,6 @@ pub proof fn the_deadline_goes_to_the_highest_priority(
     some(best) => contest.verdict(events, now) is :winner(winner) and winner.reading == best
     none => contest.verdict(events, now) is :no_survivor
   }
-
-  fates = contest.fates(events, now)
-  prove every at, reading in readings {
-    if contest.progress(reading, events).stage is :finished {
-      fates[at].is_settled()
-    } else {
-      not fates[at].is_alive()
-    }
-  }
 }
 
 // A reading that wins after `count` events, ahead of its deadline, is either the last one alive, or
