@@ -145,7 +145,9 @@ pub spec fn Machine.sent(self) -> [Keystroke] { @sequencer.output.sent() }
 
 data Change { key: Key, is_press: Bool }
 
-fn Machine.advance(edit self, change: Change?, at: Time, emit: fn(Keystroke)) fails OutOfOrder {
+// It's inline so that each kind of call only pays for its own branches.
+inline fn Machine.advance(edit self, change: Change?, at: Time, emit: fn(Keystroke))
+    fails OutOfOrder {
   claim if succeeds { @is_after(old self, change, at) } else { @has_refused(old self, at) }
 
   if at < @now { fail OutOfOrder { at, latest: @now } }
